@@ -1,0 +1,55 @@
+// Space is a plane, with Earth at rest in the middle. Lengths are whole numbers, in thousandths of
+// a light-day, so no rounding decides whether light has reached someone.
+import ./calendar { days_per_year }
+
+pub const light_day = 1000
+pub const light_year = light_day * days_per_year
+
+pub data Point { x: Int, y: Int }
+
+pub const earth = Point { x: 0, y: 0 }
+
+// When and where something happened.
+pub data Mark { day: Int, place: Point }
+
+pub spec fn squared_gap(a: Point, b: Point) -> Int {
+  (a.x - b.x) * (a.x - b.x) + (a.y - b.y) * (a.y - b.y)
+}
+
+// Whether a flash at `from` has had time to get to `to`. The claims about letters rest on this.
+pub spec fn in_light_cone(from: Mark, to: Mark) -> Bool {
+  reach = (to.day - from.day) * light_day
+  reach >= 0 and reach * reach >= squared_gap(from.place, to.place)
+}
+
+pub fn light_reaches(from: Mark, to: Mark) -> Bool {
+  claim result == in_light_cone(from, to)
+
+  reach = (to.day - from.day) * light_day
+  reach >= 0 and reach * reach >= squared_distance(from.place, to.place)
+}
+
+fn squared_distance(a: Point, b: Point) -> Int {
+  (across, up) = (a.x - b.x, a.y - b.y)
+  across * across + up * up
+}
+
+// The distance is rounded up.
+pub fn distance(a: Point, b: Point) -> Int {
+  squared = squared_distance(a, b)
+  root = squared.isqrt()
+  if root * root == squared { root } else { root + 1 }
+}
+
+// The first day on which light from this mark has reached Earth.
+pub fn Mark.seen_on_earth(self) -> Int { @day + distance(@place, earth).ceil_div(light_day) }
+
+// The point that's `done` steps along a straight line of `steps`.
+pub fn between(from: Point, to: Point, done: Int, steps: Int) -> Point {
+  require steps > 0
+
+  left = steps - done
+  Point { x: (from.x * left + to.x * done) / steps, y: (from.y * left + to.y * done) / steps }
+}
+
+pub fn in_light_years(length: Int) -> F64 { F64(length) / F64(light_year) }
