@@ -32,6 +32,7 @@ pub type Life {
   // The age that the twin would reach with no health left. Four points of health add a year.
   stamina: Int,
 }
+  claim @dilemmas.size == Matter.all.size
 
 pub fn Life.new(seed: Int) -> Life {
   claim result.day == 0

@@ -1,0 +1,142 @@
+// The twin as a correspondent, who reads the pilot's notes and writes back with the news.
+import ./calendar { days_per_year }
+import ./happenings { Happening }
+import ./life { Entry, Life, keeps_decisions }
+import ./matters { Choice, Fortunes, yes }
+import ./post { LetterId }
+import ./stars { Star }
+
+// Advice that comes this long before its matter does is forgotten.
+pub const memory_days = 15 * days_per_year
+
+pub data Postcard { star: Star, has_life: Bool }
+
+// What a letter from the pilot says.
+pub data Note { advice: Choice? = none, postcard: Postcard? = none, own_words: Text = "" }
+
+// What became of a note. One that comes after the twin's death is `unread`.
+pub type Verdict = greeting | welcomed | doubted | saved | too_early | too_late | unread
+
+pub data Reading { letter: LetterId, day: Int, note: Note, verdict: Verdict }
+
+// How the twin is doing on one day.
+pub data Snapshot {
+  day: Int,
+  died_on: Int?,
+  fortunes: Fortunes,
+  closeness: Closeness,
+  days_since_letter: Int,
+  has_partner: Bool,
+  children: Int,
+  has_grandchild: Bool,
+  has_dog: Bool,
+}
+
+// What a letter from the twin says, which is all that's happened since the one before.
+pub data News { entries: List<Entry>, readings: List<Reading>, twin: Snapshot }
+
+pub type Closeness = Int where 0 <= it <= 100
+
+pub type Twin {
+  pub readonly life: Life,
+  pub readonly readings: List<Reading> = [],
+  closeness: Closeness = 80,
+  entries_told: Size = 0,
+  readings_told: Size = 0,
+}
+
+pub fn Twin.new(seed: Int) -> Twin { Twin { life: Life(seed) } }
+
+pub fn Twin.pass_day(edit self) {
+  claim @life.day == old @life.day + 1 and identical(@readings, old @readings)
+  claim keeps_decisions(old @life.dilemmas, @life.dilemmas)
+
+  @life.pass_day()
+  if @life.day % days_per_year == 0 { @closeness = max(@closeness - 3, 0) }
+}
+
+pub fn Twin.receive(edit self, letter: LetterId, note: Note) {
+  // Advice about a matter that's settled changes nothing in the twin's life.
+  claim if note.advice is some(advice) and (old @life).dilemma(advice.matter).outcome is not none {
+    identical(@life, old @life)
+  }
+
+  claim keeps_decisions(old @life.dilemmas, @life.dilemmas) and @life.day == old @life.day
+  claim @readings
+    == old @readings + [Reading { letter, day: @life.day, note, verdict: (old self).judge(note) }]
+
+  verdict = @judge(note)
+  if note.advice is some(advice) and verdict is :welcomed | :doubted | :saved {
+    @life.take_advice(advice, weigh(@closeness, @resistance(advice), @days_early(advice)))
+  }
+
+  // A letter means more after a silence, so sending a stack of them at once gains nothing.
+  @closeness = (@closeness + min(@days_since_letter() * 6 / days_per_year, 24)).clamp(0, 100)
+  @readings.push(Reading { letter, day: @life.day, note, verdict })
+}
+
+fn Twin.judge(self, note: Note) -> Verdict {
+  if @life.died_on is not none { return :unread }
+  advice = note.advice else return :greeting
+  if @life.dilemma(advice.matter).outcome is not none { return :too_late }
+  if @days_early(advice) >= memory_days { return :too_early }
+  if @days_early(advice) > 0 { return :saved }
+  if @resistance(advice) > 0 { :doubted } else { :welcomed }
+}
+
+// How hard the twin's fortunes push against this advice today.
+fn Twin.resistance(self, advice: Choice) -> Int {
+  pull = @life.fortunes.pull(advice.matter)
+  max(if advice.is_yes { -pull } else { pull }, 0)
+}
+
+fn Twin.days_early(self, advice: Choice) -> Int {
+  max(@life.dilemma(advice.matter).opens - @life.day, 0)
+}
+
+fn weigh(closeness: Closeness, resistance: Int, days_early: Int) -> Int {
+  require 0 <= resistance <= 25 and 0 <= days_early < memory_days
+
+  // Advice that's heard always counts for something.
+  claim 1 <= result <= 50
+
+  full = 20 + closeness * 3 / 10 - resistance / 2
+  (full * (2 * memory_days - days_early)).ceil_div(2 * memory_days)
+}
+
+fn Twin.days_since_letter(self) -> Int { @life.day - (@readings.last()?.day else 0) }
+
+fn Twin.has_had(self, happening: Happening) -> Bool {
+  @life.journal.any(entry => entry.event == :happened(happening))
+}
+
+fn Twin.snapshot(self) -> Snapshot {
+  Snapshot {
+    day: @life.day,
+    died_on: @life.died_on,
+    fortunes: @life.fortunes,
+    closeness: @closeness,
+    days_since_letter: @days_since_letter(),
+    has_partner: @life.chose(yes(:marriage)) and not @has_had(:widowed),
+    children: [Happening.first_child, Happening.second_child].count(birth => @has_had(birth)),
+    has_grandchild: @has_had(:grandchild),
+    has_dog: @has_had(:dog) and not @has_had(:dog_dies),
+  }
+}
+
+pub fn Twin.untold_news(self) -> News {
+  News {
+    entries: @life.journal[@entries_told..],
+    readings: @readings[@readings_told..],
+    twin: @snapshot(),
+  }
+}
+
+pub fn Twin.tell_news(edit self) -> News {
+  claim identical(@life, old @life) and identical(@readings, old @readings)
+
+  news = @untold_news()
+  @entries_told = @life.journal.size
+  @readings_told = @readings.size
+  news
+}

@@ -1,0 +1,65 @@
+import ./calendar { birthday }
+import ./matters { Matter, no }
+
+fn Twin.live_until(edit self, day: Int) {
+  while @life.day < day { @pass_day() }
+}
+
+// The verdict on advice that arrives on this day, and how much it then counts toward a yes.
+fn advise(day: Int, advice: Choice) -> (Verdict, Int) {
+  var twin = Twin(1)
+  twin.live_until(day)
+  twin.receive(0, Note { advice })
+  (twin.readings[0].verdict, twin.life.dilemma(advice.matter).advice)
+}
+
+test "advice counts until the day that its matter is settled" {
+  matter = each(Matter.workshop, Matter.child, Matter.operation)
+  closes = Life(1).dilemma(matter).closes
+  expect advise(closes - 1, yes(matter)).1 > 0
+  expect advise(closes - 1, no(matter)).1 < 0
+  expect advise(closes, yes(matter)) == (:too_late, 0)
+}
+
+test "early advice is saved, unless it's fifteen years early" {
+  opens = Life(1).dilemma(:operation).opens
+  expect advise(opens - 15 * 365, yes(:operation)) == (:too_early, 0)
+  expect advise(opens - 15 * 365 + 1, yes(:operation)).0 == :saved
+  expect advise(opens - 1, yes(:operation)).0 == :saved
+  expect advise(opens, yes(:operation)).0 is :welcomed | :doubted
+}
+
+test "advice is weighed against the twin's fortunes on the day that it arrives" {
+  // Closeness starts at 80, for a weight of 20 + 24, and money starts even.
+  expect advise(10, yes(:workshop)) == (:welcomed, 44)
+
+  // Within four years the empty room has cost 10 of 55 points of company, which pulls 5 toward
+  // marriage. Closeness is down to 68, for a weight of 20 + 20.
+  expect advise(4 * 365, yes(:marriage)) == (:welcomed, 40)
+  expect advise(4 * 365, no(:marriage)) == (:doubted, -38)
+}
+
+expect weigh(100, 0, 0) == 50
+expect weigh(100, 20, 6 * 365) == 32
+expect advise(birthday(100), yes(:moving_in)) == (:unread, 0)
+
+test "a stack of letters brings the twins no closer than one does" {
+  var twin = Twin(1)
+  twin.live_until(birthday(35))
+  expect twin.closeness == 50
+  for letter in 0..5 { twin.receive(letter, Note {}) }
+  expect twin.closeness == 74
+}
+
+test "each piece of news is told once" {
+  var twin = Twin(1), entries = List<Entry>(), readings = List<Reading>()
+  for letter in 0..8 {
+    twin.live_until(birthday(30 + letter * 10))
+    twin.receive(letter, Note {})
+    news = twin.tell_news()
+    entries.extend(news.entries)
+    readings.extend(news.readings)
+  }
+
+  expect entries == twin.life.journal and readings == twin.readings
+}
