@@ -1,0 +1,156 @@
+// A whole game: the ship, the twin, and the post that's the only link between them.
+import ./crossings { Crossing, find_crossings }
+import ./matters { Choice }
+import ./pact { is_letter_day, last_letter_day }
+import ./post { Letter, LetterId, Post }
+import ./ship { Ship, Speed }
+import ./space { Mark, earth, in_light_cone }
+import ./stars { Star }
+import ./survey { Survey }
+import ./twin { News, Note, Postcard, Reading, Twin }
+
+pub type Game {
+  pub readonly seed: Int,
+  pub readonly ship: Ship = Ship(),
+  pub readonly survey: Survey,
+  pub readonly from_twin: Post<News> = Post<News>(),
+  pub readonly from_pilot: Post<Note> = Post<Note>(),
+  // The twin's letters that the pilot has been handed, in the order that they came.
+  pub readonly inbox: List<LetterId> = [],
+  // The pilot's own copy of each letter in `from_pilot`.
+  pub readonly copies: List<Note> = [],
+  // This is private, so that the page can't show what the pilot couldn't know.
+  twin: Twin,
+}
+  claim @twin.life.day == @ship.now.day
+  // Nobody has read a letter before light could have carried it to them.
+  claim every reading in @twin.readings { was_in_reach(reading, @from_pilot.letters) }
+  claim every letter in @from_twin.letters {
+    if letter.arrived is some(arrival) { arrival.day <= @ship.now.day }
+  }
+  // Every letter has been handed over just once, unless it's still traveling.
+  claim every id in @inbox { id < @from_twin.letters.size }
+  claim every id, letter in @from_twin.letters {
+    @inbox.count(it => it == id) == deliveries(letter)
+  }
+  claim every id, letter in @from_pilot.letters {
+    times_read(@twin.readings, id) == deliveries(letter)
+  }
+
+spec fn was_in_reach(reading: Reading, letters: [Letter<Note>]) -> Bool {
+  reading.letter < letters.size
+    and in_light_cone(letters[reading.letter].sent, Mark { day: reading.day, place: earth })
+}
+
+spec fn times_read(readings: [Reading], id: Int) -> Int {
+  readings.count(reading => reading.letter == id)
+}
+
+spec fn deliveries<T>(letter: Letter<T>) -> Int {
+  if letter.arrived is none { 0 } else { 1 }
+}
+
+pub fn Game.new(seed: Int) -> Game { Game { seed, survey: Survey(seed), twin: Twin(seed) } }
+
+pub fn Game.today(self) -> Int { @ship.now.day }
+
+pub fn Game.is_home(self) -> Bool { @ship.port() == :sun }
+
+// The twin can be seen only in person.
+pub fn Game.meet_twin(self) -> read Twin? {
+  claim (result is not none) == (@ship.status == :docked(:sun))
+
+  if @is_home() { @twin } else { none }
+}
+
+pub fn Game.set_course(edit self, to: Star, speed: Speed) { @ship.set_course(to, speed) }
+
+// The transmitter sends one letter a day, and only from space.
+pub fn Game.can_write(self) -> Bool {
+  @ship.now.place != earth and @from_pilot.letters.last()?.sent.day != @today()
+}
+
+// A letter that's written at a star has a picture of it.
+pub fn Game.postcard(self) -> Postcard? {
+  star = try @ship.port()
+  Postcard { star, has_life: @survey.life_found_at() == star }
+}
+
+pub data CannotWrite {}
+
+pub fn Game.write(edit self, advice: Choice?, own_words: Str) {
+  // Writing does nothing to the twin, and the letter starts from where the ship is.
+  claim identical(@twin, old @twin)
+  claim if succeeds { @from_pilot.letters.last()?.sent == @ship.now }
+
+  if not @can_write() { fail CannotWrite {} }
+  note = Note { advice, postcard: @postcard(), own_words }
+  @copies.push(note)
+  @from_pilot.send(@ship.now, note)
+}
+
+pub fn Game.pass_day(edit self) {
+  // A letter to the pilot arrives just when its light has reached the ship, and so does one to
+  // Earth.
+  claim every id, was in old @from_twin.letters {
+    if was.arrived is none {
+      (@from_twin.letters[id].arrived is not none) == in_light_cone(was.sent, @ship.now)
+    }
+  }
+
+  claim every id, was in old @from_pilot.letters {
+    if was.arrived is none {
+      (@from_pilot.letters[id].arrived is not none)
+        == in_light_cone(was.sent, Mark { day: @ship.now.day, place: earth })
+    }
+  }
+
+  // The twin's new letter starts from Earth today, and arrives today only if the ship is there.
+  claim every id in old @from_twin.letters.size..@from_twin.letters.size {
+    letter = @from_twin.letters[id]
+    letter.sent == Mark { day: @ship.now.day, place: earth }
+      and (letter.arrived is none or letter.arrived == @ship.now)
+  }
+
+  @ship.pass_day()
+  if @ship.port() is some(star) { @survey.visit(star, @ship.now.day) }
+
+  home = Mark { day: @ship.now.day, place: earth }
+  @twin.pass_day()
+  deliver_to_twin(edit @from_pilot, edit @twin, home)
+  if is_letter_day(home.day) { @from_twin.send(home, @twin.tell_news()) }
+  deliver_to_pilot(edit @from_twin, edit @inbox, @ship.now)
+}
+
+fn deliver_to_twin(edit post: Post<Note>, edit twin: Twin, home: Mark) {
+  spec before = twin.readings
+  delivered = post.deliver(home)
+  for at, id in delivered {
+    invariant twin.life.day == old twin.life.day
+    invariant every reading in twin.readings {
+      before.has(reading) or (reading.day == twin.life.day and delivered.has(reading.letter))
+    }
+
+    invariant every other in 0..post.letters.size {
+      times_read(twin.readings, other)
+        == times_read(before, other) + if delivered[..at].has(other) { 1 } else { 0 }
+    }
+
+    twin.receive(id, post.letters[id].open() else panic("a delivered letter can be opened"))
+  }
+}
+
+fn deliver_to_pilot(edit post: Post<News>, edit inbox: List<LetterId>, ship: Mark) {
+  for id in post.deliver(ship) { inbox.push(id) }
+}
+
+// What the pilot has been told, oldest first.
+pub fn Game.news(self) -> List<News> { @from_twin.letters.filter_map(letter => copy letter.open()) }
+
+pub fn Game.expects_mail(self) -> Bool {
+  @today() < last_letter_day or @from_twin.traveling_count() > 0
+}
+
+pub fn Game.crossings(self) -> List<Crossing> {
+  find_crossings(@from_twin.letters, @from_pilot.letters)
+}

@@ -1,0 +1,93 @@
+import ./matters { yes }
+
+fn Game.run_to(edit self, day: Int) {
+  while @today() < day { @pass_day() }
+}
+
+fn Game.fly(edit self, to: Star, speed: Speed) {
+  @set_course(to, speed)
+  while @ship.port() is none { @pass_day() }
+}
+
+test "a letter chases the ship, and the answer takes as long to get back" {
+  var game = Game(1)
+  game.set_course(:barnard, 800)
+
+  // The first letter leaves on day 21, and gains a fifth of a light-day each day.
+  game.run_to(104)
+  expect game.inbox.is_empty() and game.news().is_empty()
+  game.pass_day()
+  expect game.inbox == [0]
+
+  // The ship is now 84 light-days out.
+  game.write(yes(:workshop), "")
+  game.run_to(188)
+  expect game.twin.readings.is_empty()
+  game.pass_day()
+  expect game.twin.readings.map(reading => (reading.day, reading.verdict))
+    == [(189, twin.Verdict.welcomed)]
+  expect game.meet_twin() is none
+}
+
+test "one letter can be written a day, and none on Earth" {
+  var game = Game(1)
+  expect game.write(none, "") fails CannotWrite {}
+  game.fly(:proxima, 900)
+  game.write(none, "Hello")
+  expect game.write(none, "Again") fails CannotWrite {}
+  expect game.copies
+    == [Note { postcard: Postcard { star: :proxima, has_life: false }, own_words: "Hello" }]
+}
+
+test "a letter makes no difference to anyone until light has got there" (seed: u8, advice: Choice) {
+  set_time_limit(120s)
+  var silent = Game(seed)
+  silent.fly(:proxima, 900)
+  var writing = copy silent
+  writing.write(advice, "Hello")
+
+  // Proxima is 1,548.5 light-days away.
+  sent = silent.today()
+  silent.run_to(sent + 1548)
+  writing.run_to(sent + 1548)
+  expect writing.twin == silent.twin
+  writing.pass_day()
+  expect writing.twin.readings.map(reading => reading.note) == writing.copies
+
+  silent.run_to(sent + 2 * 1548)
+  writing.run_to(sent + 2 * 1548)
+  expect writing.news() == silent.news()
+}
+
+type Step = steer(Star, Speed) | write(Choice?) | coast(weeks: u8)
+
+test "however the pilot wanders, all the mail is in by the homecoming" (
+  seed: u8,
+  steps: [Step; 8],
+) {
+  set_time_limit(120s)
+  var game = Game(seed)
+  for step in steps {
+    match step {
+      :steer(to, speed) => if game.ship.refusal(game.ship.plan(to, speed)) is none {
+        game.set_course(to, speed)
+      }
+      :write(advice) => if game.can_write() { game.write(advice, "") }
+      :coast(weeks) => game.run_to(game.today() + Int(weeks) * 7)
+    }
+  }
+
+  if game.ship.now.place != earth { game.fly(:sun, 999) }
+  expect game.inbox.sorted() == List.filled_by(game.from_twin.letters.size, id => id)
+  expect game.twin.readings.sorted_by(reading => reading.letter).map(reading => reading.note)
+    == game.copies
+}
+
+test "every twin writes on the same days, alive or not" {
+  var game = Game(each(1, 2, 3))
+  game.run_to(90 * 365)
+  days = game.from_twin.letters.map(letter => letter.sent.day)
+  expect days[..8] == [21, 120, 365, 730, 1095, 1460, 2190, 2920]
+  expect (days.size, days.last()) == (44, some(80 * 365))
+  expect not game.expects_mail()
+}
