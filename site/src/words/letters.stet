@@ -1,0 +1,173 @@
+// Turns the contents of a letter into the words on its page.
+import ../rules/calendar { days_per_year, year_of, age_after }
+import ../rules/life { Entry, Influence }
+import ../rules/matters { Choice }
+import ../rules/twin { News, Note, Postcard, Reading, Snapshot, Verdict }
+import ./cast { Cast }
+import ./happening_words { happening_text, memory, small_talk }
+import ./matter_words { advice_text, decision, label, question }
+
+pub type Kind = story | question | decision | reply
+pub data Paragraph { kind: Kind = :story, text: Text }
+pub data Prose { greeting: Text, paragraphs: List<Paragraph>, closing: Text, signature: Text }
+
+pub fn pilots_letter(note: Note, cast: Cast) -> Prose {
+  var texts = List<Text>()
+  if note.postcard is some(postcard) { texts.push(postcard_text(postcard)) }
+  texts.push(
+    note.advice.map(advice_text) else "I have no advice today. I only wanted you to hear from me."
+  )
+  if not note.own_words.is_empty() { texts.push(note.own_words) }
+  Prose {
+    greeting: "Dear {cast.twin},",
+    paragraphs: texts.map(text => Paragraph { text }),
+    closing: "From a long way off,",
+    signature: "Your slower twin",
+  }
+}
+
+fn postcard_text(postcard: Postcard) -> Text {
+  if postcard.has_life {
+    "There’s life at {postcard.star.title}! Here’s a picture. I’m telling you before anyone."
+  } else {
+    "Here’s a picture of {postcard.star.title}, from my window."
+  }
+}
+
+// `number` is how many letters the twin has sent before this one.
+pub fn twins_letter(news: News, number: Int, cast: Cast) -> Prose {
+  if news.twin.died_on is some(day) { return survivors_letter(news, number, day, cast) }
+  var paragraphs = twins_paragraphs(news, cast)
+  if paragraphs.size < 2 {
+    paragraphs.insert(0, Paragraph { text: small_talk[number % small_talk.size] })
+  }
+
+  if silence(news.twin, number) is some(text) { paragraphs.push(Paragraph { text }) }
+  (greeting, closing) = manners(news.twin.closeness)
+  Prose { greeting, paragraphs, closing, signature: cast.twin }
+}
+
+table manners(closeness: Int) -> (Str, Str) {
+  0..=24  => ("To the pilot,", "As promised,")
+  25..=54 => ("Dear twin,", "Yours,")
+  55..=84 => ("Dear Slowpoke,", "With love,")
+  else    => ("My dearest Slowpoke,", "With all my love, at the speed of light,")
+}
+
+// The twin doesn't bring up a silence in every letter.
+fn silence(twin: Snapshot, number: Int) -> Text? {
+  years = twin.days_since_letter / days_per_year
+  if years < 6 or number % 3 != 0 { return none }
+  if years < 20 {
+    "I’ve heard nothing from you for {years} years. I know that it’s only physics."
+  } else {
+    "It’s {years} years since I heard from you. Some days this feels like keeping a diary."
+  }
+}
+
+// Whether a letter has nothing in it but a memory of a twin whose death was told before.
+pub fn is_remembrance(news: News) -> Bool {
+  news.twin.died_on is not none and news.entries.is_empty() and news.readings.is_empty()
+}
+
+pub fn survivor(twin: Snapshot, cast: Cast) -> Str {
+  if twin.has_partner and twin.children == 0 { cast.partner } else { cast.companion(twin.children) }
+}
+
+fn survivors_letter(news: News, number: Int, died_on: Int, cast: Cast) -> Prose {
+  var paragraphs = List<Paragraph>()
+  if news.entries.any(entry => entry.event == :died) {
+    paragraphs.push(Paragraph {
+      kind: :decision,
+      text: "I’m so sorry. {cast.twin} died in {year_of(died_on)}, aged {age_after(died_on)}, in a chair by the window, with the curtains open. We’ll keep up the letters.",
+    })
+  } else {
+    paragraphs.push(Paragraph { text: memory(number, cast.twin) })
+  }
+
+  for reading in news.readings.filter(it => it.verdict == :unread) {
+    text = "A letter from you came in {year_of(reading.day)}, too late for {cast.twin}. We’ve left it sealed."
+    paragraphs.push(Paragraph { kind: :reply, text })
+  }
+
+  unfinished = twins_paragraphs(news, cast)
+  if not unfinished.is_empty() {
+    paragraphs.push(Paragraph {
+      text: "This was on the desk, unfinished: “{unfinished.map(it => it.text).join(" ")}”",
+    })
+  }
+
+  Prose {
+    greeting: "Dear pilot,",
+    paragraphs,
+    closing: "For {cast.twin},",
+    signature: survivor(news.twin, cast),
+  }
+}
+
+// Events and replies are told in the order that they happened.
+fn twins_paragraphs(news: News, cast: Cast) -> List<Paragraph> {
+  var dated = List<(Int, Paragraph)>()
+  for entry in news.entries {
+    if tell(entry, cast, cast.companion(news.twin.children)) is some(told) {
+      dated.push((entry.day, told))
+    }
+  }
+
+  for reading in news.readings.filter(it => it.verdict != :unread) {
+    dated.push((reading.day, Paragraph { kind: :reply, text: reply(reading) }))
+  }
+
+  dated.sorted_by(((day, _)) => day).map(((_, paragraph)) => paragraph)
+}
+
+fn tell(entry: Entry, cast: Cast, companion: Str) -> Paragraph? {
+  match entry.event {
+    :asked(matter, closes) => Paragraph {
+      kind: :question,
+      text: "{question(matter, cast, companion)} I’ll wait for your answer until the start of {year_of(closes)}.",
+    }
+    :settled(matter, outcome) => Paragraph {
+      kind: :decision,
+      text: decision(Choice { matter, is_yes: outcome.is_yes }, cast, companion)
+        + credit(outcome.influence),
+    }
+    :happened(happening) => Paragraph { text: happening_text(happening, cast) }
+    :died => none
+  }
+}
+
+table credit(influence: Influence) -> Str {
+  :unadvised => ""
+  :agreed    => " It helped to know that you thought so too."
+  :decisive  => " I’d have gone the other way, if it weren’t for your letter."
+  :overruled => " I know that it isn’t what you told me. I did listen."
+}
+
+fn reply(reading: Reading) -> Text {
+  var text = "A letter from you came in {year_of(reading.day)}."
+  if reading.note.postcard is some(postcard) {
+    text += if postcard.has_life {
+      " Life, at {postcard.star.title}! They rang every bell in town, and I told strangers that I’m your twin."
+    } else {
+      " I’ve pinned {postcard.star.title} up over the sink."
+    }
+  }
+
+  if reading.note.advice is some(advice) { text += " “{label(advice)},” you say." }
+  text += " {reaction(reading.verdict)}"
+  if not reading.note.own_words.is_empty() {
+    text += " I keep going back to where you wrote, “{reading.note.own_words}”"
+  }
+
+  text
+}
+
+table reaction(verdict: Verdict) -> Str {
+  :welcomed            => "With things as they are here, that makes a lot of sense."
+  :doubted             => "That’s hard to square with how things stand here now, but I’ll think about it."
+  :saved               => "That hasn’t come up yet, but I’ve put it in the drawer for when it does."
+  :too_early           => "How old do you think I am? I’ll have forgotten that long before I need it."
+  :too_late            => "Oh, my dear. That was already settled, and I won’t reopen it."
+  :greeting or :unread => "I read it standing in the hall, with my coat on."
+}

@@ -1,0 +1,61 @@
+import ../rules/life { Outcome }
+import ../rules/matters { no }
+import ../rules/twin { Twin }
+
+const people = Cast { ..Cast(0), twin: "Mara", partner: "Idris", child: "Lyra", friend: "Dov" }
+const healthy = Twin(0).untold_news().twin
+
+test "a letter tells a decision, and then the advice that came after it" {
+  news = News {
+    entries: [
+      Entry {
+        day: 3650,
+        event: :settled(:marriage, Outcome { is_yes: true, influence: :unadvised }),
+      },
+    ],
+    readings: [
+      Reading {
+        letter: 0,
+        day: 4100,
+        note: Note { advice: no(:marriage), own_words: "Run!" },
+        verdict: :too_late,
+      },
+    ],
+    twin: healthy,
+  }
+
+  expect twins_letter(news, 1, people).paragraphs.map(it => it.text) == [
+    "Idris and I got married. We kept a chair for you, and a cat sat in it.",
+    "A letter from you came in 2211. “Stay single,” you say. Oh, my dear. That was already settled, and I won’t reopen it. I keep going back to where you wrote, “Run!”",
+  ]
+}
+
+test "a twin who never hears back grows distant" {
+  news = News {
+    entries: [],
+    readings: [],
+    twin: Snapshot { ..healthy, closeness: 10, days_since_letter: 24 * 365 },
+  }
+
+  prose = twins_letter(news, 15, people)
+  expect prose.greeting == "To the pilot,"
+  expect prose.paragraphs[1].text.starts_with("It’s 24 years since")
+}
+
+test "the family tells of the twin's death, and doesn't answer for the twin" {
+  news = News {
+    entries: [Entry { day: 50 * 365, event: :died }],
+    readings: [
+      Reading { letter: 0, day: 51 * 365, note: Note { own_words: "Secret" }, verdict: :unread },
+    ],
+    twin: Snapshot { ..healthy, died_on: 50 * 365, children: 1 },
+  }
+
+  prose = twins_letter(news, 30, people)
+  expect prose.signature == "Lyra"
+  expect prose.paragraphs[0].text.contains("Mara died in 2250, aged 75")
+  expect prose.paragraphs[1..].map(it => it.text)
+    == ["A letter from you came in 2251, too late for Mara. We’ve left it sealed."]
+  expect not is_remembrance(news)
+  expect is_remembrance(News { ..news, entries: [], readings: [] })
+}
