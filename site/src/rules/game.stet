@@ -1,9 +1,10 @@
 // A whole game: the ship, the twin, and the post that's the only link between them.
+import ./calendar { age_after }
 import ./crossings { Crossing, find_crossings }
 import ./matters { Choice }
 import ./pact { is_letter_day, last_letter_day }
 import ./post { Letter, LetterId, Post }
-import ./ship { Ship, Speed }
+import ./ship { Ship, Speed, oldest_at_a_star }
 import ./space { Mark, earth, in_light_cone }
 import ./stars { Star }
 import ./survey { Survey }
@@ -53,6 +54,8 @@ spec fn deliveries<T>(letter: Letter<T>) -> Int {
 pub fn Game.new(seed: Int) -> Game { Game { seed, survey: Survey(seed), twin: Twin(seed) } }
 
 pub fn Game.today(self) -> Int { @ship.now.day }
+
+pub fn Game.pilot_age(self) -> Int { age_after(@ship.days_aboard()) }
 
 pub fn Game.is_home(self) -> Bool { @ship.port() == :sun }
 
@@ -147,7 +150,12 @@ fn deliver_to_pilot(edit post: Post<News>, edit inbox: List<LetterId>, ship: Mar
 // What the pilot has been told, oldest first.
 pub fn Game.news(self) -> List<News> { @from_twin.letters.filter_map(letter => copy letter.open()) }
 
-pub fn Game.expects_mail(self) -> Bool {
+// Time passes in flight, and at a star for as long as the pilot can afford to wait for mail.
+pub fn Game.can_pass_time(self) -> Bool {
+  @ship.port() is none or (not @is_home() and @expects_mail() and @pilot_age() < oldest_at_a_star)
+}
+
+fn Game.expects_mail(self) -> Bool {
   @today() < last_letter_day or @from_twin.traveling_count() > 0
 }
 

@@ -91,3 +91,12 @@ test "every twin writes on the same days, alive or not" {
   expect (days.size, days.last()) == (44, some(80 * 365))
   expect not game.expects_mail()
 }
+
+test "a pilot who waits as long as possible at the farthest star can still get home" {
+  var game = Game(1)
+  game.fly(:chara, 500)
+  while game.can_pass_time() { game.pass_day() }
+  expect game.pilot_age() == 85
+  game.fly(:sun, 999)
+  expect game.pilot_age() == 86 and not game.can_pass_time()
+}

@@ -1,4 +1,5 @@
 // The questions that the twin has to answer in a lifetime, each with a yes or a no.
+import json { Json }
 
 // A matter comes up within three years of `age`, and is settled on the birthday `years_open` later.
 pub table Matter | age: Int | years_open: Int {
@@ -15,6 +16,9 @@ pub table Matter | age: Int | years_open: Int {
 
 // One answer to a matter. It's both what a letter advises and what the twin decides.
 pub data Choice { matter: Matter, is_yes: Bool }
+
+pub Matter is Json
+pub Choice is Json
 
 pub fn yes(matter: Matter) -> Choice { Choice { matter, is_yes: true } }
 

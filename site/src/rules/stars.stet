@@ -1,5 +1,6 @@
 // The places that the ship can go. Each star is at its real distance from Earth, in the direction
 // of its right ascension, so the sky is pressed flat.
+import json { Json }
 import ./space { Point, light_year }
 
 // x and y are in hundredths of a light-year.
@@ -16,5 +17,7 @@ pub table Star | title: Str       | x: Int | y: Int {
   fomalhaut    | "Fomalhaut"      | 2419   | -671
   chara        | "Chara"          | -2720  | -406
 }
+
+pub Star is Json
 
 pub fn Star.place(self) -> Point { Point { x: @x * light_year / 100, y: @y * light_year / 100 } }

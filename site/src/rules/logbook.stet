@@ -1,0 +1,41 @@
+// What's saved of a game: its seed, and what the pilot did. Loading plays it again by the rules, so
+// no saved text can make a game that breaks them.
+import json { Json }
+import ./game { Game }
+import ./matters { Choice }
+import ./ship { Speed }
+import ./stars { Star }
+
+pub type Deed = set_course(Star, Speed) | write(Choice?, Text)
+pub data Order { day: Size, deed: Deed }
+
+pub data Logbook { seed: Size, orders: List<Order> = [], day: Size = 0, letters_read: Size = 0 }
+
+pub Deed is Json
+pub Order is Json
+pub Logbook is Json
+
+// Returns false if the rules refuse it.
+pub fn carry_out(edit game: Game, deed: Deed) -> Bool {
+  match deed {
+    :set_course(to, speed) => game.set_course(to, speed) catch _ { return false }
+    :write(advice, own_words) => game.write(advice, own_words) catch _ { return false }
+  }
+
+  true
+}
+
+// Returns none if the logbook tells of something that couldn't have happened.
+pub fn Logbook.replay(self) -> Game? {
+  var game = Game(@seed)
+  for order in @orders {
+    if not run_to(edit game, order.day) or not carry_out(edit game, order.deed) { return none }
+  }
+
+  if run_to(edit game, @day) and @letters_read <= game.inbox.size { game } else { none }
+}
+
+fn run_to(edit game: Game, day: Int) -> Bool {
+  while game.today() < day and game.can_pass_time() { game.pass_day() }
+  game.today() == day
+}
