@@ -1,0 +1,25 @@
+// Steps that the page's tests share.
+import json
+import test_tabs { BrowserTab, open_tab }
+import ./rules/logbook { Logbook }
+
+pub fn open_saved(logbook: Logbook) -> BrowserTab {
+  tab = open_tab("/")
+  tab.store(:local, "logbook", json.encode(logbook))
+  tab.reload()
+  tab
+}
+
+pub fn open_game() -> BrowserTab { open_saved(Logbook { seed: 1 }) }
+
+// At the first speed, 80% of light's, Barnard's Star is 2,720 days away.
+pub fn launch_for_barnard() -> BrowserTab {
+  tab = open_game()
+  tab.type("Destination", "barnard")
+  tab.click("Fly to Barnard’s Star")
+  tab
+}
+
+pub fn finish_voyage(tab: BrowserTab) {
+  while tab.is_visible("Skip ahead") { tab.click("Skip ahead") }
+}

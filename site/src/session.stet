@@ -1,0 +1,107 @@
+// The game that's being played, the clock that runs it, and its saving.
+import storage
+import ./rules/game { Game }
+import ./rules/logbook { Deed, Logbook, Order, carry_out }
+import ./rules/ship { Speed }
+import ./rules/stars { Star }
+import ./words/cast { Cast }
+
+const days_per_second = 500.0
+
+var first_seed = new_seed()
+live saved = storage.slot("logbook", Logbook { seed: @first_seed }, on.outside_change: load())
+
+var orders: List<Order> = []
+var letters_read: Size = 0
+
+pub var game = Game(@saved.value.seed)
+pub var is_running = false
+
+// Whether the pilot has asked to choose a new course, in flight or after a reunion.
+pub var is_replanning = false
+
+live seed = @game.seed
+pub live cast = Cast(@seed)
+
+fn new_seed() -> Size { Random.below(1_000_000) }
+
+task restore { load() }
+
+fn load() {
+  logbook = @saved.value
+  replayed = logbook.replay() else return reset(logbook.seed)
+  reset(logbook.seed)
+  @game = replayed
+  @orders = logbook.orders
+  @letters_read = logbook.letters_read
+}
+
+fn reset(seed: Int) {
+  @game = Game(seed)
+  @orders = []
+  @letters_read = 0
+  @is_running = false
+  @is_replanning = false
+}
+
+fn save() {
+  @saved.set(Logbook {
+    seed: @game.seed,
+    orders: @orders,
+    day: @game.today(),
+    letters_read: @letters_read,
+  })
+}
+
+fn give_order(deed: Deed) -> Bool {
+  if not carry_out(edit @game, deed) { return false }
+  @orders.push(Order { day: @game.today(), deed })
+  save()
+  true
+}
+
+pub fn set_course(to: Star, speed: Speed) {
+  if give_order(:set_course(to, speed)) { run() }
+}
+
+pub fn replan(is_wanted: Bool) { @is_replanning = is_wanted }
+
+pub fn run() {
+  @is_replanning = false
+  @is_running = @game.can_pass_time()
+}
+
+pub fn pause() {
+  @is_running = false
+  save()
+}
+
+pub fn skip_ahead() {
+  while @is_running { pass_days(365) }
+}
+
+task run_clock {
+  run while @is_running
+
+  var last_frame = await Window.next_frame(), days_owed = 0.0
+  loop {
+    now = await Window.next_frame()
+
+    // A hidden tab gets no frames, so a long gap counts as a short one.
+    days_owed += min(now - last_frame, 100.0) * days_per_second / 1000.0
+    last_frame = now
+    days = days_owed.floor().to_int_clamped(0, 365)
+    days_owed -= F64(days)
+    pass_days(days)
+  }
+}
+
+// The clock stops when the ship arrives.
+fn pass_days(days: Int) {
+  for _ in 0..days {
+    if not @is_running { return }
+    port = @game.ship.port()
+    @game.pass_day()
+    if @game.ship.port() != port or not @game.can_pass_time() { pause() }
+  }
+}

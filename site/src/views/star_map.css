@@ -1,0 +1,28 @@
+.map { display: block; width: 100%; user-select: none; }
+
+text { text-anchor: middle; }
+
+.range { fill: none; stroke: var(--grid); }
+.range-name { fill: #7683ad; font-size: 13px; }
+
+.track, .course { fill: none; stroke: #fff; stroke-width: 1.5; stroke-linejoin: round; }
+.track { opacity: 0.4; }
+.course { opacity: 0.7; stroke-dasharray: 2 7; stroke-linecap: round; }
+
+.star text { fill: #b9c3e2; font-size: 16px; paint-order: stroke; stroke: var(--space); stroke-width: 4; }
+.star.chosen text { fill: #fff; font-weight: 700; }
+.halo { opacity: 0.16; transition: opacity 0.2s; }
+.choosing .star { cursor: pointer; }
+.choosing .star:hover .halo, .star.chosen .halo { opacity: 0.36; }
+
+.hope { fill: none; stroke: var(--life); stroke-width: 2; stroke-dasharray: 5 4.2; }
+.living .hope { stroke-dasharray: none; }
+.star.living text { fill: var(--life); }
+
+.ship { fill: #fff; pointer-events: none; }
+.flame { fill: var(--pilot); }
+
+@media (max-width: 600px) {
+  .star text { font-size: 26px; }
+  .range-name { display: none; }
+}
