@@ -72,3 +72,64 @@ h3 { font-size: 1.2rem; }
   .masthead h1 { font-size: 1.45rem; }
   .cockpit { grid-template-columns: minmax(0, 1fr); gap: 1rem; }
 }
+
+/* The clocks */
+
+.portrait { display: block; background: color-mix(in srgb, var(--tone) 38%, #27305a); }
+.shoulders { fill: var(--tone); }
+
+.clock { display: grid; grid-template-columns: 3.5rem auto; column-gap: 0.75rem; align-items: center; }
+.clock.pilot { min-width: 12rem; }
+.clock .portrait { grid-row: span 2; border-radius: 50%; }
+.clock .figure { align-self: end; }
+.clock small { align-self: start; color: var(--muted-foreground); font-variant-numeric: tabular-nums; }
+
+@media (max-width: 900px) {
+  .masthead { column-gap: 0.5rem; }
+  .masthead h1 { width: 100%; }
+  .clock, .clock.pilot { flex: 1; min-width: 0; grid-template-columns: 2.6rem auto; column-gap: 0.5rem; }
+  .clock .figure { font-size: 1.2rem; }
+  .clock small { font-size: 0.75rem; line-height: 1.2; }
+}
+
+/* Letters */
+
+.paper {
+  display: flow-root;
+  padding: 1.6rem 1.4rem 1.1rem;
+  border-radius: 4px;
+  background:
+    repeating-linear-gradient(135deg, var(--ink) 0 12px, transparent 12px 24px) top / 100% 6px no-repeat,
+    var(--sheet);
+  color: #2b2433;
+  font: 1.05rem/1.42 var(--font-heading);
+  overflow-wrap: anywhere;
+}
+.paper.twin { --sheet: #f8efdc; --ink: #9a5416; }
+.paper.pilot { --sheet: #e6f3f9; --ink: #17607e; }
+.paper p + p { margin-top: 0.6rem; }
+.paper .question { padding: 0.4rem 0.6rem; margin-inline: -0.6rem; border-radius: 4px; background: #f3dca8; }
+.paper .decision { font-weight: 600; }
+.paper .reply { color: #14536e; }
+.postmark { color: var(--ink); font: 600 0.72rem/1.4 var(--font-sans); letter-spacing: 0.04em; text-transform: uppercase; }
+.greeting { font-size: 1.2rem; font-style: italic; }
+.signature { display: block; color: var(--ink); font-size: 1.5rem; font-style: italic; }
+
+.photo {
+  float: right;
+  width: 5.4rem;
+  margin: -0.3rem -0.4rem 0.6rem 0.9rem;
+  padding: 5px 5px 2px;
+  rotate: 4deg;
+  background: #fff;
+  box-shadow: 0 2px 6px #0004;
+}
+.photo figcaption { margin: 0; color: inherit; font-size: 0.8rem; font-style: italic; text-align: center; }
+
+@media (prefers-reduced-motion: no-preference) {
+  .desk .paper { animation: arrive 0.35s ease-out; }
+}
+
+@keyframes arrive {
+  from { opacity: 0; translate: -2rem 0; rotate: -2deg; }
+}

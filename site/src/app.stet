@@ -1,4 +1,5 @@
 // Letters to a Faster Twin. The rules are in rules/, the prose in words/ and the drawing in views/.
+import ./views/clocks { Clocks }
 import ./views/desk { Desk }
 import ./views/star_map { StarMap }
 
@@ -6,6 +7,7 @@ view Page() {
   <div class="page dark">
     <header class="masthead">
       <h1>"Letters to a " <em>"Faster Twin"</em></h1>
+      <Clocks/>
     </header>
     <main class="cockpit">
       <div class="stage"><StarMap/></div>

@@ -70,3 +70,35 @@ test "a game outlasts a reload, and two tabs play the same one" {
 test "a saved game that couldn't have happened starts over" {
   expect open_saved(Logbook { seed: 1, day: 500 }).is_visible("One of you has to stay")
 }
+
+test "the ship stops for a letter, which is still on the desk after a reload" {
+  tab = launch_for_barnard()
+  wait(3s)
+  tab.reload()
+
+  // It's sent on day 21 and catches the ship on day 105, which is day 63 aboard.
+  expect tab.texts(css(".postmark")) == ["Sent in 2200 · 84 days on the way"]
+  expect tab.texts(css(".clock small")) == ["63 days aboard", "2200 on Earth · pictured at 25"]
+  expect tab.has_text(
+    css(".question"),
+    "build boats? I’ll wait for your answer until the start of 2209.",
+  )
+}
+
+test "at a star, the twin is older than in the last picture, and the rest of the mail is on the map" {
+  tab = launch_for_barnard()
+  finish_voyage(tab)
+  expect tab.texts(css(".clock .figure")) == ["You, 29", "Wren, 32"]
+  expect tab.texts(css(".clock small")) == ["4.5 years aboard", "2207 on Earth · pictured at 26"]
+
+  // These are the letters of 2202, 2203, 2204 and 2206.
+  expect tab.count(css(".twin .envelope")) == 4
+  tab.click("Wait for a letter")
+  tab.click("Skip ahead")
+  expect tab.texts(css(".postmark, figcaption"))
+    == ["Me at 27", "Sent in 2202 · 6.0 years on the way"]
+  expect tab.count(css(".twin .envelope")) == 3
+  tab.click("Put it away")
+  wait(5s)
+  expect tab.texts(css(".clock small")) == ["5.0 years aboard", "2207 on Earth · pictured at 27"]
+}

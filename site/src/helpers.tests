@@ -21,5 +21,8 @@ pub fn launch_for_barnard() -> BrowserTab {
 }
 
 pub fn finish_voyage(tab: BrowserTab) {
-  while tab.is_visible("Skip ahead") { tab.click("Skip ahead") }
+  loop {
+    button = ["Skip ahead", "Put it away"].first_where(label => tab.is_visible(label)) else return
+    tab.click(button)
+  }
 }

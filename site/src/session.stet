@@ -23,6 +23,11 @@ pub var is_replanning = false
 live seed = @game.seed
 pub live cast = Cast(@seed)
 
+pub live news = @game.news()
+
+// The letter that's on the desk. The clock doesn't run while there is one.
+pub live unread_letter = @game.inbox.get(@letters_read)
+
 fn new_seed() -> Size { Random.below(1_000_000) }
 
 task restore { load() }
@@ -68,7 +73,15 @@ pub fn replan(is_wanted: Bool) { @is_replanning = is_wanted }
 
 pub fn run() {
   @is_replanning = false
-  @is_running = @game.can_pass_time()
+  @is_running = @game.can_pass_time() and @unread_letter is none
+}
+
+// A ship in flight carries on once the desk is clear.
+pub fn put_letter_away() {
+  if @unread_letter is none { return }
+  @letters_read += 1
+  save()
+  if @game.ship.port() is none { run() }
 }
 
 pub fn pause() {
@@ -96,12 +109,14 @@ task run_clock {
   }
 }
 
-// The clock stops when the ship arrives.
+// The clock stops when the ship or a letter arrives.
 fn pass_days(days: Int) {
   for _ in 0..days {
     if not @is_running { return }
     port = @game.ship.port()
     @game.pass_day()
-    if @game.ship.port() != port or not @game.can_pass_time() { pause() }
+    if @game.ship.port() != port or @unread_letter is not none or not @game.can_pass_time() {
+      pause()
+    }
   }
 }

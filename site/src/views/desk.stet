@@ -1,21 +1,36 @@
 // The panel beside the map, which has whatever the pilot can do now.
 import icons { Icon }
 import ../rules/calendar { year_of }
+import ../rules/post { LetterId }
 import ../rules/ship { Voyage }
 import ../rules/stars { Star }
 import ../session
 import ../words/star_words { finding_text, sight }
 import ../words/units { speed_text }
+import ./paper { TwinsLetter }
 import ./planner { Planner }
 
 pub view Desk() {
   <section class="desk" aria-label="Your desk" tabindex="-1">
-    match session.game.ship.status {
-      :flying(voyage) => <InFlight voyage={voyage}/>
-      :docked(:sun) => <OnEarth/>
-      :docked(star) => <AtStar star={star}/>
+    if session.unread_letter is some(id) {
+      <NewLetter key={id} id={id}/>
+    } else {
+      match session.game.ship.status {
+        :flying(voyage) => <InFlight voyage={voyage}/>
+        :docked(:sun) => <OnEarth/>
+        :docked(star) => <AtStar star={star}/>
+      }
     }
   </section>
+}
+
+// The buttons are above the letter, so that they're in the same place however long it is.
+view NewLetter(id: LetterId) {
+  <div class="row">
+    <h2>"A letter"</h2>
+    <button class="end" autofocus on.click={session.put_letter_away()}>"Put it away"</button>
+  </div>
+  <TwinsLetter id={id}/>
 }
 
 view OnEarth() {
@@ -45,6 +60,11 @@ view AtStar(star: Star) {
   if session.is_running {
     <RunningButtons/>
   } else {
+    <div class="row">
+      <button disabled={not session.game.can_pass_time()} on.click={session.run()}>
+        <Icon name={icons.hourglass}/>"Wait for a letter"
+      </button>
+    </div>
     <Planner/>
   }
 }

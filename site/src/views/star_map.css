@@ -19,6 +19,10 @@ text { text-anchor: middle; }
 .living .hope { stroke-dasharray: none; }
 .star.living text { fill: var(--life); }
 
+.mail { pointer-events: none; }
+.wave { fill: none; stroke: var(--tone); stroke-width: 1.2; opacity: 0.28; }
+.envelope { fill: var(--tone); stroke: var(--space); stroke-width: 1.2; stroke-linejoin: round; }
+
 .ship { fill: #fff; pointer-events: none; }
 .flame { fill: var(--pilot); }
 

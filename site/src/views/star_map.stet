@@ -1,5 +1,6 @@
 // The map of the stars, with the ship and the letters that are on their way.
-import ../rules/space { earth }
+import ../rules/calendar { in_years }
+import ../rules/space { Mark, Point, earth }
 import ../rules/stars { Star }
 import ../session
 import ./camera { Camera, height, whole_sky, width }
@@ -47,6 +48,7 @@ pub view StarMap() {
     <RangeRings/>
     <Route/>
     for star in Star.all { <StarMark star={star}/> }
+    <Mail/>
     <ShipMark/>
   </svg>
 }
@@ -117,6 +119,36 @@ view StarMark(star: Star) {
     if @is_living or session.game.survey.is_hopeful(star) { <circle class="hope" r="19"/> }
     <text y="20" dy="1em">"{star.title}{@remark}"</text>
   </g>
+}
+
+view Mail() {
+  <g class="mail twin">
+    for id, letter in session.game.from_twin.letters key id {
+      if letter.arrived is none {
+        <Wave sent={letter.sent} reader={session.game.ship.now.place}/>
+      }
+    }
+  </g>
+  <g class="mail pilot">
+    for id, letter in session.game.from_pilot.letters key id {
+      if letter.arrived is none { <Wave sent={letter.sent} reader={earth}/> }
+    }
+  </g>
+}
+
+// A letter is a ring of light, with an envelope on the side that's nearest to its reader.
+view Wave(sent: Mark, reader: Point) {
+  (x, y) = @lens.project(sent.place)
+  (reader_x, reader_y) = @lens.project(reader)
+  radius = in_years(session.game.today() - sent.day) * @lens.scale
+  angle = (reader_y - y).atan2(reader_x - x)
+
+  <circle class="wave" cx={x} cy={y} r={radius}/>
+  <path
+    class="envelope"
+    transform="translate({x + radius * angle.cos()} {y + radius * angle.sin()})"
+    d="M -8 -5.5 H 8 V 5.5 H -8 Z M 8 -5.5 L 0 1 L -8 -5.5"
+  />
 }
 
 view ShipMark() {

@@ -1,0 +1,41 @@
+// The two twins' ages, side by side.
+import ../rules/calendar { age_after, launch_age, year_of }
+import ../session
+import ../words/units { time_span }
+import ./face { Portrait }
+
+live pilot_age = session.game.pilot_age()
+
+// The pilot can work out the twin's age, but knows the twin's face and fate only from letters.
+live last_heard = session.news.last()?.twin
+
+live pictured_age = session.news
+    .last_where(news => news.twin.died_on is none)
+    .map(news => age_after(news.twin.day))
+  else launch_age
+
+pub view Clocks() {
+  live twin = session.cast.twin
+  live today = session.game.today()
+
+  <div class="clock pilot">
+    <Portrait looks={session.cast.looks} age={@pilot_age} label="You at {@pilot_age}"/>
+    <p class="figure">"You, {@pilot_age}"</p>
+    <small>"{time_span(session.game.ship.days_aboard())} aboard"</small>
+  </div>
+  <div class="clock twin">
+    <Portrait
+      looks={session.cast.looks}
+      age={@pictured_age}
+      label="{@twin}, last pictured at {@pictured_age}"
+    />
+    <p class="figure">
+      if @last_heard?.died_on is some(day) {
+        "{@twin} died at {age_after(day)}"
+      } else {
+        "{@twin}, {age_after(@today)}"
+      }
+    </p>
+    <small>"{year_of(@today)} on Earth · pictured at {@pictured_age}"</small>
+  </div>
+}
