@@ -29,8 +29,8 @@
   --primary-foreground: #231603;
 }
 
-.twin { --tone: var(--twin); }
-.pilot { --tone: var(--pilot); }
+.twin { --tone: var(--twin); --backdrop: #a9665c; }
+.pilot { --tone: var(--pilot); --backdrop: #4a6fa5; }
 
 .page { max-width: 90rem; margin: 0 auto; padding: 1rem 1.5rem 2rem; }
 
@@ -75,7 +75,7 @@ h3 { font-size: 1.2rem; }
 
 /* The clocks */
 
-.portrait { display: block; background: color-mix(in srgb, var(--tone) 38%, #27305a); }
+.portrait { display: block; background: var(--backdrop); }
 .shoulders { fill: var(--tone); }
 
 .clock { display: grid; grid-template-columns: 3.5rem auto; column-gap: 0.75rem; align-items: center; }

@@ -1,5 +1,7 @@
 // Letters to a Faster Twin. The rules are in rules/, the prose in words/ and the drawing in views/.
+import ./session
 import ./views/clocks { Clocks }
+import ./views/composer { Composer }
 import ./views/desk { Desk }
 import ./views/star_map { StarMap }
 
@@ -13,5 +15,6 @@ view Page() {
       <div class="stage"><StarMap/></div>
       <Desk/>
     </main>
+    <Composer key={session.game.seed}/>
   </div>
 }

@@ -2,6 +2,7 @@
 import storage
 import ./rules/game { Game }
 import ./rules/logbook { Deed, Logbook, Order, carry_out }
+import ./rules/matters { Choice }
 import ./rules/ship { Speed }
 import ./rules/stars { Star }
 import ./words/cast { Cast }
@@ -16,6 +17,7 @@ var letters_read: Size = 0
 
 pub var game = Game(@saved.value.seed)
 pub var is_running = false
+pub var is_writing = false
 
 // Whether the pilot has asked to choose a new course, in flight or after a reunion.
 pub var is_replanning = false
@@ -46,6 +48,7 @@ fn reset(seed: Int) {
   @orders = []
   @letters_read = 0
   @is_running = false
+  @is_writing = false
   @is_replanning = false
 }
 
@@ -67,6 +70,18 @@ fn give_order(deed: Deed) -> Bool {
 
 pub fn set_course(to: Star, speed: Speed) {
   if give_order(:set_course(to, speed)) { run() }
+}
+
+pub fn start_writing() {
+  pause()
+  @is_writing = true
+}
+
+pub fn stop_writing() { @is_writing = false }
+
+pub fn send(advice: Choice?, own_words: Str) -> Bool {
+  @is_writing = false
+  give_order(:write(advice, own_words))
 }
 
 pub fn replan(is_wanted: Bool) { @is_replanning = is_wanted }

@@ -69,14 +69,14 @@ pub fn Game.meet_twin(self) -> read Twin? {
 pub fn Game.set_course(edit self, to: Star, speed: Speed) { @ship.set_course(to, speed) }
 
 // The transmitter sends one letter a day, and only from space.
-pub fn Game.can_write(self) -> Bool {
-  @ship.now.place != earth and @from_pilot.letters.last()?.sent.day != @today()
-}
+pub fn Game.can_write(self) -> Bool { @ship.now.place != earth and not @has_written_today() }
+
+pub fn Game.has_written_today(self) -> Bool { @from_pilot.letters.last()?.sent.day == @today() }
 
 // A letter that's written at a star has a picture of it.
-pub fn Game.postcard(self) -> Postcard? {
-  star = try @ship.port()
-  Postcard { star, has_life: @survey.life_found_at() == star }
+pub fn Game.draft(self, advice: Choice?, own_words: Str) -> Note {
+  postcard = @ship.port().map(star => Postcard { star, has_life: @survey.life_found_at() == star })
+  Note { advice, postcard, own_words }
 }
 
 pub data CannotWrite {}
@@ -87,7 +87,7 @@ pub fn Game.write(edit self, advice: Choice?, own_words: Str) {
   claim if succeeds { @from_pilot.letters.last()?.sent == @ship.now }
 
   if not @can_write() { fail CannotWrite {} }
-  note = Note { advice, postcard: @postcard(), own_words }
+  note = @draft(advice, own_words)
   @copies.push(note)
   @from_pilot.send(@ship.now, note)
 }

@@ -7,11 +7,12 @@ import ../rules/stars { Star }
 import ../session
 import ../words/star_words { finding_text, sight }
 import ../words/units { speed_text }
+import ./composer { WriteButton }
 import ./paper { TwinsLetter }
 import ./planner { Planner }
 
 pub view Desk() {
-  <section class="desk" aria-label="Your desk" tabindex="-1">
+  <section id="desk" class="desk" aria-label="Your desk" tabindex="-1">
     if session.unread_letter is some(id) {
       <NewLetter key={id} id={id}/>
     } else {
@@ -28,7 +29,8 @@ pub view Desk() {
 view NewLetter(id: LetterId) {
   <div class="row">
     <h2>"A letter"</h2>
-    <button class="end" autofocus on.click={session.put_letter_away()}>"Put it away"</button>
+    <span class="end"><WriteButton>"Write back"</WriteButton></span>
+    <button class="primary" autofocus on.click={session.put_letter_away()}>"Put it away"</button>
   </div>
   <TwinsLetter id={id}/>
 }
@@ -61,6 +63,7 @@ view AtStar(star: Star) {
     <RunningButtons/>
   } else {
     <div class="row">
+      <WriteButton>"Write home"</WriteButton>
       <button disabled={not session.game.can_pass_time()} on.click={session.run()}>
         <Icon name={icons.hourglass}/>"Wait for a letter"
       </button>
@@ -89,6 +92,7 @@ view InFlight(voyage: Voyage) {
       <button class="primary" autofocus on.click={session.run()}>
         <Icon name={icons.play}/>"Fly on"
       </button>
+      <WriteButton>"Write home"</WriteButton>
       <button on.click={session.replan(true)}>"Change course"</button>
     </div>
   }
@@ -97,6 +101,7 @@ view InFlight(voyage: Voyage) {
 view RunningButtons() {
   <div class="row">
     <button autofocus on.click={session.pause()}><Icon name={icons.pause}/>"Pause"</button>
+    <WriteButton>"Write home"</WriteButton>
     <button on.click={session.skip_ahead()}><Icon name={icons.skip_forward}/>"Skip ahead"</button>
   </div>
 }

@@ -8,7 +8,7 @@ import ../words/units { time_span }
 import ./face { Mood, Portrait }
 
 // The children go in the corner, where a stamp would.
-pub view Paper(prose: Prose, postmark: Str, children: view(), ...article) {
+pub view Paper(prose: Prose, postmark: Str, children: view() = view() {}, ...article) {
   <article class="paper" ...>
     children()
     <p class="postmark">{postmark}</p>

@@ -1,0 +1,21 @@
+import ./matters { yes }
+import ./twin { Note, Twin }
+
+test "advice that the pilot expects to be in time is, and advice that looks too late is too" {
+  var twin = Twin(1)
+  while twin.life.day < birthday(30) { twin.pass_day() }
+  heard = [twin.tell_news()]
+  arrival_day = each(birthday(37) - 1, birthday(37))
+  while twin.life.day < arrival_day { twin.pass_day() }
+  twin.receive(0, Note { advice: yes(:marriage) })
+
+  if twin.readings[0].verdict == :too_late {
+    expect outlook_for(:marriage, heard, arrival_day) == :too_late(birthday(37))
+    expect outlook_for(:marriage, [heard[0], twin.tell_news()], arrival_day) == :settled(true)
+  } else {
+    expect outlook_for(:marriage, heard, arrival_day) == :in_time(birthday(37))
+  }
+}
+
+expect [33, 34, 47, 48, 59, 60].map(age => guess(:operation, birthday(age)))
+  == [:far_off, :coming, :coming, :open, :open, :past]

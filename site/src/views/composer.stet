@@ -1,0 +1,122 @@
+// The dialog in which the pilot writes home.
+import icons { Icon }
+import widgets/dialog
+import ../rules/calendar { age_after, year_of }
+import ../rules/matters { Choice, Matter, no, yes }
+import ../rules/outlook { Outlook, outlook_for }
+import ../session
+import ../words/letters { pilots_letter }
+import ../words/matter_words { label, topic }
+import ../words/units { time_span }
+import ./paper { Paper }
+
+live arrival_day = session.game.ship.now.seen_on_earth()
+live is_twin_gone = session.news.last()?.twin.died_on is not none
+
+pub view WriteButton(children: view()) {
+  <button disabled={not session.game.can_write()} on.click={session.start_writing()}>
+    <Icon name={icons.pen_line}/>
+    if session.game.has_written_today() { "Sent for today" } else { children() }
+  </button>
+}
+
+// The pilot's own words are kept out here, so that closing the dialog doesn't lose them.
+pub view Composer() {
+  var own_words = ""
+
+  if session.is_writing {
+    <dialog.Dialog
+      class="composer"
+      aria-label="Write to {session.cast.twin}"
+      on.close={session.stop_writing()}
+    >
+      <Form own_words={edit @own_words}/>
+    </dialog.Dialog>
+  }
+}
+
+view Form(edit own_words: Text) {
+  var advice: Choice? = none
+  live note = session.game.draft(@advice, @own_words.trim())
+
+  fn send() {
+    if session.send(@note.advice, @note.own_words) { @own_words = "" }
+
+    // The button that opened the dialog is disabled now, so it can't take the focus back.
+    Window.focus("desk")
+  }
+
+  <form on.submit={send()}>
+    <Heading/>
+    <ul class="matters" aria-label="Advice">
+      for matter in Matter.all { <MatterRow matter={matter} advice={edit @advice}/> }
+    </ul>
+    <div class="draft">
+      <Paper
+        class="pilot"
+        prose={pilots_letter(@note, session.cast)}
+        postmark="Written in {year_of(session.game.today())}"
+      />
+      <label>
+        "A line of your own"
+        <input maxlength="140" autocomplete="off" placeholder="Optional" value={edit @own_words}/>
+      </label>
+      <div class="row">
+        <button type="button" class="ghost end" on.click={session.stop_writing()}>"Not now"</button>
+        <button class="primary"><Icon name={icons.send}/>"Send"</button>
+      </div>
+    </div>
+  </form>
+}
+
+view Heading() {
+  live twin = session.cast.twin
+
+  <hgroup>
+    <h2>"Write to {@twin}"</h2>
+    <p class="arrival">
+      "This will take {time_span(@arrival_day - session.game.today())}, and arrive in {year_of(@arrival_day)}"
+      if @is_twin_gone {
+        ". {@twin} has died, but you can still write."
+      } else {
+        ", when {@twin} is {age_after(@arrival_day)}. It has room for one piece of advice."
+      }
+    </p>
+  </hgroup>
+}
+
+view MatterRow(matter: Matter, edit advice: Choice?) {
+  live prospect = outlook_for(matter, session.news, @arrival_day)
+  live is_timely = not @is_twin_gone and @prospect is :in_time(_) | :unmentioned(:open | :coming)
+  live last_advice = session.game.copies.last_where(note => note.advice?.matter == matter)?.advice
+
+  <li class.timely={@is_timely}>
+    <div>
+      <strong>{topic(matter)}</strong>
+      if not @is_twin_gone { <small>{outlook_text(matter, @prospect)}</small> }
+    </div>
+    for choice in [yes(matter), no(matter)] key choice.is_yes {
+      <button
+        type="button"
+        class="small"
+        aria-pressed={@advice == choice}
+        on.click={@advice = if @advice == choice { none } else { choice }}
+      >
+        {label(choice)}
+        if @last_advice == choice { " (sent)" }
+      </button>
+    }
+  </li>
+}
+
+fn outlook_text(matter: Matter, prospect: Outlook) -> Text {
+  match prospect {
+    :settled(is_yes) => "Settled: {label(Choice { matter, is_yes }).lower_ascii()}"
+    :in_time(closes) => "Asked · in time for {year_of(closes)}"
+    :too_late(closes) => "Asked · too late for {year_of(closes)}"
+    :unmentioned(:far_off) => "Too far off to be remembered"
+    :unmentioned(:coming) => "Early, but it may keep"
+    :unmentioned(:open) => "Likely to matter by then"
+    :unmentioned(:past) => "Likely to be settled by then"
+  }
+}

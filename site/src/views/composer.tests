@@ -1,0 +1,85 @@
+import test_tabs { BrowserTab, css, wait }
+import ../helpers { finish_voyage, launch_for_barnard }
+
+with test_tabs
+
+fn answer_first_letter() -> BrowserTab {
+  tab = launch_for_barnard()
+  tab.click("Skip ahead")
+  tab.click("Write back")
+  tab
+}
+
+test "the twin answers a letter only in one that's written after it has arrived" {
+  tab = answer_first_letter()
+  expect tab.has_text(
+    css(".arrival"),
+    "This will take 84 days, and arrive in 2200, when Wren is 25.",
+  )
+  expect tab.texts(css(".matters small"))[0] == "Asked · in time for 2209"
+  tab.click("Open the boatyard")
+  tab.type("A line of your own", "  Feed my fern. ")
+  tab.click("Send")
+  expect tab.is_disabled("Sent for today") and tab.count(css(".pilot .envelope")) == 1
+  expect tab.is_focused(css("#desk"))
+
+  // It arrives on day 189, between the twin's letters of days 120 and 365.
+  tab.click("Put it away")
+  tab.click("Skip ahead")
+  expect tab.count(css(".reply")) == 0
+  tab.click("Put it away")
+  tab.click("Skip ahead")
+  expect tab.has_text(
+    css(".reply"),
+    "A letter from you came in 2200. “Open the boatyard,” you say.",
+  )
+  expect tab.has_text(css(".reply"), "“Feed my fern.”")
+
+  tab.click("Write back")
+  expect tab.value("A line of your own") == "" and tab.is_visible("Open the boatyard (sent)")
+}
+
+test "from a star, the form goes by when the letter will arrive, and by the news so far" {
+  tab = launch_for_barnard()
+  finish_voyage(tab)
+  tab.click("Write home")
+  expect tab.has_text(
+    css(".arrival"),
+    "This will take 6.0 years, and arrive in 2213, when Wren is 38.",
+  )
+  expect tab.has_text(css(".paper.pilot"), "Here’s a picture of Barnard’s Star")
+
+  // The twin asked about marriage in 2203, in a letter that's still on its way.
+  expect tab.texts(css(".matters small"))[..7] == [
+    "Asked · too late for 2209",
+    "Likely to be settled by then",
+    "Likely to matter by then",
+    "Likely to matter by then",
+    "Early, but it may keep",
+    "Early, but it may keep",
+    "Too far off to be remembered",
+  ]
+}
+
+test "advice can be changed or taken back before it's sent" {
+  tab = answer_first_letter()
+  tab.click("Open the boatyard")
+  tab.click("Stay single")
+  expect tab.texts(css("[aria-pressed=true]")) == ["Stay single"]
+  expect tab.has_text(css(".paper.pilot"), "Stay single.")
+  tab.click("Stay single")
+  expect tab.has_text(css(".paper.pilot"), "I have no advice today.")
+}
+
+test "writing pauses the flight, and Escape sends nothing and keeps the pilot's words" {
+  tab = launch_for_barnard()
+  wait(100ms)
+  tab.click("Write home")
+  clocks = tab.texts(css(".clock small"))
+  tab.type("A line of your own", "Half a thought")
+  wait(5s)
+  tab.press("escape")
+  expect tab.texts(css(".clock small")) == clocks and tab.count(css(".pilot .envelope")) == 0
+  tab.click("Write home")
+  expect tab.value("A line of your own") == "Half a thought"
+}
