@@ -52,6 +52,19 @@ h3 { font-size: 1.2rem; }
   background: radial-gradient(ellipse at center, #141c42, var(--space) 75%);
 }
 
+.stage-bar {
+  display: flex;
+  flex-wrap: wrap;
+  align-items: center;
+  justify-content: space-between;
+  column-gap: 1rem;
+  padding: 0.2rem 1rem 0;
+  border-bottom: 1px solid var(--border);
+}
+.stage [role="tablist"] { margin: 0; border: 0; box-shadow: none; }
+.stage [role="tabpanel"] { margin: 0; padding: 0; }
+.tally { padding-block: 0.3rem; font-size: 0.85rem; font-variant-numeric: tabular-nums; }
+
 .desk { display: grid; gap: 0.9rem; outline: none; }
 .desk > p { color: var(--muted-foreground); }
 .desk progress { width: 100%; }
@@ -133,3 +146,14 @@ h3 { font-size: 1.2rem; }
 @keyframes arrive {
   from { opacity: 0; translate: -2rem 0; rotate: -2deg; }
 }
+
+/* The mailbag */
+
+.mailbag { padding: 0.5rem 1rem 1rem; }
+.mailbag .subject { color: var(--tone); text-align: left; white-space: normal; }
+.crossed { display: flex; flex-wrap: wrap; gap: 0 0.5rem; max-width: 26rem; }
+.crossed .link { color: var(--muted-foreground); }
+
+.reader { width: fit-content; max-width: calc(100vw - 1rem); }
+.sheets { display: flex; flex-wrap: wrap; align-items: start; gap: 1rem; margin-top: 1rem; }
+.sheets .paper { width: 26rem; max-width: 100%; }

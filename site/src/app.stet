@@ -3,7 +3,8 @@ import ./session
 import ./views/clocks { Clocks }
 import ./views/composer { Composer }
 import ./views/desk { Desk }
-import ./views/star_map { StarMap }
+import ./views/reader { Reader }
+import ./views/stage { Stage }
 
 view Page() {
   <div class="page dark">
@@ -12,9 +13,10 @@ view Page() {
       <Clocks/>
     </header>
     <main class="cockpit">
-      <div class="stage"><StarMap/></div>
+      <Stage/>
       <Desk/>
     </main>
     <Composer key={session.game.seed}/>
+    <Reader/>
   </div>
 }

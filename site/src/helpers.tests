@@ -26,3 +26,13 @@ pub fn finish_voyage(tab: BrowserTab) {
     tab.click(button)
   }
 }
+
+// This advice leaves on day 2,720 and arrives on day 4,896, over a year after the wedding.
+pub fn write_from_barnard() -> BrowserTab {
+  tab = launch_for_barnard()
+  finish_voyage(tab)
+  tab.click("Write home")
+  tab.click("Stay single")
+  tab.click("Send")
+  tab
+}

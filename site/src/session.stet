@@ -26,6 +26,7 @@ live seed = @game.seed
 pub live cast = Cast(@seed)
 
 pub live news = @game.news()
+pub live crossings = @game.crossings()
 
 // The letter that's on the desk. The clock doesn't run while there is one.
 pub live unread_letter = @game.inbox.get(@letters_read)

@@ -1,6 +1,6 @@
 // A whole game: the ship, the twin, and the post that's the only link between them.
 import ./calendar { age_after }
-import ./crossings { Crossing, find_crossings }
+import ./crossings { Crossing, find_crossings, passing_day }
 import ./matters { Choice }
 import ./pact { is_letter_day, last_letter_day }
 import ./post { Letter, LetterId, Post }
@@ -159,6 +159,19 @@ fn Game.expects_mail(self) -> Bool {
   @today() < last_letter_day or @from_twin.traveling_count() > 0
 }
 
+// The readings of the pilot's letters that the pilot has heard about, by post or in person.
+pub fn Game.known_readings(self) -> List<Reading> {
+  if @meet_twin() is some(twin) { twin.readings } else { @news().flat_map(news => news.readings) }
+}
+
+// The pairs of letters that have passed each other by today.
 pub fn Game.crossings(self) -> List<Crossing> {
-  find_crossings(@from_twin.letters, @from_pilot.letters)
+  find_crossings(@from_twin.letters, @from_pilot.letters).filter(crossing => {
+    (from_twin, from_pilot) = @postmarks(crossing)
+    passing_day(from_twin, from_pilot) <= F64(@today())
+  })
+}
+
+pub fn Game.postmarks(self, crossing: Crossing) -> (Mark, Mark) {
+  (@from_twin.letters[crossing.from_twin].sent, @from_pilot.letters[crossing.from_pilot].sent)
 }

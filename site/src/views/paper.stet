@@ -22,6 +22,13 @@ pub view Paper(prose: Prose, postmark: Str, children: view() = view() {}, ...art
 
 pub view TwinsLetter(id: LetterId) {
   letter = session.game.from_twin.letters.get(id) else return
+
+  if letter.arrived is none {
+    <p class="paper twin">
+      "This letter left Earth in {year_of(letter.sent.day)}, and is still traveling."
+    </p>
+  }
+
   news = letter.open() else return
   arrival = letter.arrived else return
   age = age_after(letter.sent.day)

@@ -1,0 +1,113 @@
+// The table of every letter, delivered or still traveling.
+import fields
+import extra/data_table
+import ../rules/calendar { year_of }
+import ../rules/post { Letter, LetterId }
+import ../session
+import ../words/subjects { pilots_subject, twins_subject }
+import ./reader
+
+// A letter that's still traveling sorts after all those that have arrived.
+const still_traveling = 1_000_000_000
+
+data Line { id: LetterId, is_from_twin: Bool, subject: Text, writer: Text, sent: Int, arrived: Int }
+
+pub Line is fields.Fields
+
+live lines = (twins_lines() + pilots_lines()).sorted_by(line => line.sent)
+
+fn twins_lines() -> List<Line> {
+  letters = session.game.from_twin.letters
+  List.filled_by(letters.size, id => {
+    subject = if letters[id].open() is some(news) { twins_subject(news) } else { "Sealed" }
+    line_for(letters[id], id, true, subject)
+  })
+}
+
+fn pilots_lines() -> List<Line> {
+  letters = session.game.from_pilot.letters
+  readings = session.game.known_readings()
+  List.filled_by(letters.size, id => {
+    verdict = readings.first_where(reading => reading.letter == id)?.verdict
+    line_for(letters[id], id, false, pilots_subject(session.game.copies[id], verdict))
+  })
+}
+
+fn line_for<T>(letter: Letter<T>, id: LetterId, is_from_twin: Bool, subject: Str) -> Line {
+  writer = if is_from_twin { "Home" } else { "You" }
+  Line {
+    id,
+    is_from_twin,
+    subject,
+    writer,
+    sent: letter.sent.day,
+    arrived: letter.arrived?.day else still_traveling,
+  }
+}
+
+pub view Mailbag() {
+  live columns = [
+    data_table.column("subject", "Letter", sortable: false),
+    data_table.column("writer", "From"),
+    data_table.column("sent", "Sent"),
+    data_table.column("arrived", "Arrived"),
+    data_table.column("crossed", "Crossed letters of", sortable: false, has_data: false),
+  ]
+  live letters =
+    data_table.table(@lines, line => "{line.writer} {line.id}", @columns, default_sort: "sent")
+
+  <div class="mailbag">
+    <data_table.Table table={@letters} label="Every letter" empty="Nobody has written yet.">
+      view cell(line, field) { <Cell line={line} field={field}/> }
+    </data_table.Table>
+    <data_table.Footer table={@letters}/>
+  </div>
+}
+
+view Cell(line: Line, field: Str) {
+  match field {
+    "subject" => <button
+      class="link subject {if line.is_from_twin { "twin" } else { "pilot" }}"
+      on.click={
+        if line.is_from_twin {
+          reader.show(from_twin: line.id)
+        } else {
+          reader.show(from_pilot: line.id)
+        }
+      }
+    >
+      {line.subject}
+    </button>
+    "writer" => "{line.writer}"
+    "sent" => <span class="sent">"{year_of(line.sent)}"</span>
+    "arrived" if line.arrived == still_traveling => <em class="arrived">"Still traveling"</em>
+    "arrived" => <span class="arrived">"{year_of(line.arrived)}"</span>
+    else => <Crossed line={line}/>
+  }
+}
+
+view Crossed(line: Line) {
+  <span class="crossed">
+    for crossing in session.crossings key (crossing.from_twin, crossing.from_pilot) {
+      if line.id != if line.is_from_twin { crossing.from_twin } else { crossing.from_pilot } {
+        continue
+      }
+      (from_twin, from_pilot) = session.game.postmarks(crossing)
+      other = if line.is_from_twin { from_pilot } else { from_twin }
+      <button class="link" on.click={reader.show(crossing.from_twin, crossing.from_pilot)}>
+        "{year_of(other.day)}"
+      </button>
+    }
+  </span>
+}
+
+pub view Tally() {
+  live delivered =
+    session.game.from_twin.delivered_count() + session.game.from_pilot.delivered_count()
+  live traveling =
+    session.game.from_twin.traveling_count() + session.game.from_pilot.traveling_count()
+
+  <p class="tally muted">
+    "{@delivered.with_noun("letter")} delivered · {@traveling} still traveling"
+  </p>
+}

@@ -1,0 +1,50 @@
+import test_tabs { css }
+import ../helpers { finish_voyage, open_game, write_from_barnard }
+
+with test_tabs
+
+test "the mailbag starts empty" {
+  tab = open_game()
+  tab.click("Mailbag")
+  expect tab.is_visible("Nobody has written yet.")
+}
+
+test "every letter is listed once, as delivered or still traveling" {
+  tab = write_from_barnard()
+  tab.click("Mailbag")
+  expect tab.texts(css(".tally")) == ["3 letters delivered · 5 still traveling"]
+  expect tab.texts(css(".sent")).join(" ") == "2200 2200 2201 2202 2203 2204 2206 2207"
+
+  // The voyage is rounded up to whole days, so the third arrives on day 1,823, just before 2205.
+  expect tab.texts(css(".arrived")).join(", ") == "2200, 2201, 2204" + ", Still traveling".repeat(5)
+}
+
+test "a letter can be read again, but not while it's on its way" {
+  tab = write_from_barnard()
+  tab.click("Mailbag")
+  tab.click("Asks about the boatyard")
+  expect tab.has_text(css("dialog .question"), "build boats?")
+  tab.click("Close")
+  tab.click(css("tbody tr:nth-child(5) .subject"))
+  expect tab.texts(css("dialog .paper"))
+    == ["This letter left Earth in 2203, and is still traveling."]
+}
+
+test "the pilot learns that advice was too late only when word of that comes back" {
+  tab = write_from_barnard()
+  tab.click("Mailbag")
+
+  // It arrives in 2213, and the answer leaves in 2214, which is the eighth letter from now.
+  for _ in 0..8 {
+    expect tab.texts(css(".subject.pilot")) == ["“Stay single”"]
+    tab.click("Wait for a letter")
+    finish_voyage(tab)
+  }
+
+  expect tab.texts(css(".subject.pilot")) == ["“Stay single” · too late"]
+  expect tab.texts(css("tr:has(.pilot) .crossed button")).join(" ")
+    == "2202 2203 2204 2206 2208 2210 2212"
+  tab.click(css("tr:has(.pilot) .crossed button", text: "2212"))
+  expect tab.has_text(css("dialog .twin"), "Yuki and I got married.")
+  expect tab.has_text(css("dialog .pilot"), "Sent in 2207 · arrived in 2213")
+}

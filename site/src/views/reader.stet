@@ -1,0 +1,46 @@
+// The dialog that shows an old letter again, or two that crossed.
+import widgets/dialog
+import ../rules/calendar { year_of }
+import ../rules/post { LetterId }
+import ../session
+import ../words/letters { pilots_letter }
+import ./paper { Paper, TwinsLetter }
+
+data Shown { from_twin: LetterId?, from_pilot: LetterId? }
+
+var shown: Shown? = none
+
+pub fn show(from_twin: LetterId? = none, from_pilot: LetterId? = none) {
+  @shown = Shown { from_twin, from_pilot }
+}
+
+pub view Reader() {
+  if @shown is some(shown) {
+    title = if shown.from_twin is none or shown.from_pilot is none {
+      "From the mailbag"
+    } else {
+      "These two crossed"
+    }
+    <dialog.Dialog class="reader" aria-label={title} on.close={@shown = none}>
+      <div class="row">
+        <h2>{title}</h2>
+        <button class="end" on.click={@shown = none}>"Close"</button>
+      </div>
+      <div class="sheets">
+        if shown.from_twin is some(id) { <TwinsLetter id={id}/> }
+        if shown.from_pilot is some(id) { <PilotsLetter id={id}/> }
+      </div>
+    </dialog.Dialog>
+  }
+}
+
+view PilotsLetter(id: LetterId) {
+  letter = session.game.from_pilot.letters.get(id) else return
+  arrival = letter.arrived.map(mark => "arrived in {year_of(mark.day)}") else "still traveling"
+
+  <Paper
+    class="pilot"
+    prose={pilots_letter(session.game.copies[id], session.cast)}
+    postmark="Sent in {year_of(letter.sent.day)} · {arrival}"
+  />
+}

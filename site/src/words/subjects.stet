@@ -1,0 +1,38 @@
+// A few words that say what a letter is about.
+import ../rules/life { Event }
+import ../rules/twin { News, Note, Verdict }
+import ./matter_words { label, topic }
+
+pub fn twins_subject(news: News) -> Text {
+  if news.entries.any(entry => entry.event == :died) { return "Sad news" }
+  if news.twin.died_on is not none { return "A memory" }
+  headlines = news.entries.filter_map(entry => headline(entry.event))
+  if not headlines.is_empty() { return headlines.join(" · ") }
+  if news.readings.is_empty() { "Everyday news" } else { "A reply" }
+}
+
+fn headline(event: Event) -> Text? {
+  match event {
+    :asked(matter, _) => "Asks about {topic(matter).lower_ascii()}"
+    :settled(matter, _) => "Decides about {topic(matter).lower_ascii()}"
+    else => none
+  }
+}
+
+// The verdict is none until word of it has reached the pilot.
+pub fn pilots_subject(note: Note, verdict: Verdict?) -> Text {
+  subject = note.advice.map(advice => "“{label(advice)}”")
+    else note.postcard.map(postcard => "A picture of {postcard.star.title}")
+    else "A greeting"
+  subject + (verdict.map(fate) else "")
+}
+
+table fate(verdict: Verdict) -> Text {
+  :greeting  => ""
+  :welcomed  => " · welcomed"
+  :doubted   => " · doubted"
+  :saved     => " · saved for later"
+  :too_early => " · too early"
+  :too_late  => " · too late"
+  :unread    => " · never read"
+}
