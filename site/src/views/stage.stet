@@ -1,10 +1,12 @@
 // The large panel, with a tab for each way of looking at the voyage.
 import widgets/tabs
+import ./chart { Chart }
 import ./mailbag { Mailbag, Tally }
 import ./star_map { StarMap }
 
 table Sheet | title: Str {
   map       | "Star map"
+  chart     | "Chart"
   mailbag   | "Mailbag"
 }
 
@@ -27,6 +29,7 @@ pub view Stage() {
     <tabs.Panel id="stage">
       match @sheet {
         :map => <StarMap/>
+        :chart => <Chart width={960.0} height={576.0}/>
         :mailbag => <Mailbag/>
       }
     </tabs.Panel>

@@ -1,0 +1,49 @@
+import test_tabs { BrowserTab, css }
+import ../helpers { finish_voyage, open_game, write_from_barnard }
+
+with test_tabs
+
+fn number(tab: BrowserTab, target: Str, name: Str) -> F64 {
+  tab.attribute(target, name)?.to_float() else panic("{name} should be a number")
+}
+
+// Reads a point as a person would, against the labels on the axes, in years and light-years.
+fn read_point(tab: BrowserTab, x: F64, y: F64) -> Text {
+  [x0, x2] = ["2200", "2202"].map(text => number(tab, css(".chart text", text: text), "x"))
+    else panic("two labels")
+  [y0, y2] = ["0", "2"].map(text => number(tab, css(".chart text", text: text), "y") - 5.0)
+    else panic("two labels")
+  "{(2200.0 + 2.0 * (x - x0) / (x2 - x0)).to_fixed(1)} at {(2.0 * (y - y0) / (y2 - y0)).abs().to_fixed(1)}"
+}
+
+fn read_beam(tab: BrowserTab, selector: Str) -> Text {
+  path = tab.attribute(css("{selector} .light"), "d") else panic("a beam has a path")
+  ends = path.split(' ').list().filter_map(word => word.to_float())
+  "{read_point(tab, ends[0], ends[1])} to {read_point(tab, ends[2], ends[3])}"
+}
+
+test "the chart starts empty" {
+  tab = open_game()
+  tab.click("Chart")
+  expect tab.is_visible("0 crossings") and tab.count(css(".beam")) == 0
+}
+
+test "the chart shows how far each letter has got, and where two have passed" {
+  tab = write_from_barnard()
+  tab.click("Chart")
+  expect (tab.count(css(".beam")), tab.count(css(".traveling")), tab.count(css(".crossing")))
+    == (8, 5, 0)
+
+  // The pilot wrote in 2207.45, from 5.96 light-years, where the letter of 2202 comes in 2207.96.
+  tab.click("Wait for a letter")
+  finish_voyage(tab)
+  expect read_beam(tab, ".beam.pilot") == "2207.5 at 6.0 to 2208.0 at 5.5"
+  expect read_beam(tab, ".beam:nth-of-type(4)") == "2202.0 at 0.0 to 2208.0 at 6.0"
+  expect read_beam(tab, ".beam:nth-of-type(5)") == "2203.0 at 0.0 to 2208.0 at 5.0"
+  dot = css(".crossing")
+  expect read_point(tab, number(tab, dot, "cx"), number(tab, dot, "cy")) == "2207.7 at 5.7"
+
+  tab.click(dot)
+  expect tab.texts(css(".postmark"))
+    == ["Sent in 2202 · 6.0 years on the way", "Sent in 2207 · still traveling"]
+}
