@@ -20,6 +20,8 @@ pub type Game {
   pub readonly inbox: List<LetterId> = [],
   // The pilot's own copy of each letter in `from_pilot`.
   pub readonly copies: List<Note> = [],
+  // What the pilot was told in person, at each homecoming.
+  pub readonly meetings: List<News> = [],
   // This is private, so that the page can't show what the pilot couldn't know.
   twin: Twin,
 }
@@ -115,6 +117,7 @@ pub fn Game.pass_day(edit self) {
       and (letter.arrived is none or letter.arrived == @ship.now)
   }
 
+  was_away = not @is_home()
   @ship.pass_day()
   if @ship.port() is some(star) { @survey.visit(star, @ship.now.day) }
 
@@ -123,6 +126,7 @@ pub fn Game.pass_day(edit self) {
   deliver_to_twin(edit @from_pilot, edit @twin, home)
   if is_letter_day(home.day) { @from_twin.send(home, @twin.tell_news()) }
   deliver_to_pilot(edit @from_twin, edit @inbox, @ship.now)
+  if was_away and @is_home() { @meetings.push(@twin.tell_news()) }
 }
 
 fn deliver_to_twin(edit post: Post<Note>, edit twin: Twin, home: Mark) {
@@ -148,7 +152,10 @@ fn deliver_to_pilot(edit post: Post<News>, edit inbox: List<LetterId>, ship: Mar
 }
 
 // What the pilot has been told, oldest first.
-pub fn Game.news(self) -> List<News> { @from_twin.letters.filter_map(letter => copy letter.open()) }
+pub fn Game.news(self) -> List<News> {
+  by_post = @from_twin.letters.filter_map(letter => copy letter.open())
+  (by_post + @meetings).sorted_by(news => news.twin.day)
+}
 
 // Time passes in flight, and at a star for as long as the pilot can afford to wait for mail.
 pub fn Game.can_pass_time(self) -> Bool {
@@ -157,11 +164,6 @@ pub fn Game.can_pass_time(self) -> Bool {
 
 fn Game.expects_mail(self) -> Bool {
   @today() < last_letter_day or @from_twin.traveling_count() > 0
-}
-
-// The readings of the pilot's letters that the pilot has heard about, by post or in person.
-pub fn Game.known_readings(self) -> List<Reading> {
-  if @meet_twin() is some(twin) { twin.readings } else { @news().flat_map(news => news.readings) }
 }
 
 // The pairs of letters that have passed each other by today.

@@ -100,3 +100,10 @@ test "a pilot who waits as long as possible at the farthest star can still get h
   game.fly(:sun, 999)
   expect game.pilot_age() == 86 and not game.can_pass_time()
 }
+
+test "what's told at a homecoming is remembered, and isn't told again by post" {
+  var game = Game(1)
+  for star in [Star.barnard, Star.sun, Star.proxima, Star.sun] { game.fly(star, 800) }
+  expect game.meetings.size == 2
+  expect game.news().flat_map(news => news.entries) == game.twin.life.journal
+}

@@ -26,7 +26,7 @@ fn twins_lines() -> List<Line> {
 
 fn pilots_lines() -> List<Line> {
   letters = session.game.from_pilot.letters
-  readings = session.game.known_readings()
+  readings = session.news.flat_map(news => news.readings)
   List.filled_by(letters.size, id => {
     verdict = readings.first_where(reading => reading.letter == id)?.verdict
     line_for(letters[id], id, false, pilots_subject(session.game.copies[id], verdict))

@@ -65,15 +65,6 @@ fn silence(twin: Snapshot, number: Int) -> Text? {
   }
 }
 
-// Whether a letter has nothing in it but a memory of a twin whose death was told before.
-pub fn is_remembrance(news: News) -> Bool {
-  news.twin.died_on is not none and news.entries.is_empty() and news.readings.is_empty()
-}
-
-pub fn survivor(twin: Snapshot, cast: Cast) -> Str {
-  if twin.has_partner and twin.children == 0 { cast.partner } else { cast.companion(twin.children) }
-}
-
 fn survivors_letter(news: News, number: Int, died_on: Int, cast: Cast) -> Prose {
   var paragraphs = List<Paragraph>()
   if news.entries.any(entry => entry.event == :died) {
@@ -101,7 +92,7 @@ fn survivors_letter(news: News, number: Int, died_on: Int, cast: Cast) -> Prose 
     greeting: "Dear pilot,",
     paragraphs,
     closing: "For {cast.twin},",
-    signature: survivor(news.twin, cast),
+    signature: cast.companion(news.twin.children),
   }
 }
 

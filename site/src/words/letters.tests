@@ -56,6 +56,7 @@ test "the family tells of the twin's death, and doesn't answer for the twin" {
   expect prose.paragraphs[0].text.contains("Mara died in 2250, aged 75")
   expect prose.paragraphs[1..].map(it => it.text)
     == ["A letter from you came in 2251, too late for Mara. We’ve left it sealed."]
-  expect not is_remembrance(news)
-  expect is_remembrance(News { ..news, entries: [], readings: [] })
+
+  later = twins_letter(News { ..news, entries: [], readings: [] }, 31, people)
+  expect later.paragraphs.map(it => it.text) == [memory(31, "Mara")]
 }

@@ -1,0 +1,55 @@
+// What the pilot finds on coming home, beside what would have been if no letter had been sent.
+import ./calendar { age_after, days_per_year }
+import ./game { Game }
+import ./happenings { Happening }
+import ./life { Life }
+import ./matters { Matter }
+import ./twin { Snapshot }
+
+// Relatives aren't followed to their deaths, so any who'd be this old are left out.
+const oldest_relative = 96
+
+pub type Relation = partner | first_child | second_child | grandchild
+pub data Relative { key relation: Relation, age: Int }
+
+pub data Homecoming { twin: Snapshot, life: Life, unadvised: Life }
+
+// Returns none unless the pilot is back on Earth.
+pub fn Homecoming.of(game: Game) -> Homecoming? {
+  life = (try game.meet_twin()).life
+  twin = (try game.meetings.last()).twin
+  var unadvised = Life(game.seed)
+  while unadvised.day < life.day { unadvised.pass_day() }
+  Homecoming { twin, life, unadvised }
+}
+
+// A twin who has died stays the same age.
+pub fn Homecoming.twin_age(self) -> Int { age_after(@life.died_on else @life.day) }
+
+// A matter can be changed without any advice about it, by what came of an earlier one.
+pub fn Homecoming.was_changed(self, matter: Matter) -> Bool {
+  actual = @life.dilemma(matter).outcome else return false
+  @unadvised.dilemma(matter).outcome?.is_yes == (not actual.is_yes)
+}
+
+pub fn Homecoming.family(self) -> List<Relative> {
+  var family = List<Relative>()
+  if @twin.has_partner and @life.died_on is none {
+    family.push(Relative { relation: :partner, age: @twin_age() })
+  }
+
+  for entry in @life.journal {
+    if entry.event is :happened(happening) and newborn(happening) is some(relation) {
+      family.push(Relative { relation, age: (@life.day - entry.day) / days_per_year })
+    }
+  }
+
+  family.filter(relative => relative.age < oldest_relative)
+}
+
+table newborn(happening: Happening) -> Relation? {
+  :first_child  => :first_child
+  :second_child => :second_child
+  :grandchild   => :grandchild
+  else          => none
+}
