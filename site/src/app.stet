@@ -1,10 +1,14 @@
 // Letters to a Faster Twin. The rules are in rules/, the prose in words/ and the drawing in views/.
+import ./rules/homecoming { Homecoming }
 import ./session
 import ./views/clocks { Clocks }
 import ./views/composer { Composer }
 import ./views/desk { Desk }
 import ./views/reader { Reader }
+import ./views/reunion { Reunion }
 import ./views/stage { Stage }
+
+live return_home = Homecoming.of(session.game)
 
 view Page() {
   <div class="page dark">
@@ -12,10 +16,14 @@ view Page() {
       <h1>"Letters to a " <em>"Faster Twin"</em></h1>
       <Clocks/>
     </header>
-    <main class="cockpit">
-      <Stage/>
-      <Desk/>
-    </main>
+    if @return_home is some(home) and session.unread_letter is none and not session.is_replanning {
+      <Reunion home={home}/>
+    } else {
+      <main class="cockpit">
+        <Stage/>
+        <Desk/>
+      </main>
+    }
     <Composer key={session.game.seed}/>
     <Reader/>
   </div>

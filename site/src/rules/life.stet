@@ -45,7 +45,7 @@ pub fn Life.new(seed: Int) -> Life {
 
 fn draw_dilemma(edit rng: random.Rng, matter: Matter) -> Dilemma {
   // The first matter comes up at once, so that the first letter has something to ask.
-  opens = if matter == :workshop { 7 } else { birthday(matter.age) + rng.below(3 * days_per_year) }
+  opens = if matter == :workshop { 1 } else { birthday(matter.age) + rng.below(3 * days_per_year) }
   Dilemma {
     opens,
     closes: birthday(age_after(opens) + matter.years_open),

@@ -47,7 +47,10 @@ view OnEarth() {
       "The faster you fly, the less you’ll age. {@twin} will live every one of the years, and has promised to write."
     </p>
   } else {
-    <h2>"Leaving again"</h2>
+    <div class="row">
+      <h2>"Leaving again"</h2>
+      <button class="end" autofocus on.click={session.replan(false)}>"Stay home"</button>
+    </div>
     <p>{sight(:sun)}</p>
   }
   <Planner/>

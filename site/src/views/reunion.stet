@@ -1,0 +1,98 @@
+// The screen that the pilot comes home to.
+import ../rules/calendar { year_of }
+import ../rules/homecoming { Homecoming }
+import ../rules/matters { Choice, Matter }
+import ../rules/ship { oldest_at_a_star }
+import ../session
+import ../words/letters { twins_letter }
+import ../words/matter_words { label, topic }
+import ../words/reunion_words { life_or_death, welcome, your_part }
+import ../words/units { time_span }
+import ./chart { Chart }
+import ./mailbag { Mailbag, Tally }
+import ./paper { Paper }
+import ./reunion_scene { ReunionScene }
+
+pub view Reunion(home: Homecoming) {
+  <main class="reunion">
+    <ReunionScene home={home}/>
+    <div class="account">
+      <section>
+        <Welcome home={home}/>
+        <h3>"What {session.cast.twin} chose"</h3>
+        <ul class="choices">
+          for matter in Matter.all { <Decision home={home} matter={matter}/> }
+        </ul>
+      </section>
+      <LastLetter/>
+    </div>
+    <section>
+      <h2>"The letters that crossed"</h2>
+      <p class="muted">
+        "Each dot is two letters passing in the dark, each written before the other was read. Click a dot to read the pair, or a line to read one."
+      </p>
+      <div class="stage wide-only"><Chart width={1300.0} height={520.0}/></div>
+      <div class="stage narrow-only"><Chart width={700.0} height={620.0}/></div>
+    </section>
+    <section>
+      <h2>"The mailbag"</h2>
+      <Tally/>
+      <div class="stage"><Mailbag/></div>
+    </section>
+  </main>
+}
+
+view Welcome(home: Homecoming) {
+  <div class="row">
+    <h2 tabindex="-1" autofocus>"Home, in {year_of(session.game.today())}"</h2>
+    if session.game.pilot_age() < oldest_at_a_star {
+      <button class="end" on.click={session.replan(true)}>"Set out again"</button>
+    }
+  </div>
+  <p class="welcome">{welcome(home, session.game.pilot_age(), session.cast)}</p>
+  <p class="summary muted">
+    "You’ve lived {time_span(session.game.ship.days_aboard())} since the launch, and Earth has lived {time_span(session.game.today())}. "
+    if session.game.survey.life_found_at() is some(star) {
+      "You found life at {star.title}."
+    } else {
+      "The living world is still out there."
+    }
+  </p>
+  if life_or_death(home, session.cast.twin) is some(text) { <p class="fate">{text}</p> }
+}
+
+view Decision(home: Homecoming, matter: Matter) {
+  live verdict = session.news
+    .flat_map(news => news.readings)
+    .last_where(reading => reading.note.advice?.matter == matter)?.verdict
+
+  dilemma = home.life.dilemma(matter)
+
+  if dilemma.outcome is some(outcome) {
+    <li class.changed={outcome.influence == :decisive or home.was_changed(matter)}>
+      <small>"{year_of(dilemma.closes)} · {topic(matter)}"</small>
+      <strong>{label(Choice { matter, is_yes: outcome.is_yes })}</strong>
+      <span>{your_part(home.was_changed(matter), outcome.influence, @verdict)}</span>
+    </li>
+  } else if home.life.died_on is none and dilemma.opens <= home.life.day {
+    <li>
+      <small>"{year_of(dilemma.closes)} · {topic(matter)}"</small>
+      <strong>"Still deciding"</strong>
+      <span>
+        if dilemma.advice == 0 { "A letter could still count." } else { "Your advice is in mind." }
+      </span>
+    </li>
+  }
+}
+
+// This has whatever has happened since the last letter was sent.
+view LastLetter() {
+  news = session.game.meetings.last() else return
+
+  if news.entries.is_empty() and news.readings.is_empty() { return }
+  <Paper
+    class="twin"
+    prose={twins_letter(news, session.game.from_twin.letters.size, session.cast)}
+    postmark="Never sent · handed to you on the quay"
+  />
+}

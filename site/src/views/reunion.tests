@@ -1,0 +1,92 @@
+import test_tabs { BrowserTab, css }
+import ../helpers { finish_voyage, open_saved, write_from_barnard }
+import ../rules/logbook { Logbook, Order }
+import ../rules/matters { no }
+import ../rules/ship { Ship }
+import ../rules/stars { Star }
+
+with test_tabs
+
+// Opens a game that's been to a star and back at 80% of light's speed, with the same letter sent
+// on each of these days.
+fn round_trip(star: Star, days: [Int], advice: Choice?) -> BrowserTab {
+  one_way = Ship().plan(star, 800).days
+  var logbook = Logbook { seed: 1, day: 2 * one_way }
+  logbook.orders.push(Order { day: 0, deed: :set_course(star, 800) })
+  for day in days { logbook.orders.push(Order { day, deed: :write(advice, "") }) }
+  logbook.orders.push(Order { day: one_way, deed: :set_course(:sun, 800) })
+  logbook.letters_read = logbook.replay()?.inbox.size else panic("the trip is possible")
+  open_saved(logbook)
+}
+
+fn fly_home(tab: BrowserTab) {
+  tab.type("Destination", "sun")
+  tab.click("Fly home")
+  finish_voyage(tab)
+}
+
+test "the reunion has both ages, and every crossing" {
+  tab = write_from_barnard()
+  fly_home(tab)
+
+  // 5,440 days pass on Earth, and three fifths of that aboard.
+  expect tab.is_focused(css("h2", text: "Home, in 2214"))
+  expect tab.texts(css(".scene text")) == ["Yuki, 39", "Wren, 39", "You, 33"]
+  expect tab.texts(css(".summary")) == [
+    "You’ve lived 8.9 years since the launch, and Earth has lived 14.9 years. The living world is still out there.",
+  ]
+  expect tab.texts(css(".choices span")) == [
+    "You never said.",
+    "Your advice came too late.",
+    "A letter could still count.",
+    "A letter could still count.",
+  ]
+  expect tab.texts(css(".tally")) == ["12 letters delivered · 0 still traveling"]
+  expect tab.count(css(".wide-only .crossing")) == 7
+  expect (tab.count(css(".dog")), tab.count(css(".boats, .sea-wall, .glasses"))) == (1, 0)
+}
+
+test "the same advice, sent in time, changes who is on the quay" {
+  tab = round_trip(:barnard, [500], no(:marriage))
+  expect tab.texts(css(".scene text")) == ["Wren, 39", "You, 33"]
+  expect tab.texts(css(".changed > *"))
+    == ["2212 · Marriage", "Stay single", "Your letter decided it."]
+}
+
+test "each twin is drawn at their own age" {
+  // Tau Ceti and back is 29.8 years, or 17.9 aboard. Glasses come at 52.
+  tab = round_trip(:tau_ceti, [500], none)
+  expect tab.texts(css(".scene text")) == ["Yuki, 54", "Mira, 11", "Ned, 9", "Wren, 54", "You, 42"]
+  expect tab.count(css(".the-twin .glasses")) > 0 and tab.count(css(".the-pilot .glasses")) == 0
+  expect tab.has_text(css(".summary"), "You found life at Tau Ceti.")
+  expect tab.count(css(".sea-wall")) == 1 and tab.count(css(".fate")) == 0
+}
+
+test "a twin who has had no letters for years isn't moved by one" {
+  tab = round_trip(:gliese, [5000], no(:operation))
+  expect tab.has_text(css(".welcome"), "Wren offers a handshake")
+  expect tab.is_visible("You argued, and lost.") and tab.count(css(".headstone")) == 0
+}
+
+test "a twin who's been kept close takes the same bad advice, and dies of it" {
+  tab = round_trip(:gliese, [1000, 2000, 3000, 4000, 5000], no(:operation))
+
+  // This twin's stamina is 72, and 17 points of health are left at 76, which lasts until that
+  // April.
+  expect tab.texts(css(".headstone text")) == ["Wren", "2175–2251"]
+  expect tab.texts(css(".fate")) == ["Without your letters, Wren would still be alive."]
+  expect tab.texts(css(".clock .figure")) == ["You, 55", "Wren died at 76"]
+}
+
+test "the pilot can think better of leaving again, or leave and come back to a second reunion" {
+  tab = round_trip(:barnard, [500], none)
+  tab.click("Set out again")
+  tab.click("Stay home")
+  expect tab.is_visible("Home, in 2214")
+  tab.click("Set out again")
+  tab.click("Fly to Proxima")
+  finish_voyage(tab)
+  fly_home(tab)
+  tab.reload()
+  expect tab.texts(css(".scene .name")) == ["Wren, 50", "You, 40"]
+}

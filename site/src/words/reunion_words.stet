@@ -1,0 +1,51 @@
+// What's said at a homecoming.
+import ../rules/calendar { year_of }
+import ../rules/homecoming { Homecoming }
+import ../rules/life { Influence }
+import ../rules/twin { Verdict }
+import ./cast { Cast }
+
+pub fn welcome(home: Homecoming, pilot_age: Int, cast: Cast) -> Text {
+  if home.life.died_on is some(day) {
+    return "{cast.twin} died in {year_of(day)}, aged {home.twin_age()}, and asked to be buried where the ships come in."
+  }
+
+  "{approach(home.twin.closeness, cast.twin)} “{first_words(home.twin_age() - pilot_age)}”"
+}
+
+fn approach(closeness: Int, twin: Str) -> Text {
+  if closeness >= 70 {
+    return "{twin} is through the barrier before the ladder is down."
+  }
+
+  if closeness >= 30 {
+    return "{twin} studies you for a moment, and then takes your hand."
+  }
+
+  "After so much silence, {twin} offers a handshake, and then can’t seem to let go."
+}
+
+table first_words(years_apart: Int) -> Str {
+  0..=2   => "Back already? I’d only just got used to the quiet."
+  3..=12  => "I’m the older one now, and I intend to be insufferable about it."
+  13..=34 => "They’ll think that you’re my child. Stand up straight."
+  else    => "So that’s where I left my face."
+}
+
+// Says whether the letters changed how long the twin has lived.
+pub fn life_or_death(home: Homecoming, twin: Str) -> Text? {
+  if home.life.died_on.map(year_of) == home.unadvised.died_on.map(year_of) { return none }
+  day = home.unadvised.died_on else return "Without your letters, {twin} would still be alive."
+  "Without your letters, {twin} would have died in {year_of(day)}."
+}
+
+// `verdict` is what became of the pilot's last advice about the matter.
+pub table your_part(was_changed: Bool, influence: Influence, verdict: Verdict?) -> Str {
+  _    | :decisive  | _                => "Your letter decided it."
+  true | _          | _                => "It followed from your earlier advice."
+  _    | :agreed    | _                => "You agreed."
+  _    | :overruled | _                => "You argued, and lost."
+  _    | _          | some(:too_early) => "You wrote too early."
+  _    | _          | some(_)          => "Your advice came too late."
+  _    | _          | _                => "You never said."
+}
