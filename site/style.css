@@ -157,3 +157,11 @@ h3 { font-size: 1.2rem; }
 .reader { width: fit-content; max-width: calc(100vw - 1rem); }
 .sheets { display: flex; flex-wrap: wrap; align-items: start; gap: 1rem; margin-top: 1rem; }
 .sheets .paper { width: 26rem; max-width: 100%; }
+
+/* The footer */
+
+.colophon { display: flex; flex-wrap: wrap; align-items: start; justify-content: space-between; gap: 0.5rem 2rem; margin-top: 1rem; }
+.colophon details { max-width: 44rem; margin: 0; padding: 0; border: 0; color: var(--muted-foreground); }
+.colophon summary { width: fit-content; padding-block: 0.3rem; }
+.colophon p { margin-top: 0.7rem; }
+.colophon strong { color: var(--foreground); }

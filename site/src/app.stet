@@ -4,6 +4,7 @@ import ./session
 import ./views/clocks { Clocks }
 import ./views/composer { Composer }
 import ./views/desk { Desk }
+import ./views/footer { Footer }
 import ./views/reader { Reader }
 import ./views/reunion { Reunion }
 import ./views/stage { Stage }
@@ -24,6 +25,7 @@ view Page() {
         <Desk/>
       </main>
     }
+    <Footer/>
     <Composer key={session.game.seed}/>
     <Reader/>
   </div>

@@ -1,5 +1,5 @@
 import test_tabs { css, open_tab, wait }
-import ./helpers { finish_voyage, launch_for_barnard, open_game, open_saved }
+import ./helpers { finish_voyage, launch_for_barnard, open_game, open_saved, write_from_barnard }
 import ./rules/logbook { Logbook }
 
 with test_tabs
@@ -101,4 +101,32 @@ test "at a star, the twin is older than in the last picture, and the rest of the
   tab.click("Put it away")
   wait(5s)
   expect tab.texts(css(".clock small")) == ["5.0 years aboard", "2207 on Earth · pictured at 27"]
+}
+
+test "starting over asks first, and keeps the twin only if that's wanted" {
+  tab = write_from_barnard()
+  tab.click("Try this life again")
+  tab.press("escape")
+  expect tab.is_visible("At Barnard’s Star")
+  tab.click("Try this life again")
+  tab.click("Start over")
+  tab.reload()
+  expect tab.texts(css(".clock .figure")) == ["You, 25", "Wren, 25"]
+  expect tab.texts(css(".tally")) == ["0 letters delivered · 0 still traveling"]
+  saved = tab.stored(:local, "logbook")
+  tab.click("New twin")
+  expect tab.stored(:local, "logbook") != saved
+}
+
+test "starting over in flight stops the clock" {
+  tab = launch_for_barnard()
+  tab.click("Try this life again")
+  tab.click("Start over")
+  wait(2s)
+  expect tab.texts(css(".clock.pilot small")) == ["0 days aboard"]
+}
+
+test "the page survives random use" {
+  set_time_limit(120s)
+  write_from_barnard().run_random_steps(80)
 }

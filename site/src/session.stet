@@ -25,6 +25,7 @@ pub var is_replanning = false
 live seed = @game.seed
 pub live cast = Cast(@seed)
 
+pub live has_begun = not @orders.is_empty()
 pub live news = @game.news()
 pub live crossings = @game.crossings()
 
@@ -37,9 +38,8 @@ task restore { load() }
 
 fn load() {
   logbook = @saved.value
-  replayed = logbook.replay() else return reset(logbook.seed)
   reset(logbook.seed)
-  @game = replayed
+  @game = logbook.replay() else return
   @orders = logbook.orders
   @letters_read = logbook.letters_read
 }
@@ -60,6 +60,11 @@ fn save() {
     day: @game.today(),
     letters_read: @letters_read,
   })
+}
+
+pub fn start_over(is_same_twin: Bool) {
+  reset(if is_same_twin { @seed } else { new_seed() })
+  save()
 }
 
 fn give_order(deed: Deed) -> Bool {
