@@ -101,8 +101,9 @@ h3 { font-size: 1.2rem; }
   .masthead { column-gap: 0.5rem; }
   .masthead h1 { width: 100%; }
   .clock, .clock.pilot { flex: 1; min-width: 0; grid-template-columns: 2.6rem auto; column-gap: 0.5rem; }
+  .clock.twin { flex: 1.36; }
   .clock .figure { font-size: 1.2rem; }
-  .clock small { font-size: 0.75rem; line-height: 1.2; }
+  .clock small { font-size: 0.72rem; line-height: 1.2; }
 }
 
 /* Letters */
@@ -153,6 +154,10 @@ h3 { font-size: 1.2rem; }
 .mailbag .subject { color: var(--tone); text-align: left; white-space: normal; }
 .crossed { display: flex; flex-wrap: wrap; gap: 0 0.5rem; max-width: 26rem; }
 .crossed .link { color: var(--muted-foreground); }
+
+@media (max-width: 900px) {
+  .mailbag { max-height: 70vh; overflow-y: auto; }
+}
 
 .reader { width: fit-content; max-width: calc(100vw - 1rem); }
 .sheets { display: flex; flex-wrap: wrap; align-items: start; gap: 1rem; margin-top: 1rem; }

@@ -12,7 +12,7 @@ import ./views/stage { Stage }
 live return_home = Homecoming.of(session.game)
 
 view Page() {
-  <div class="page dark">
+  <div id="top" class="page dark">
     <header class="masthead">
       <h1>"Letters to a " <em>"Faster Twin"</em></h1>
       <Clocks/>

@@ -1,4 +1,5 @@
-.chart { display: block; width: 100%; background: var(--space); }
+/* The padding leaves room for the zoom buttons. */
+.chart { display: block; width: 100%; padding-bottom: 2.8rem; background: var(--space); }
 
 text { fill: var(--muted-foreground); font-size: 14px; text-anchor: middle; }
 .unit { text-anchor: start; }

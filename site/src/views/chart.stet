@@ -9,8 +9,8 @@ import ./reader
 const year = F64(days_per_year)
 const left = 56.0
 const right = 44.0
-const top = 44.0
-const bottom = 84.0
+const top = 60.0
+const bottom = 44.0
 
 // The drawing's size, and how many days and light-days it covers.
 data Axes { width: F64, height: F64, days: F64, light_days: F64 }

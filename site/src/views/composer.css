@@ -4,7 +4,9 @@ form { display: grid; grid-template-columns: minmax(0, 1fr) 22rem; gap: 1rem 2re
 hgroup { grid-column: 1 / -1; }
 .draft { display: grid; gap: 0.9rem; }
 
-.matters { margin: 0; padding: 0; list-style: none; }
+.buttons { align-self: end; }
+
+.matters { grid-row: span 2; margin: 0; padding: 0; list-style: none; }
 
 li {
   display: grid;
@@ -24,7 +26,18 @@ li:not(.timely) button { background: none; color: inherit; }
 .matters li button[aria-pressed="true"] { background: var(--pilot); color: var(--space); }
 
 @media (max-width: 900px) {
-  form { grid-template-columns: minmax(0, 1fr); }
+  form { display: flex; flex-direction: column; align-items: stretch; }
+  .draft { display: contents; }
+  hgroup, label { order: -1; }
+  .buttons {
+    position: sticky;
+    bottom: 0;
+    align-self: stretch;
+    padding-top: 0.6rem;
+    border-top: 1px solid var(--border);
+    background: var(--popover);
+    box-shadow: 0 2rem var(--popover);
+  }
   li { grid-template-columns: 1fr 1fr; }
   li div { grid-column: 1 / -1; display: flex; justify-content: space-between; align-items: baseline; gap: 0.5rem; }
 }

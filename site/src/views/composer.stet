@@ -61,10 +61,10 @@ view Form(edit own_words: Text) {
         "A line of your own"
         <input maxlength="140" autocomplete="off" placeholder="Optional" value={edit @own_words}/>
       </label>
-      <div class="row">
-        <button type="button" class="ghost end" on.click={session.stop_writing()}>"Not now"</button>
-        <button class="primary"><Icon name={icons.send}/>"Send"</button>
-      </div>
+    </div>
+    <div class="row buttons">
+      <button type="button" class="ghost end" on.click={session.stop_writing()}>"Not now"</button>
+      <button class="primary"><Icon name={icons.send}/>"Send"</button>
     </div>
   </form>
 }

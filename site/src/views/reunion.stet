@@ -14,6 +14,12 @@ import ./paper { Paper }
 import ./reunion_scene { ReunionScene }
 
 pub view Reunion(home: Homecoming) {
+  // Focusing the heading would otherwise scroll a short window past the drawing.
+  task show_scene {
+    _ = await Window.next_frame()
+    Window.scroll_to("top")
+  }
+
   <main class="reunion">
     <ReunionScene home={home}/>
     <div class="account">

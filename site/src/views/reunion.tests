@@ -1,4 +1,4 @@
-import test_tabs { BrowserTab, css }
+import test_tabs { BrowserTab, css, wait }
 import ../helpers { finish_voyage, open_saved, write_from_barnard }
 import ../rules/logbook { Logbook, Order }
 import ../rules/matters { no }
@@ -89,4 +89,14 @@ test "the pilot can think better of leaving again, or leave and come back to a s
   fly_home(tab)
   tab.reload()
   expect tab.texts(css(".scene .name")) == ["Wren, 50", "You, 40"]
+}
+
+test "the reunion fits a phone, and opens on the drawing" {
+  set_time_limit(120s)
+  tab = round_trip(:barnard, [500], none)
+  tab.resize(360, 420)
+  tab.reload()
+  wait(100ms)
+  expect not tab.overflows_horizontally(css("html"))
+  expect tab.bounding_box(css(".scene")).y > 0.0
 }

@@ -29,7 +29,7 @@ pub view Stage() {
     <tabs.Panel id="stage">
       match @sheet {
         :map => <StarMap/>
-        :chart => <Chart width={960.0} height={576.0}/>
+        :chart => <Chart width={960.0} height={530.0}/>
         :mailbag => <Mailbag/>
       }
     </tabs.Panel>

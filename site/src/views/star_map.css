@@ -29,4 +29,5 @@ text { text-anchor: middle; }
 @media (max-width: 600px) {
   .star text { font-size: 26px; }
   .range-name { display: none; }
+  .envelope, .ship path { scale: 1.7; }
 }

@@ -47,8 +47,8 @@ pub view StarMap() {
     <Starfield width={width} height={height}/>
     <RangeRings/>
     <Route/>
-    for star in Star.all { <StarMark star={star}/> }
     <Mail/>
+    for star in Star.all { <StarMark star={star}/> }
     <ShipMark/>
   </svg>
 }
@@ -144,11 +144,9 @@ view Wave(sent: Mark, reader: Point) {
   angle = (reader_y - y).atan2(reader_x - x)
 
   <circle class="wave" cx={x} cy={y} r={radius}/>
-  <path
-    class="envelope"
-    transform="translate({x + radius * angle.cos()} {y + radius * angle.sin()})"
-    d="M -8 -5.5 H 8 V 5.5 H -8 Z M 8 -5.5 L 0 1 L -8 -5.5"
-  />
+  <g transform="translate({x + radius * angle.cos()} {y + radius * angle.sin()})">
+    <path class="envelope" d="M -8 -5.5 H 8 V 5.5 H -8 Z M 8 -5.5 L 0 1 L -8 -5.5"/>
+  </g>
 }
 
 view ShipMark() {
