@@ -19,7 +19,12 @@ live lines = (twins_lines() + pilots_lines()).sorted_by(line => line.sent)
 fn twins_lines() -> List<Line> {
   letters = session.game.from_twin.letters
   List.filled_by(letters.size, id => {
-    subject = if letters[id].open() is some(news) { twins_subject(news) } else { "Sealed" }
+    subject = if letters[id].open() is some(news) {
+      twins_subject(news, id, session.cast)
+    } else {
+      "Sealed"
+    }
+
     line_for(letters[id], id, true, subject)
   })
 }

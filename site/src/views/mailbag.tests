@@ -13,6 +13,12 @@ test "every letter is listed once, as delivered or still traveling" {
   tab = write_from_barnard()
   tab.click("Mailbag")
   expect tab.texts(css(".tally")) == ["3 letters delivered · 5 still traveling"]
+  expect tab.texts(css(".subject"))[..4] == [
+    "Asks about the boatyard",
+    "People keep calling me by your…",
+    "I made a whole cake for…",
+    "Sealed",
+  ]
   expect tab.texts(css(".sent")).join(" ") == "2200 2200 2201 2202 2203 2204 2206 2207"
 
   // The voyage is rounded up to whole days, so the third arrives on day 1,823, just before 2205.

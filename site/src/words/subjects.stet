@@ -1,14 +1,22 @@
 // A few words that say what a letter is about.
 import ../rules/life { Event }
 import ../rules/twin { News, Note, Verdict }
+import ./cast { Cast }
+import ./letters { twins_letter }
 import ./matter_words { label, topic }
 
-pub fn twins_subject(news: News) -> Text {
+pub fn twins_subject(news: News, number: Int, cast: Cast) -> Text {
   if news.entries.any(entry => entry.event == :died) { return "Sad news" }
   if news.twin.died_on is not none { return "A memory" }
   headlines = news.entries.filter_map(entry => headline(entry.event))
   if not headlines.is_empty() { return headlines.join(" · ") }
-  if news.readings.is_empty() { "Everyday news" } else { "A reply" }
+  if not news.readings.is_empty() { return "A reply" }
+  opening_words(twins_letter(news, number, cast).paragraphs[0].text)
+}
+
+fn opening_words(text: Str) -> Text {
+  words = text.split(' ').list()
+  words[..min(words.size, 6)].join(" ").cut('.').0.cut(',').0 + "…"
 }
 
 fn headline(event: Event) -> Text? {
