@@ -1,6 +1,7 @@
 // A whole game: the ship, the twin, and the post that's the only link between them.
 import ./calendar { age_after }
 import ./crossings { Crossing, find_crossings, passing_day }
+import ./life { Life }
 import ./matters { Choice }
 import ./pact { is_letter_day, last_letter_day }
 import ./post { Letter, LetterId, Post }
@@ -95,6 +96,11 @@ pub fn Game.write(edit self, advice: Choice?, own_words: Str) {
 }
 
 pub fn Game.pass_day(edit self) {
+  // On a day when no letter reaches Earth, nothing that the pilot has done touches the twin's life.
+  claim if @twin.readings.size == old @twin.readings.size {
+    identical(@twin.life, left_alone(old @twin.life))
+  }
+
   // A letter to the pilot arrives just when its light has reached the ship, and so does one to
   // Earth.
   claim every id, was in old @from_twin.letters {
@@ -129,11 +135,18 @@ pub fn Game.pass_day(edit self) {
   if was_away and @is_home() { @meetings.push(@twin.tell_news()) }
 }
 
+spec fn left_alone(life: Life) -> Life {
+  var tomorrow = life
+  tomorrow.pass_day()
+  tomorrow
+}
+
 fn deliver_to_twin(edit post: Post<Note>, edit twin: Twin, home: Mark) {
   spec before = twin.readings
   delivered = post.deliver(home)
   for at, id in delivered {
-    invariant twin.life.day == old twin.life.day
+    invariant twin.life.day == old twin.life.day and twin.readings.size == before.size + at
+    invariant at > 0 or identical(twin.life, old twin.life)
     invariant every reading in twin.readings {
       before.has(reading) or (reading.day == twin.life.day and delivered.has(reading.letter))
     }

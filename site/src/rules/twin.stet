@@ -2,7 +2,7 @@
 import ./calendar { days_per_year }
 import ./happenings { Happening }
 import ./life { Entry, Life, keeps_decisions }
-import ./matters { Choice, Fortunes, yes }
+import ./matters { Choice, Fortunes, Matter, yes }
 import ./post { LetterId }
 import ./stars { Star }
 
@@ -61,6 +61,12 @@ pub fn Twin.receive(edit self, letter: LetterId, note: Note) {
     identical(@life, old @life)
   }
 
+  // Advice about a matter that's open leans a living twin its way.
+  claim if note.advice is some(advice) and is_deciding(old @life, advice.matter) {
+    lean = @life.dilemma(advice.matter).advice
+    if advice.is_yes { lean > 0 } else { lean < 0 }
+  }
+
   claim keeps_decisions(old @life.dilemmas, @life.dilemmas) and @life.day == old @life.day
   claim @readings
     == old @readings + [Reading { letter, day: @life.day, note, verdict: (old self).judge(note) }]
@@ -73,6 +79,11 @@ pub fn Twin.receive(edit self, letter: LetterId, note: Note) {
   // A letter means more after a silence, so sending a stack of them at once gains nothing.
   @closeness = (@closeness + min(@days_since_letter() * 6 / days_per_year, 24)).clamp(0, 100)
   @readings.push(Reading { letter, day: @life.day, note, verdict })
+}
+
+spec fn is_deciding(life: Life, matter: Matter) -> Bool {
+  dilemma = life.dilemma(matter)
+  life.died_on is none and dilemma.opens <= life.day and dilemma.outcome is none
 }
 
 fn Twin.judge(self, note: Note) -> Verdict {

@@ -1,5 +1,5 @@
 import ./calendar { birthday }
-import ./matters { Matter, no }
+import ./matters { no }
 
 fn Twin.live_until(edit self, day: Int) {
   while @life.day < day { @pass_day() }
