@@ -29,6 +29,9 @@ pub live has_begun = not @orders.is_empty()
 pub live news = @game.news()
 pub live crossings = @game.crossings()
 
+// The day of the twin's death, once word of it has reached the pilot.
+pub live known_death = @news.last()?.twin.died_on
+
 // The letter that's on the desk. The clock doesn't run while there is one.
 pub live unread_letter = @game.inbox.get(@letters_read)
 

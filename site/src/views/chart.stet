@@ -91,6 +91,7 @@ view Grid(axes: Axes) {
     x = axes.x(F64(years) * year)
     <line class="rule" x1={x} x2={x} y1={top} y2={axes.y(0.0) + 6.0}/>
     <text class="year" x={x} y={axes.y(0.0) + 22.0}>"{launch_year + years}"</text>
+    if session.known_death is some(day) and day < years * days_per_year { continue }
     <text class="age" x={x} y={axes.y(0.0) + 39.0}>"age {launch_age + years}"</text>
   }
 }

@@ -7,7 +7,6 @@ import ./face { Portrait }
 live pilot_age = session.game.pilot_age()
 
 // The pilot can work out the twin's age, but knows the twin's face and fate only from letters.
-live last_heard = session.news.last()?.twin
 
 live pictured_age = session.news
     .last_where(news => news.twin.died_on is none)
@@ -30,7 +29,7 @@ pub view Clocks() {
       label="{@twin}, last pictured at {@pictured_age}"
     />
     <p class="figure">
-      if @last_heard?.died_on is some(day) {
+      if session.known_death is some(day) {
         "{@twin} died at {age_after(day)}"
       } else {
         "{@twin}, {age_after(@today)}"

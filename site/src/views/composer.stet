@@ -11,7 +11,7 @@ import ../words/units { time_span }
 import ./paper { Paper }
 
 live arrival_day = session.game.ship.now.seen_on_earth()
-live is_twin_gone = session.news.last()?.twin.died_on is not none
+live is_twin_gone = session.known_death is not none
 
 pub view WriteButton(children: view()) {
   <button disabled={not session.game.can_write()} on.click={session.start_writing()}>

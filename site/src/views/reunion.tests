@@ -100,3 +100,21 @@ test "the reunion fits a phone, and opens on the drawing" {
   expect not tab.overflows_horizontally(css("html"))
   expect tab.bounding_box(css(".scene")).y > 0.0
 }
+
+test "the page gives no sign of the twin's death until the news has reached the ship" {
+  // Left alone, this twin dies on day 21,718. The letter that says so leaves in 2260, and takes six
+  // years to get to Barnard's Star.
+  orders: List<Order> = [Order { day: 0, deed: :set_course(:barnard, 999) }]
+  var logbook = Logbook { seed: 1, orders, day: 23_500 }
+  logbook.letters_read = logbook.replay()?.inbox.size else panic("the wait is possible")
+  tab = open_saved(logbook)
+  expect tab.texts(css(".clock.twin .figure")) == ["Wren, 89"]
+  tab.type("Speed", "7")
+  tab.type("Destination", "sun")
+  tab.click("Fly home")
+  tab.click("Skip ahead")
+  expect tab.has_text(css(".paper"), "Wren died in 2259, aged 84")
+  expect tab.texts(css(".clock.twin .figure")) == ["Wren died at 84"]
+  finish_voyage(tab)
+  expect tab.texts(css(".wide-only .age")).last() == "age 75"
+}

@@ -2,6 +2,7 @@
 import ../rules/calendar { days_per_year, year_of, age_after }
 import ../rules/life { Entry, Influence }
 import ../rules/matters { Choice }
+import ../rules/pact { last_letter_day }
 import ../rules/twin { News, Note, Postcard, Reading, Snapshot, Verdict }
 import ./cast { Cast }
 import ./happening_words { happening_text, memory, small_talk }
@@ -76,9 +77,9 @@ fn survivors_letter(news: News, number: Int, died_on: Int, cast: Cast) -> Prose 
     paragraphs.push(Paragraph { text: memory(number, cast.twin) })
   }
 
-  for reading in news.readings.filter(it => it.verdict == :unread) {
-    text = "A letter from you came in {year_of(reading.day)}, too late for {cast.twin}. We’ve left it sealed."
-    paragraphs.push(Paragraph { kind: :reply, text })
+  unread = news.readings.filter(reading => reading.verdict == :unread)
+  if not unread.is_empty() {
+    paragraphs.push(Paragraph { kind: :reply, text: unread_text(unread, cast.twin) })
   }
 
   unfinished = twins_paragraphs(news, cast)
@@ -92,8 +93,21 @@ fn survivors_letter(news: News, number: Int, died_on: Int, cast: Cast) -> Prose 
     greeting: "Dear pilot,",
     paragraphs,
     closing: "For {cast.twin},",
-    signature: cast.companion(news.twin.children),
+    signature: if news.twin.day > last_letter_day {
+      "The town archivist"
+    } else {
+      cast.companion(news.twin.children)
+    },
   }
+}
+
+fn unread_text(unread: [Reading], twin: Str) -> Text {
+  year = year_of(unread[0].day)
+  if unread.size == 1 {
+    return "A letter from you came in {year}, too late for {twin}. We’ve left it sealed."
+  }
+
+  "{unread.size} letters from you have come since {year}, too late for {twin}. We’ve left them sealed."
 }
 
 // Events and replies are told in the order that they happened.

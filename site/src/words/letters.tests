@@ -60,3 +60,17 @@ test "the family tells of the twin's death, and doesn't answer for the twin" {
   later = twins_letter(News { ..news, entries: [], readings: [] }, 31, people)
   expect later.paragraphs.map(it => it.text) == [memory(31, "Mara")]
 }
+
+test "centuries on, the unread letters are with the archivist" {
+  readings =
+    [100, 200].map(year => Reading { letter: 0, day: year * 365, note: Note {}, verdict: :unread })
+  news = News {
+    entries: [],
+    readings,
+    twin: Snapshot { ..healthy, day: 300 * 365, died_on: 50 * 365 },
+  }
+
+  prose = twins_letter(news, 44, people)
+  expect prose.signature == "The town archivist"
+  expect prose.paragraphs[1].text.starts_with("2 letters from you have come since 2300")
+}
