@@ -8,6 +8,7 @@ test "the planner shows that a faster voyage costs fewer years aboard" {
   tab = open_game()
   tab.click(css("[data-star=sirius]"))
   expect tab.value("Destination") == "sirius"
+  expect tab.texts(css("option[value=tau_ceti]")) == ["Tau Ceti · 11.9 light-years · may have life"]
 
   // 8.6 light-years take 8.6 ÷ 0.6 years, and 0.8 of that passes aboard.
   tab.type("Speed", "1")
@@ -27,6 +28,8 @@ test "a visit to a near star rules out a far one" {
   expect tab.is_visible("At Barnard’s Star") and tab.has_text(css(".finding"), "Fomalhaut")
   expect tab.texts(css(".star:has(.hope) text")) == ["Tau Ceti", "82 Eridani", "Chara"]
   expect tab.value("Destination") == "sun"
+  tab.click("Fly home")
+  expect tab.is_visible("At 80% of light speed, you’ll arrive in 2214.")
 }
 
 test "a pause stops the ship, which can then turn back" {
@@ -100,6 +103,8 @@ test "at a star, the twin is older than in the last picture, and the rest of the
   expect tab.count(css(".twin .envelope")) == 3
   tab.click("Put it away")
   wait(5s)
+  tab.reload()
+  expect tab.is_visible("At Barnard’s Star")
   expect tab.texts(css(".clock small")) == ["5.0 years aboard", "2207 on Earth · pictured at 27"]
 }
 

@@ -36,3 +36,7 @@ pub fn write_from_barnard() -> BrowserTab {
   tab.click("Send")
   tab
 }
+
+pub fn number(tab: BrowserTab, target: Str, name: Str) -> F64 {
+  tab.attribute(target, name)?.to_float() else panic("{name} should be a number")
+}

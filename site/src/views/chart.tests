@@ -1,11 +1,7 @@
 import test_tabs { BrowserTab, css }
-import ../helpers { finish_voyage, open_game, write_from_barnard }
+import ../helpers { finish_voyage, number, open_game, write_from_barnard }
 
 with test_tabs
-
-fn number(tab: BrowserTab, target: Str, name: Str) -> F64 {
-  tab.attribute(target, name)?.to_float() else panic("{name} should be a number")
-}
 
 // Reads a point as a person would, against the labels on the axes, in years and light-years.
 fn read_point(tab: BrowserTab, x: F64, y: F64) -> Text {
@@ -46,4 +42,15 @@ test "the chart shows how far each letter has got, and where two have passed" {
   tab.click(dot)
   expect tab.texts(css(".postmark"))
     == ["Sent in 2202 · 6.0 years on the way", "Sent in 2207 · still traveling"]
+}
+
+test "the ship's line runs from Earth to the star" {
+  tab = write_from_barnard()
+  tab.click("Chart")
+  points = (tab.attribute(css(".voyage"), "points") else "").split(' ').list().map(pair => {
+    parts = pair.split(',').list().filter_map(part => part.to_float())
+    read_point(tab, parts[0], parts[1])
+  })
+
+  expect [0, 8, 16].map(i => points[i]) == ["2200.0 at 0.0", "2203.7 at 3.0", "2207.5 at 6.0"]
 }

@@ -50,6 +50,7 @@ test "the pilot learns that advice was too late only when word of that comes bac
   expect tab.texts(css(".subject.pilot")) == ["“Stay single” · too late"]
   expect tab.texts(css("tr:has(.pilot) .crossed button")).join(" ")
     == "2202 2203 2204 2206 2208 2210 2212"
+  expect tab.texts(css("tr:has(.twin) .crossed button")) == List.filled(7, "2207")
   tab.click(css("tr:has(.pilot) .crossed button", text: "2212"))
   expect tab.has_text(css("dialog .twin"), "Yuki and I got married.")
   expect tab.has_text(css("dialog .pilot"), "Sent in 2207 · arrived in 2213")

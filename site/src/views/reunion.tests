@@ -76,6 +76,9 @@ test "a twin who's been kept close takes the same bad advice, and dies of it" {
   expect tab.texts(css(".headstone text")) == ["Wren", "2175–2251"]
   expect tab.texts(css(".fate")) == ["Without your letters, Wren would still be alive."]
   expect tab.texts(css(".clock .figure")) == ["You, 55", "Wren died at 76"]
+
+  // The last matter would have been settled in 2252.
+  expect tab.count(css(".choices li")) == 8
 }
 
 test "the pilot can think better of leaving again, or leave and come back to a second reunion" {
