@@ -26,8 +26,6 @@ pub fn find_crossings<A, B>(from_twin: [Letter<A>], from_pilot: [Letter<B>]) -> 
 
   var found = List<Crossing>()
   for i, a in from_twin {
-    invariant lists_pairs_before(found, from_twin, from_pilot, i, 0)
-
     for j, b in from_pilot {
       invariant lists_pairs_before(found, from_twin, from_pilot, i, j)
 

@@ -130,6 +130,10 @@ pub fn Game.pass_day(edit self) {
   home = Mark { day: @ship.now.day, place: earth }
   @twin.pass_day()
   deliver_to_twin(edit @from_pilot, edit @twin, home)
+
+  // Settling this before the twin writes keeps the proof quick.
+  prove every reading in @twin.readings { was_in_reach(reading, @from_pilot.letters) }
+
   if is_letter_day(home.day) { @from_twin.send(home, @twin.tell_news()) }
   deliver_to_pilot(edit @from_twin, edit @inbox, @ship.now)
   if was_away and @is_home() { @meetings.push(@twin.tell_news()) }

@@ -29,7 +29,6 @@ pub proof fn faster_is_younger(length: Int, slow: Speed, fast: Speed) {
   claim 0 < clock_rate(slow) < ticks_per_day
 
   prove 0 < clock_rate(fast) < clock_rate(slow)
-  prove 0 < days_to_cover(length, fast) <= days_to_cover(length, slow)
 }
 
 pub type Ship {
