@@ -18,7 +18,7 @@ It's written in Stet, whose pages are experimental, and it has only been tried i
 - Only tested: that the ship is where its course says, and that the page shows no news of the twin, even of a death, before a letter or a homecoming has brought it.
 
 **The twin weighs advice against life as it stands on arrival, and ignores advice about settled matters.**
-- Proved: advice about a settled matter changes nothing in the twin's life, though the letter still counts as keeping in touch. Neither a letter nor a passing day undoes a decision. Advice about an open matter leans a living twin its way, and never tips a decision the other way.
+- Proved: advice about a settled matter changes nothing in the twin's life. Neither a letter nor a passing day undoes a decision. Advice about an open matter leans a living twin its way, and never tips a decision the other way.
 - Only tested: how much the advice weighs. That depends on the twin's money, health and company that day, on how close you've stayed, and on how early it is.
 
 **Every letter is delivered once, or listed as still traveling.**
@@ -40,7 +40,7 @@ The proofs are about calls that return, and don't rule out a panic. The generate
 - The "faster" twin is the one who ages faster, at home.
 - The search for life is there to give you a reason to go far. The stars are at their real distances from Earth, pressed into a plane. The ship changes speed in no time, and voyages are rounded up to whole days.
 - The twin writes on days that were agreed before the launch, and the family keeps to them after a death, until 2280. That's how the page can list letters on their way without telling you anything faster than light.
-- You can send one letter a day, and only from space, so advice can't be given in person. Advice that comes before its matter does is saved, unless it's 15 years early. Repeating it doesn't add up.
+- You can send one letter a day, and only from space, so advice can't be given in person. Advice that comes before its matter does is saved, unless it's 15 years early. Repeating it doesn't add up. A letter whose advice is too late still counts as keeping in touch.
 - You have to reach any star by the age of 85, and be home by 90. If the twin has died by then, the reunion is with a memory, at the age that the twin reached.
 - Tabs share one game. A reload in flight goes back to the last stop, and a saved game that couldn't have happened starts over.
 
