@@ -3,7 +3,9 @@ import ./space { Point }
 
 fn on_earth(day: Int) -> Mark { Mark { day, place: earth } }
 
-fn ten_days_out(day: Int) -> Mark { Mark { day, place: Point { x: 6000, y: 8000 } } }
+fn ten_days_out(day: Int) -> Mark {
+  Mark { day, place: Point { x: 6 * light_day, y: 8 * light_day } }
+}
 
 test "a reply doesn't cross what it answers, even on the day that arrives" {
   var from_twin = Post<Text>(), from_pilot = Post<Text>()

@@ -1,7 +1,7 @@
-import ./space { Point, earth }
+import ./space { Point, earth, light_day }
 
 fn at(day: Int, light_days: Int) -> Mark {
-  Mark { day, place: Point { x: light_days * 1000, y: 0 } }
+  Mark { day, place: Point { x: light_days * light_day, y: 0 } }
 }
 
 test "a letter stays sealed until its light arrives, and is delivered once" {

@@ -1,9 +1,9 @@
 // The ship, and the clock that it carries. It changes speed in no time.
 import ./calendar { age_after }
-import ./space { Mark, between, distance, earth }
+import ./space { Mark, between, distance, earth, light_day }
 import ./stars { Star }
 
-// A speed is in thousandths of light's, which is also the length that it covers in a day.
+// A speed is in thousandths of light's.
 pub type Speed = Int where 500 <= it <= 999
 
 // The ship's clock counts millionths of a day.
@@ -20,7 +20,7 @@ pub type Refusal = already_there | too_old
 // The ticks that pass aboard in one of Earth's days, which is √(1 − v²/c²) of a day.
 fn clock_rate(speed: Speed) -> Int { ((1_000_000 - speed * speed) * 1_000_000).isqrt() }
 
-fn days_to_cover(length: Int, speed: Speed) -> Int { length.ceil_div(speed) }
+fn days_to_cover(length: Int, speed: Speed) -> Int { length.ceil_div(speed * light_day / 1000) }
 
 pub proof fn faster_is_younger(length: Int, slow: Speed, fast: Speed) {
   require length > 0 and slow < fast

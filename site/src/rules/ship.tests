@@ -1,4 +1,4 @@
-import ./space { in_light_years }
+import ./space { in_light_years, light_reaches }
 
 fn Ship.fly(edit self, to: Star, speed: Speed) {
   @set_course(to, speed)
@@ -29,6 +29,19 @@ test "a voyage goes as it was planned" (speed: Speed) {
   expect ship.now.day == voyage.last_day()
   expect ship.days_aboard() == voyage.days_aboard()
   expect age_after(ship.days_aboard()) == age
+}
+
+// When lengths were coarser, rounding put the ship ahead of light on 135 days of the way out.
+test "at full speed, the ship doesn't outrun light on any day" {
+  var ship = Ship()
+  for star in [Star.eridani, Star.sun] {
+    ship.set_course(star, 999)
+    while ship.port() is none {
+      yesterday = copy ship.now
+      ship.pass_day()
+      expect light_reaches(yesterday, ship.now)
+    }
+  }
 }
 
 test "a ship that turns back takes as long to return" {

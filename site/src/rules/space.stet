@@ -1,8 +1,10 @@
-// Space is a plane, with Earth at rest in the middle. Lengths are whole numbers, in thousandths of
-// a light-day, so no rounding decides whether light has reached someone.
+// Space is a plane, with Earth at rest in the middle. Lengths are whole numbers, so no rounding
+// decides whether light has reached someone.
 import ./calendar { days_per_year }
 
-pub const light_day = 1000
+// The fastest ship covers 2 less than this in a day. That margin has to be more than the √2 that
+// rounding its place can add, or it would outrun light.
+pub const light_day = 2000
 pub const light_year = light_day * days_per_year
 
 pub data Point { x: Int, y: Int }

@@ -1,8 +1,8 @@
-const five_days_out = Point { x: -3000, y: 4000 }
+const five_days_out = Point { x: -3 * light_day, y: 4 * light_day }
 
-expect distance(earth, five_days_out) == 5000
+expect distance(earth, five_days_out) == 5 * light_day
 expect distance(earth, Point { x: 1, y: 1 }) == 2
-expect between(earth, five_days_out, 1, 4) == Point { x: -750, y: 1000 }
+expect between(earth, five_days_out, 1, 4) == Point { x: -3 * light_day / 4, y: light_day }
 
 test "light takes five days to go five light-days, and never goes back in time" {
   flash = Mark { day: 10, place: earth }

@@ -17,5 +17,5 @@ pub fn speed_text(speed: Int) -> Text {
 }
 
 expect [1, 364, 365, 1000].map(time_span) == ["1 day", "364 days", "1.0 years", "2.7 years"]
-expect [84_000, 730_000].map(distance_text) == ["84 light-days", "2.0 light-years"]
+expect [84 * light_day, 730 * light_day].map(distance_text) == ["84 light-days", "2.0 light-years"]
 expect [500, 999].map(speed_text) == ["50% of light speed", "99.9% of light speed"]
