@@ -1,6 +1,6 @@
 // The ship, and the clock that it carries. It changes speed in no time.
 import ./calendar { age_after }
-import ./space { Mark, between, distance, earth, light_day }
+import ./space { Mark, along, between, distance, earth, in_light_cone, light_day, squared_gap }
 import ./stars { Star }
 
 // A speed is in thousandths of light's.
@@ -37,6 +37,22 @@ pub type Ship {
   // Every departure and arrival so far. The ship went straight from each to the next.
   turns: List<Mark> = [],
   ticks: Int = 0,
+}
+  // The ship is where its course says.
+  claim if @status is :docked(star) { @now.place == star.place() }
+  claim if @status is :flying(voyage) { is_on_course(@now, voyage) and is_below_light(voyage) }
+
+spec fn is_on_course(now: Mark, voyage: Voyage) -> Bool {
+  (from, to, done) = (voyage.start.place, voyage.to.place(), now.day - voyage.start.day)
+  0 <= done < voyage.days
+    and now.place.x == along(from.x, to.x, done, voyage.days)
+    and now.place.y == along(from.y, to.y, done, voyage.days)
+}
+
+// This leaves the margin that rounding needs.
+spec fn is_below_light(voyage: Voyage) -> Bool {
+  reach = voyage.days * (light_day - 2)
+  squared_gap(voyage.start.place, voyage.to.place()) <= reach * reach
 }
 
 pub fn Ship.new() -> Ship { Ship {} }
@@ -76,12 +92,16 @@ pub fn Ship.set_course(edit self, to: Star, speed: Speed) {
 
   voyage = @plan(to, speed)
   if @refusal(voyage) is some(refusal) { fail refusal }
+  proof space.larger_square(voyage.length, voyage.days * (light_day - 2))
   @turns.push(@now)
   @status = :flying(voyage)
 }
 
 pub fn Ship.pass_day(edit self) {
   claim @now.day == old @now.day + 1
+
+  // The ship never outruns light.
+  claim in_light_cone(old @now, @now)
 
   @now.day += 1
   :flying(voyage) = @status else {
@@ -92,6 +112,14 @@ pub fn Ship.pass_day(edit self) {
   @ticks += clock_rate(voyage.speed)
   @now.place =
     between(voyage.start.place, voyage.to.place(), @now.day - voyage.start.day, voyage.days)
+  proof space.rounding_keeps_below_light(
+    voyage.start.place,
+    voyage.to.place(),
+    old @now.day - voyage.start.day,
+    voyage.days,
+    old @now.place,
+    @now.place,
+  )
   if @now.day == voyage.last_day() {
     @turns.push(@now)
     @status = :docked(voyage.to)

@@ -2,6 +2,8 @@
 // decides whether light has reached someone.
 import ./calendar { days_per_year }
 
+part proofs/space
+
 // The fastest ship covers 2 less than this in a day. That margin has to be more than the √2 that
 // rounding its place can add, or it would outrun light.
 pub const light_day = 2000
@@ -38,6 +40,9 @@ fn squared_distance(a: Point, b: Point) -> Int {
 
 // The distance is rounded up.
 pub fn distance(a: Point, b: Point) -> Int {
+  claim result >= 0 and squared_gap(a, b) <= result * result
+  claim result == 0 or (result - 1) * (result - 1) < squared_gap(a, b)
+
   squared = squared_distance(a, b)
   root = squared.isqrt()
   if root * root == squared { root } else { root + 1 }
@@ -49,9 +54,17 @@ pub fn Mark.seen_on_earth(self) -> Int { @day + distance(@place, earth).ceil_div
 // The point that's `done` steps along a straight line of `steps`.
 pub fn between(from: Point, to: Point, done: Int, steps: Int) -> Point {
   require steps > 0
+  claim result.x == along(from.x, to.x, done, steps)
+  claim result.y == along(from.y, to.y, done, steps)
 
   left = steps - done
   Point { x: (from.x * left + to.x * done) / steps, y: (from.y * left + to.y * done) / steps }
+}
+
+pub spec fn along(from: Int, to: Int, done: Int, steps: Int) -> Int {
+  require steps > 0
+
+  (from * steps + (to - from) * done) / steps
 }
 
 pub fn in_light_years(length: Int) -> F64 { F64(length) / F64(light_year) }
