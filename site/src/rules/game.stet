@@ -69,7 +69,12 @@ pub fn Game.meet_twin(self) -> read Twin? {
   if @is_home() { @twin } else { none }
 }
 
-pub fn Game.set_course(edit self, to: Star, speed: Speed) { @ship.set_course(to, speed) }
+pub fn Game.set_course(edit self, to: Star, speed: Speed) {
+  claim if succeeds { @ship.status == :flying((old @ship).plan(to, speed)) }
+  claim identical(self, Game { ..old self, ship: @ship })
+
+  @ship.set_course(to, speed)
+}
 
 // The transmitter sends one letter a day, and only from space.
 pub fn Game.can_write(self) -> Bool { @ship.now.place != earth and not @has_written_today() }
@@ -96,6 +101,8 @@ pub fn Game.write(edit self, advice: Choice?, own_words: Str) {
 }
 
 pub fn Game.pass_day(edit self) {
+  claim identical(@ship, a_day_later(old @ship))
+
   // On a day when no letter reaches Earth, nothing that the pilot has done touches the twin's life.
   claim if @twin.readings.size == old @twin.readings.size {
     identical(@twin.life, left_alone(old @twin.life))
@@ -137,6 +144,12 @@ pub fn Game.pass_day(edit self) {
   if is_letter_day(home.day) { @from_twin.send(home, @twin.tell_news()) }
   deliver_to_pilot(edit @from_twin, edit @inbox, @ship.now)
   if was_away and @is_home() { @meetings.push(@twin.tell_news()) }
+}
+
+spec fn a_day_later(today: Ship) -> Ship {
+  var tomorrow = today
+  tomorrow.pass_day()
+  tomorrow
 }
 
 spec fn left_alone(life: Life) -> Life {

@@ -26,6 +26,7 @@ test "a voyage goes as it was planned" (speed: Speed) {
   voyage = ship.plan(:proxima, speed)
   age = ship.age_on_arrival(voyage)
   ship.fly(:proxima, speed)
+  expect Ship().after_voyage(:proxima, speed) == ship
   expect ship.now.day == voyage.last_day()
   expect ship.days_aboard() == voyage.days_aboard()
   expect age_after(ship.days_aboard()) == age
