@@ -40,6 +40,31 @@ pub type Game {
   claim every id, letter in @from_pilot.letters {
     times_read(@twin.readings, id) == deliveries(letter)
   }
+  // A letter is still traveling just if its light hasn't reached its reader.
+  claim is_up_to_date(@from_twin.letters, @ship.now)
+  claim is_up_to_date(@from_pilot.letters, Mark { day: @ship.now.day, place: earth })
+  // Neither writer ever gets ahead of a letter that they've sent.
+  claim are_in_the_past(@from_twin.letters, Mark { day: @ship.now.day, place: earth })
+  claim are_in_the_past(@from_pilot.letters, @ship.now)
+
+// Time stands still at home, so a letter that was still traveling then would miss the reunion.
+pub proof fn all_mail_is_in_at_home(game: Game) {
+  require game.is_home()
+  claim every id in 0..game.from_twin.letters.size { game.inbox.count(it => it == id) == 1 }
+  claim every id in 0..game.from_pilot.letters.size { times_read(game.twin.readings, id) == 1 }
+}
+
+spec fn is_up_to_date<T>(letters: [Letter<T>], reader: Mark) -> Bool {
+  opaque
+  every letter in letters {
+    (letter.arrived is not none) == in_light_cone(letter.sent, reader)
+  }
+}
+
+spec fn are_in_the_past<T>(letters: [Letter<T>], writer: Mark) -> Bool {
+  opaque
+  every letter in letters { in_light_cone(letter.sent, writer) }
+}
 
 spec fn was_in_reach(reading: Reading, letters: [Letter<Note>]) -> Bool {
   reading.letter < letters.size
@@ -135,6 +160,12 @@ pub fn Game.pass_day(edit self) {
   if @ship.port() is some(star) { @survey.visit(star, @ship.now.day) }
 
   home = Mark { day: @ship.now.day, place: earth }
+  spec home_yesterday = Mark { day: old @ship.now.day, place: earth }
+  proof light_stays_ahead(@from_twin.letters, old @ship.now, @ship.now)
+  proof light_stays_ahead(@from_twin.letters, home_yesterday, home)
+  proof light_stays_ahead(@from_pilot.letters, old @ship.now, @ship.now)
+  proof light_stays_ahead(@from_pilot.letters, home_yesterday, home)
+
   @twin.pass_day()
   deliver_to_twin(edit @from_pilot, edit @twin, home)
 
@@ -144,6 +175,16 @@ pub fn Game.pass_day(edit self) {
   if is_letter_day(home.day) { @from_twin.send(home, @twin.tell_news()) }
   deliver_to_pilot(edit @from_twin, edit @inbox, @ship.now)
   if was_away and @is_home() { @meetings.push(@twin.tell_news()) }
+}
+
+// Someone who's no faster than light can't get back ahead of a letter that has passed them.
+proof fn light_stays_ahead<T>(letters: [Letter<T>], before: Mark, after: Mark) {
+  require in_light_cone(before, after)
+  claim every letter in letters {
+    if in_light_cone(letter.sent, before) { in_light_cone(letter.sent, after) }
+  } by {
+    space.no_shortcut(letter.sent, before, after)
+  }
 }
 
 spec fn a_day_later(today: Ship) -> Ship {

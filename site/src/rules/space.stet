@@ -22,6 +22,7 @@ pub spec fn squared_gap(a: Point, b: Point) -> Int {
 
 // Whether a flash at `from` has had time to get to `to`. The claims about letters rest on this.
 pub spec fn in_light_cone(from: Mark, to: Mark) -> Bool {
+  opaque
   reach = (to.day - from.day) * light_day
   reach >= 0 and reach * reach >= squared_gap(from.place, to.place)
 }
