@@ -29,9 +29,7 @@ pub type Game {
   claim @twin.life.day == @ship.now.day
   // Nobody has read a letter before light could have carried it to them.
   claim every reading in @twin.readings { was_in_reach(reading, @from_pilot.letters) }
-  claim every letter in @from_twin.letters {
-    if letter.arrived is some(arrival) { arrival.day <= @ship.now.day }
-  }
+  claim none_arrived_after(@from_twin.letters, @ship.now.day)
   // Every letter has been handed over just once, unless it's still traveling.
   claim every id in @inbox { id < @from_twin.letters.size }
   claim every id, letter in @from_twin.letters {
@@ -46,6 +44,13 @@ pub type Game {
   // Neither writer ever gets ahead of a letter that they've sent.
   claim are_in_the_past(@from_twin.letters, Mark { day: @ship.now.day, place: earth })
   claim are_in_the_past(@from_pilot.letters, @ship.now)
+  // The twin reads just what the pilot wrote, on the day that it arrives.
+  claim are_copies(@copies, @from_pilot.letters)
+  claim every reading in @twin.readings { is_faithful(reading, @from_pilot.letters) }
+  // Each letter from home has the news of the day that it left, and news that's told in person
+  // doesn't run ahead of light either.
+  claim every letter in @from_twin.letters { letter.sent == origin(letter.says()) }
+  claim every news in @meetings { in_light_cone(origin(news), @ship.now) }
 
 // Time stands still at home, so a letter that was still traveling then would miss the reunion.
 pub proof fn all_mail_is_in_at_home(game: Game) {
@@ -70,6 +75,25 @@ spec fn was_in_reach(reading: Reading, letters: [Letter<Note>]) -> Bool {
   reading.letter < letters.size
     and in_light_cone(letters[reading.letter].sent, Mark { day: reading.day, place: earth })
 }
+
+spec fn none_arrived_after(letters: [Letter<News>], day: Int) -> Bool {
+  opaque
+  every letter in letters {
+    if letter.arrived is some(arrival) { arrival.day <= day }
+  }
+}
+
+spec fn are_copies(copies: [Note], letters: [Letter<Note>]) -> Bool {
+  copies.size == letters.size and every id, letter in letters { letter.says() == copies[id] }
+}
+
+spec fn is_faithful(reading: Reading, letters: [Letter<Note>]) -> Bool {
+  reading.letter < letters.size
+    and reading.note == letters[reading.letter].says()
+    and letters[reading.letter].arrived == Mark { day: reading.day, place: earth }
+}
+
+spec fn origin(news: News) -> Mark { Mark { day: news.twin.day, place: earth } }
 
 spec fn times_read(readings: [Reading], id: Int) -> Int {
   readings.count(reading => reading.letter == id)
@@ -119,6 +143,19 @@ pub fn Game.write(edit self, advice: Choice?, own_words: Str) {
   claim identical(@twin, old @twin)
   claim if succeeds { @from_pilot.letters.last()?.sent == @ship.now }
 
+  // The letter says what the pilot chose, and is refused only on Earth or as the day's second.
+  claim succeeds
+    == (old @ship.now.place != earth
+      and (old @from_pilot.letters).last()?.sent.day != old @ship.now.day)
+  claim if fails {
+    identical(self, old self)
+  } else {
+    @copies.last() is some(sent)
+      and @copies == old @copies + [sent]
+      and sent.advice == advice
+      and sent.own_words == own_words
+  }
+
   if not @can_write() { fail CannotWrite {} }
   note = @draft(advice, own_words)
   @copies.push(note)
@@ -165,6 +202,9 @@ pub fn Game.pass_day(edit self) {
   proof light_stays_ahead(@from_twin.letters, home_yesterday, home)
   proof light_stays_ahead(@from_pilot.letters, old @ship.now, @ship.now)
   proof light_stays_ahead(@from_pilot.letters, home_yesterday, home)
+  prove every news in @meetings { in_light_cone(origin(news), @ship.now) } by {
+    space.no_shortcut(origin(news), old @ship.now, @ship.now)
+  }
 
   @twin.pass_day()
   deliver_to_twin(edit @from_pilot, edit @twin, home)
@@ -219,11 +259,23 @@ fn deliver_to_twin(edit post: Post<Note>, edit twin: Twin, home: Mark) {
 }
 
 fn deliver_to_pilot(edit post: Post<News>, edit inbox: List<LetterId>, ship: Mark) {
-  for id in post.deliver(ship) { inbox.push(id) }
+  delivered = post.deliver(ship)
+  for at, id in delivered {
+    invariant every other in inbox { (old inbox).has(other) or other < post.letters.size }
+    invariant every other in 0..post.letters.size {
+      inbox.count(it => it == other)
+        == (old inbox).count(it => it == other) + if delivered[..at].has(other) { 1 } else { 0 }
+    }
+
+    inbox.push(id)
+  }
 }
 
 // What the pilot has been told, oldest first.
 pub fn Game.news(self) -> List<News> {
+  // The pilot has no news of any day whose light hasn't reached the ship.
+  claim every news in result { in_light_cone(origin(news), @ship.now) }
+
   by_post = @from_twin.letters.filter_map(letter => copy letter.open())
   (by_post + @meetings).sorted_by(news => news.twin.day)
 }

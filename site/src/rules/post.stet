@@ -9,7 +9,10 @@ pub type Letter<T> { pub readonly sent: Mark, pub readonly arrived: Mark?, conte
   // No letter arrives before light could have carried it.
   claim if @arrived is some(arrival) { in_light_cone(@sent, arrival) }
 
-// This is the only way that another file can see what a letter says.
+// Only a claim can look inside a letter that's still sealed.
+pub spec fn Letter.says(self) -> T { @contents }
+
+// This is the only way that another file's code can see what a letter says.
 pub fn Letter.open(self) -> read T? {
   claim (result is none) == (@arrived is none)
 
@@ -24,6 +27,7 @@ pub fn Post.send(edit self, from: Mark, take contents: T) {
   claim @letters.size == old @letters.size + 1
   claim every id, letter in old @letters { identical(@letters[id], letter) }
   claim @letters[old @letters.size].sent == from and @letters[old @letters.size].arrived is none
+  claim identical(@letters[old @letters.size].says(), old contents)
 
   @letters.push(Letter { sent: from, arrived: none, contents })
 }

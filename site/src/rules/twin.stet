@@ -145,6 +145,7 @@ pub fn Twin.untold_news(self) -> News {
 
 pub fn Twin.tell_news(edit self) -> News {
   claim identical(@life, old @life) and identical(@readings, old @readings)
+  claim result.twin.day == @life.day
 
   news = @untold_news()
   @entries_told = @life.journal.size
