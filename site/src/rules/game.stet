@@ -1,7 +1,7 @@
 // A whole game: the ship, the twin, and the post that's the only link between them.
 import ./calendar { age_after }
 import ./crossings { Crossing, find_crossings, passing_day }
-import ./life { Life }
+import ./life { left_alone }
 import ./matters { Choice }
 import ./pact { is_letter_day, last_letter_day }
 import ./post { Letter, LetterId, Post }
@@ -229,12 +229,6 @@ proof fn light_stays_ahead<T>(letters: [Letter<T>], before: Mark, after: Mark) {
 
 spec fn a_day_later(today: Ship) -> Ship {
   var tomorrow = today
-  tomorrow.pass_day()
-  tomorrow
-}
-
-spec fn left_alone(life: Life) -> Life {
-  var tomorrow = life
   tomorrow.pass_day()
   tomorrow
 }

@@ -1,9 +1,9 @@
 // The twin's life on Earth. All its luck is drawn from the seed at the start, so two lives with the
 // same seed differ only by the advice that they were given.
 import random
-import ./calendar { age_after, birthday, days_per_year }
+import ./calendar { age_after, birthday, days_per_year, launch_age }
 import ./happenings { Happening, effect }
-import ./matters { Choice, Fortunes, Matter, consequence }
+import ./matters { Choice, Fortunes, Matter, consequence, no, yes }
 
 // What the pilot's advice had to do with a decision. It's `decisive` if it tipped the balance.
 pub type Influence = unadvised | agreed | decisive | overruled
@@ -33,6 +33,14 @@ pub type Life {
   stamina: Int,
 }
   claim @dilemmas.size == Matter.all.size
+  // Each matter is settled in a span of its own, so no two are settled on one day.
+  claim every matter: Matter { closes_on_time(@dilemmas[Int(matter)], matter) }
+
+spec fn closes_on_time(dilemma: Dilemma, matter: Matter) -> Bool {
+  years = matter.age + matter.years_open - launch_age
+  leeway = if matter == :workshop { 0 } else { 2 }
+  years * days_per_year <= dilemma.closes <= (years + leeway) * days_per_year
+}
 
 pub fn Life.new(seed: Int) -> Life {
   claim result.day == 0
@@ -44,6 +52,8 @@ pub fn Life.new(seed: Int) -> Life {
 }
 
 fn draw_dilemma(edit rng: random.Rng, matter: Matter) -> Dilemma {
+  claim closes_on_time(result, matter)
+
   // The first matter comes up at once, so that the first letter has something to ask.
   opens = if matter == :workshop { 1 } else { birthday(matter.age) + rng.below(3 * days_per_year) }
   Dilemma {
@@ -95,11 +105,82 @@ pub fn Life.pass_day(edit self) {
   claim @day == old @day + 1
   claim keeps_decisions(old @dilemmas, @dilemmas)
 
+  // A living twin settles each matter on its day, by instinct, fortunes and advice together. Until
+  // then, the advice stays as it was.
+  claim every matter: Matter { is_considered(old self, matter, @dilemma(matter)) }
+
   @day += 1
   if @died_on is not none { return }
-  for matter in Matter.all { @consider(matter) }
+  for at, matter in Matter.all {
+    invariant @day == old @day + 1
+    invariant every other: Matter {
+      if Int(other) < at {
+        is_considered(old self, other, @dilemma(other))
+      } else {
+        @dilemma(other) == (old self).dilemma(other)
+      }
+    }
+
+    invariant every other: Matter {
+      if Int(other) >= at and is_due(old self, other) { @fortunes == old @fortunes }
+    }
+
+    proof one_matter_a_day(old self, matter)
+    @consider(matter)
+  }
+
   @meet_luck()
   @grow_older()
+}
+
+// Whether the twin has to settle this matter tomorrow.
+spec fn is_due(life: Life, matter: Matter) -> Bool {
+  dilemma = life.dilemma(matter)
+  life.died_on is none and dilemma.outcome is none and dilemma.closes == life.day + 1
+}
+
+proof fn one_matter_a_day(life: Life, matter: Matter) {
+  claim every other: Matter {
+    if is_due(life, matter) and is_due(life, other) { other == matter }
+  }
+}
+
+spec fn is_considered(yesterday: Life, matter: Matter, now: Dilemma) -> Bool {
+  was = yesterday.dilemma(matter)
+  if not is_due(yesterday, matter) { return now == was }
+  outcome = now.outcome else return false
+  leaning = was.instinct + yesterday.fortunes.pull(matter)
+  now == Dilemma { ..was, outcome }
+    and outcome.is_yes == (leaning + was.advice > 0)
+    and is_fair_credit(outcome, leaning > 0, was.advice)
+}
+
+// What the twin says of the pilot's part in a decision is true.
+spec fn is_fair_credit(outcome: Outcome, is_yes_unadvised: Bool, advice: Int) -> Bool {
+  is_followed = if outcome.is_yes { advice > 0 } else { advice < 0 }
+  match outcome.influence {
+    :unadvised => advice == 0
+    :agreed => is_followed and outcome.is_yes == is_yes_unadvised
+    :decisive => is_followed and outcome.is_yes != is_yes_unadvised
+    :overruled => advice != 0 and not is_followed
+  }
+}
+
+// The same life a day later, if no letter comes.
+pub fn left_alone(life: Life) -> Life {
+  var tomorrow = life
+  tomorrow.pass_day()
+  tomorrow
+}
+
+// Take two twins who face a matter alike, except that one has been urged further toward a yes. It's
+// never that one who says no while the other says yes.
+pub proof fn advice_never_backfires(urged: Life, other: Life, matter: Matter) {
+  require urged.fortunes == other.fortunes
+  require urged.dilemma(matter).instinct == other.dilemma(matter).instinct
+  require urged.dilemma(matter).outcome is none and other.dilemma(matter).outcome is none
+  require urged.dilemma(matter).advice >= other.dilemma(matter).advice
+  claim not (left_alone(urged).chose(no(matter)) and left_alone(other).chose(yes(matter)))
 }
 
 fn Life.consider(edit self, matter: Matter) {

@@ -59,3 +59,32 @@ test "repeated advice doesn't add up, and contrary advice replaces it" {
   life.take_advice(Choice { matter: :house, is_yes: false }, 5)
   expect life.dilemma(:house).advice == -5
 }
+
+test "advice changes nothing until its matter is settled, and then only its own way" {
+  set_time_limit(120s)
+  advice = Choice { matter: Matter.all[each(0..Matter.all.size)], is_yes: each(true, false) }
+  var tipped = 0
+  for seed in 0..12 {
+    var alone = Life(seed), advised = Life(seed)
+    advised.take_advice(advice, 40)
+    while alone.dilemma(advice.matter).outcome is none and alone.died_on is none {
+      expect advised.fortunes == alone.fortunes and advised.journal.size == alone.journal.size
+      alone.pass_day()
+      advised.pass_day()
+    }
+
+    is_tipped = advised.chose(advice) != alone.chose(advice)
+    expect is_tipped == (advised.dilemma(advice.matter).outcome?.influence == :decisive)
+    if is_tipped {
+      expect advised.chose(advice)
+      expect advised.journal.has(Entry {
+        day: advised.day,
+        event: :settled(advice.matter, Outcome { is_yes: advice.is_yes, influence: :decisive }),
+      })
+
+      tipped += 1
+    }
+  }
+
+  expect tipped > 0
+}
