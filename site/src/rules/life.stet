@@ -85,7 +85,7 @@ pub fn Life.chose(self, choice: Choice) -> Bool {
 // Saying the same thing twice doesn't add up, and a change of mind replaces what was said before.
 pub fn Life.take_advice(edit self, advice: Choice, weight: Int) {
   proved require @dilemma(advice.matter).outcome is none
-  claim @day == old @day
+  claim @day == old @day and is_same_but_for_dilemmas(self, old self)
   claim keeps_decisions(old @dilemmas, @dilemmas)
 
   edit dilemma = @dilemmas[Int(advice.matter)]
@@ -94,6 +94,10 @@ pub fn Life.take_advice(edit self, advice: Choice, weight: Int) {
   } else {
     min(dilemma.advice, -weight)
   }
+}
+
+pub spec fn is_same_but_for_dilemmas(a: Life, b: Life) -> Bool {
+  identical(a, Life { ..b, dilemmas: a.dilemmas })
 }
 
 // Whatever was settled is still settled the same way.

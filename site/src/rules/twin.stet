@@ -1,7 +1,7 @@
 // The twin as a correspondent, who reads the pilot's notes and writes back with the news.
 import ./calendar { days_per_year }
 import ./happenings { Happening }
-import ./life { Entry, Life, keeps_decisions }
+import ./life { Dilemma, Entry, Life, is_same_but_for_dilemmas, keeps_decisions }
 import ./matters { Choice, Fortunes, Matter, yes }
 import ./post { LetterId }
 import ./stars { Star }
@@ -67,6 +67,14 @@ pub fn Twin.receive(edit self, letter: LetterId, note: Note) {
     if advice.is_yes { lean > 0 } else { lean < 0 }
   }
 
+  // All that a letter can change in the twin's life is the advice on the matter that it names.
+  claim is_same_but_for_dilemmas(@life, old @life)
+  claim every matter: Matter {
+    (was, now) = ((old @life).dilemma(matter), @life.dilemma(matter))
+    now == Dilemma { ..was, advice: now.advice }
+      and now.advice == advice_after(old self, note, matter)
+  }
+
   claim keeps_decisions(old @life.dilemmas, @life.dilemmas) and @life.day == old @life.day
   claim @readings
     == old @readings + [Reading { letter, day: @life.day, note, verdict: (old self).judge(note) }]
@@ -84,6 +92,22 @@ pub fn Twin.receive(edit self, letter: LetterId, note: Note) {
 spec fn is_deciding(life: Life, matter: Matter) -> Bool {
   dilemma = life.dilemma(matter)
   life.died_on is none and dilemma.opens <= life.day and dilemma.outcome is none
+}
+
+// Advice is weighed by how things stand on the day that it arrives.
+spec fn advice_after(twin: Twin, note: Note, matter: Matter) -> Int {
+  dilemma = twin.life.dilemma(matter)
+  days_early = max(dilemma.opens - twin.life.day, 0)
+  is_heard =
+    twin.life.died_on is none and dilemma.outcome is none and days_early < 15 * days_per_year
+  if not is_heard or note.advice?.matter != matter { return dilemma.advice }
+
+  pull = twin.life.fortunes.pull(matter)
+  if note.advice == yes(matter) {
+    max(dilemma.advice, weigh(twin.closeness, max(-pull, 0), days_early))
+  } else {
+    min(dilemma.advice, -weigh(twin.closeness, max(pull, 0), days_early))
+  }
 }
 
 fn Twin.judge(self, note: Note) -> Verdict {
@@ -113,6 +137,20 @@ fn weigh(closeness: Closeness, resistance: Int, days_early: Int) -> Int {
 
   full = 20 + closeness * 3 / 10 - resistance / 2
   (full * (2 * memory_days - days_early)).ceil_div(2 * memory_days)
+}
+
+// Advice never counts for more because the twins have drifted apart, because it goes against the
+// twin's fortunes, or because it's early.
+pub proof fn setbacks_never_add_weight(
+  close: Closeness,
+  distant: Closeness,
+  mild: Int,
+  stiff: Int,
+  timely: Int,
+  early: Int,
+) {
+  require distant <= close and 0 <= mild <= stiff <= 25 and 0 <= timely <= early < memory_days
+  claim weigh(distant, stiff, early) <= weigh(close, mild, timely)
 }
 
 fn Twin.days_since_letter(self) -> Int { @life.day - (@readings.last()?.day else 0) }

@@ -39,6 +39,18 @@ test "advice is weighed against the twin's fortunes on the day that it arrives" 
   expect advise(4 * 365, no(:marriage)) == (:doubted, -38)
 }
 
+test "the earlier advice comes, the less it counts, down to a half" {
+  (years_early, weight) = each((0, 50), (3, 45), (6, 40), (12, 30), (14, 27))
+  var twin = Twin(1)
+  twin.live_until(twin.life.dilemma(:operation).opens - years_early * 365)
+
+  // With the twins this close, advice that suits the twin's fortunes has a full weight of 50.
+  twin.closeness = 100
+  is_yes = twin.life.fortunes.pull(:operation) > 0
+  twin.receive(0, Note { advice: Choice { matter: :operation, is_yes } })
+  expect twin.life.dilemma(:operation).advice == if is_yes { weight } else { -weight }
+}
+
 expect weigh(100, 0, 0) == 50
 expect weigh(100, 20, 6 * 365) == 32
 expect advise(birthday(100), yes(:moving_in)) == (:unread, 0)
@@ -49,6 +61,21 @@ test "a stack of letters brings the twins no closer than one does" {
   expect twin.closeness == 50
   for letter in 0..5 { twin.receive(letter, Note {}) }
   expect twin.closeness == 74
+}
+
+test "a year costs 3 points of closeness, and a letter wins 6 for each year since the last" {
+  var twin = Twin(1)
+  twin.live_until(birthday(27))
+  twin.receive(0, Note {})
+  expect twin.closeness == 80 - 6 + 12
+  twin.live_until(birthday(28))
+  twin.receive(1, Note {})
+  expect twin.closeness == 86 - 3 + 6
+
+  // Advice that's too late still counts as keeping in touch.
+  twin.live_until(birthday(38))
+  twin.receive(2, Note { advice: yes(:workshop) })
+  expect (twin.readings[2].verdict, twin.closeness) == (:too_late, 89 - 30 + 24)
 }
 
 test "each piece of news is told once" {
