@@ -39,6 +39,16 @@ test "advice is weighed against the twin's fortunes on the day that it arrives" 
   expect advise(4 * 365, no(:marriage)) == (:doubted, -38)
 }
 
+test "advice to keep working is welcomed after the operation, and doubted without it" {
+  (operation, verdict) =
+    each((yes(:operation), Verdict.welcomed), (no(:operation), Verdict.doubted))
+  var twin = Twin(1)
+  twin.life.take_advice(operation, 99)
+  twin.live_until(twin.life.dilemma(:retirement).closes - 1)
+  twin.receive(0, Note { advice: no(:retirement) })
+  expect twin.readings[0].verdict == verdict
+}
+
 test "the earlier advice comes, the less it counts, down to a half" {
   (years_early, weight) = each((0, 50), (3, 45), (6, 40), (12, 30), (14, 27))
   var twin = Twin(1)
