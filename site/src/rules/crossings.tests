@@ -24,3 +24,13 @@ test "a reply doesn't cross what it answers, even on the day that arrives" {
 
 // On day 12, the first letter has gone 8 light-days, and the second has 8 left to go.
 expect passing_day(on_earth(4), ten_days_out(10)) == 12.0
+
+test "a crossing is listed from the day that the chart draws it at" (
+  sent: (u8, u8),
+  x: i16,
+  y: i16,
+) {
+  (from_twin, from_pilot) = (on_earth(sent.0), Mark { day: sent.1, place: Point { x, y } })
+  day = passing_day(from_twin, from_pilot).ceil().to_int() else panic("it's a small number")
+  expect have_met(from_twin, from_pilot, day) and not have_met(from_twin, from_pilot, day - 1)
+}

@@ -1,6 +1,6 @@
 // A whole game: the ship, the twin, and the post that's the only link between them.
 import ./calendar { age_after }
-import ./crossings { Crossing, find_crossings, passing_day }
+import ./crossings { Crossing, are_distinct_pairs, cross, find_crossings, have_met, have_passed }
 import ./life { left_alone }
 import ./matters { Choice }
 import ./pact { is_letter_day, last_letter_day }
@@ -285,9 +285,29 @@ fn Game.expects_mail(self) -> Bool {
 
 // The pairs of letters that have passed each other by today.
 pub fn Game.crossings(self) -> List<Crossing> {
+  claim are_distinct_pairs(result, @from_twin.letters.size, @from_pilot.letters.size)
+  claim every i, a in @from_twin.letters {
+    every j, b in @from_pilot.letters {
+      result.has(Crossing { from_twin: i, from_pilot: j })
+        == (cross(a, b) and have_passed(a.sent, b.sent, @ship.now.day))
+    }
+  }
+
+  // No crossing is held back once either letter has arrived, so the chart at home has them all.
+  claim every i, a in @from_twin.letters {
+    every j, b in @from_pilot.letters {
+      if cross(a, b) and (@is_home() or a.arrived is not none or b.arrived is not none) {
+        result.has(Crossing { from_twin: i, from_pilot: j })
+      }
+    }
+  } by {
+    crossings.passed_if_both_reached(a.sent, b.sent, @ship.now)
+    crossings.passed_if_both_reached(a.sent, b.sent, Mark { day: @ship.now.day, place: earth })
+  }
+
   find_crossings(@from_twin.letters, @from_pilot.letters).filter(crossing => {
     (from_twin, from_pilot) = @postmarks(crossing)
-    passing_day(from_twin, from_pilot) <= F64(@today())
+    have_met(from_twin, from_pilot, @today())
   })
 }
 

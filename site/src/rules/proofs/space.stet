@@ -16,7 +16,7 @@ pub proof fn no_shortcut(a: Mark, b: Mark, c: Mark) {
   )
 }
 
-proof fn triangle_inequality(x: Int, y: Int, r: Int, u: Int, v: Int, s: Int) {
+pub proof fn triangle_inequality(x: Int, y: Int, r: Int, u: Int, v: Int, s: Int) {
   require r >= 0 and x * x + y * y <= r * r
   require s >= 0 and u * u + v * v <= s * s
   claim (x + u) * (x + u) + (y + v) * (y + v) <= (r + s) * (r + s)
