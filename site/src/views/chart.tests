@@ -1,5 +1,8 @@
 import test_tabs { BrowserTab, css }
-import ../helpers { finish_voyage, number, open_game, write_from_barnard }
+import ../helpers {
+  correspond_to_eridani, finish_voyage, light_days_from_home, number, open_game, pilots_days,
+  should_cross, twins_days, write_from_barnard,
+}
 
 with test_tabs
 
@@ -53,4 +56,45 @@ test "the ship's line runs from Earth to the star" {
   })
 
   expect [0, 8, 16].map(i => points[i]) == ["2200.0 at 0.0", "2203.7 at 3.0", "2207.5 at 6.0"]
+}
+
+// The day and the light-days from Earth of each dot on the reunion's chart.
+fn read_dots(tab: BrowserTab) -> List<(F64, F64)> {
+  [x0, x10] = ["2200", "2210"].map(text => number(tab, css(".wide-only text", text: text), "x"))
+    else panic("two labels")
+  [y0, y10] = ["0", "10"].map(text => number(tab, css(".wide-only text", text: text), "y") - 5.0)
+    else panic("two labels")
+  List.filled_by(tab.count(css(".wide-only .crossing")), i => {
+    dot = css(".wide-only .crossing:nth-last-child({i + 1})")
+    (
+      3650.0 * (number(tab, dot, "cx") - x0) / (x10 - x0),
+      3650.0 * (number(tab, dot, "cy") - y0) / (y10 - y0),
+    )
+  })
+}
+
+test "after a long correspondence, each crossing has one dot, where its letters met" {
+  set_time_limit(120s)
+  tab = correspond_to_eridani()
+  dots = read_dots(tab)
+  var expected = 0
+  for from_pilot in pilots_days {
+    for from_twin in twins_days.filter(day => should_cross(day, from_pilot)) {
+      // The distances here are to the whole light-day, so a dot can be that far from its estimate.
+      met = F64(from_twin + from_pilot + light_days_from_home(from_pilot)) / 2.0
+      out = met - F64(from_twin)
+      expect dots.count(dot => (dot.0 - met).abs() < 1.0 and (dot.1 - out).abs() < 1.0) == 1
+      expected += 1
+    }
+  }
+
+  expect dots.size == expected and tab.count(css(".narrow-only .crossing")) == expected
+  expect tab.texts(css(".wide-only .dot")) == ["102 crossings"]
+  expect (tab.count(css(".wide-only .beam.twin")), tab.count(css(".wide-only .beam.pilot")))
+    == (28, 9)
+
+  tab.click(css(".wide-only .crossing:last-child"))
+  expect tab.texts(css("dialog .postmark"))
+    == ["Sent in 2248 · 202 days on the way", "Sent in 2246 · arrived in 2248"]
+  expect tab.has_text(css("dialog .pilot"), "Let someone look after you.")
 }

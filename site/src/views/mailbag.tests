@@ -1,5 +1,8 @@
-import test_tabs { css }
-import ../helpers { finish_voyage, open_game, write_from_barnard }
+import test_tabs { BrowserTab, css }
+import ../helpers {
+  correspond_to_eridani, finish_voyage, light_days_from_home, open_game, pilots_days, should_cross,
+  twins_days, write_from_barnard,
+}
 
 with test_tabs
 
@@ -54,4 +57,39 @@ test "the pilot learns that advice was too late only when word of that comes bac
   tab.click(css("tr:has(.pilot) .crossed button", text: "2212"))
   expect tab.has_text(css("dialog .twin"), "Yuki and I got married.")
   expect tab.has_text(css("dialog .pilot"), "Sent in 2207 · arrived in 2213")
+}
+
+fn on_both_pages(tab: BrowserTab, selector: Str) -> List<Text> {
+  first = tab.texts(css(selector))
+  tab.click("Next page")
+  second = tab.texts(css(selector))
+  tab.click("Previous page")
+  first + second
+}
+
+fn year(day: Int) -> Text { "{2200 + day / 365}" }
+
+test "a long correspondence is listed in full, with each letter's fate and all that it crossed" {
+  set_time_limit(120s)
+  tab = correspond_to_eridani()
+  expect tab.texts(css(".tally")) == ["37 letters delivered · 0 still traveling"]
+  expect on_both_pages(tab, "tr:has(.twin) .sent") == twins_days.map(year)
+  expect on_both_pages(tab, "tr:has(.pilot) .sent") == pilots_days.map(year)
+  expect on_both_pages(tab, "tr:has(.pilot) .arrived")
+    == pilots_days.map(day => year(day + light_days_from_home(day)))
+  expect on_both_pages(tab, ".subject.pilot") == [
+    "“Open the boatyard” · doubted",
+    "“Get married” · too late",
+    "“Have a child” · too late",
+    "“Sell the old house” · too late",
+    "“Take the big job” · too late",
+    "“Have the operation” · too late",
+    "“Retire early” · too late",
+    "“Apologize first” · too late",
+    "“Let someone look after you” · doubted",
+  ]
+  expect on_both_pages(tab, "tr:has(.twin) .crossed button")
+    == twins_days.flat_map(day => pilots_days.filter(other => should_cross(day, other)).map(year))
+  expect on_both_pages(tab, "tr:has(.pilot) .crossed button")
+    == pilots_days.flat_map(day => twins_days.filter(other => should_cross(other, day)).map(year))
 }
