@@ -21,6 +21,30 @@ test "the planner shows that a faster voyage costs fewer years aboard" {
     == ["1.2 years", "You’ll be 26", "8.7 years", "Wren would be 33, in 2208"]
 }
 
+test "at every speed, the clocks end the voyage where the planner said they would" {
+  // Sirius is 8.596 light-years away. That takes 8.596 ÷ v years, and √(1 − v²) of it aboard.
+  (notch, speed, aboard, year) = each(
+    (0, "50%", "14.9 years", 2217),
+    (1, "60%", "11.5 years", 2214),
+    (2, "70%", "8.8 years", 2212),
+    (3, "80%", "6.4 years", 2210),
+    (4, "90%", "4.2 years", 2209),
+    (5, "95%", "2.8 years", 2209),
+    (6, "99%", "1.2 years", 2208),
+    (7, "99.9%", "140 days", 2208),
+  )
+  tab = open_game()
+  tab.type("Destination", "sirius")
+  tab.type("Speed", "{notch}")
+  expect tab.texts(css(".speed")) == ["{speed} of light speed"]
+  expect tab.texts(css(".forecast .pilot .figure")) == ["{aboard}"]
+  expect tab.has_text(css(".forecast .twin"), "in {year}")
+  tab.click("Fly to Sirius")
+  finish_voyage(tab)
+  expect tab.texts(css(".clock.pilot small")) == ["{aboard} aboard"]
+  expect tab.has_text(css(".clock.twin small"), "{year} on Earth")
+}
+
 test "a visit to a near star rules out a far one" {
   tab = launch_for_barnard()
   expect tab.texts(css(".star:has(.hope) text")) == ["Tau Ceti", "82 Eridani", "Fomalhaut", "Chara"]
@@ -68,6 +92,27 @@ test "a game outlasts a reload, and two tabs play the same one" {
   expect other.is_visible("At Barnard’s Star")
   tab.reload()
   expect tab.is_visible("At Barnard’s Star")
+}
+
+test "two tabs that fly and write at once deliver each letter once" {
+  tab = launch_for_barnard()
+  other = open_tab("/")
+  other.click("Fly on")
+  wait(3s)
+  tab.click("Write back")
+  other.click("Write back")
+  tab.click("Send")
+  expect not other.is_visible("Send") and other.is_disabled("Sent for today")
+  expect other.texts(css(".tally")) == ["1 letter delivered · 1 still traveling"]
+
+  other.click("Put it away")
+  expect not tab.is_visible("Put it away")
+  tab.click("Fly on")
+  wait(3s)
+  for either in [tab, other] {
+    expect either.texts(css(".postmark")) == ["Sent in 2200 · 1.3 years on the way"]
+    expect either.texts(css(".tally")) == ["3 letters delivered · 1 still traveling"]
+  }
 }
 
 test "a saved game that couldn't have happened starts over" {
