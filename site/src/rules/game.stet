@@ -270,6 +270,10 @@ pub fn Game.news(self) -> List<News> {
   // The pilot has no news of any day whose light hasn't reached the ship.
   claim every news in result { in_light_cone(origin(news), @ship.now) }
 
+  // Nothing that has reached the pilot is left out.
+  claim every letter in @from_twin.letters { letter.arrived is none or result.has(letter.says()) }
+  claim every news in @meetings { result.has(news) }
+
   by_post = @from_twin.letters.filter_map(letter => copy letter.open())
   (by_post + @meetings).sorted_by(news => news.twin.day)
 }

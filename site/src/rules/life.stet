@@ -35,6 +35,20 @@ pub type Life {
   claim @dilemmas.size == Matter.all.size
   // Each matter is settled in a span of its own, so no two are settled on one day.
   claim every matter: Matter { closes_on_time(@dilemmas[Int(matter)], matter) }
+  // The journal, which the letters are written from, tells of no question or decision falsely.
+  claim every entry in @journal { is_true_to(entry, @dilemmas) }
+
+spec fn is_true_to(entry: Entry, dilemmas: [Dilemma]) -> Bool {
+  match entry.event {
+    :asked(matter, closes) => dilemmas.get(Int(matter)) is some(dilemma)
+      and dilemma.opens == entry.day
+      and dilemma.closes == closes
+    :settled(matter, outcome) => dilemmas.get(Int(matter)) is some(dilemma)
+      and dilemma.closes == entry.day
+      and dilemma.outcome == outcome
+    else => true
+  }
+}
 
 spec fn closes_on_time(dilemma: Dilemma, matter: Matter) -> Bool {
   years = matter.age + matter.years_open - launch_age
@@ -228,4 +242,8 @@ fn Life.grow_older(edit self) {
   }
 }
 
-fn Life.record(edit self, event: Event) { @journal.push(Entry { day: @day, event }) }
+fn Life.record(edit self, event: Event) {
+  proved require is_true_to(Entry { day: @day, event }, @dilemmas)
+
+  @journal.push(Entry { day: @day, event })
+}
