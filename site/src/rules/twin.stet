@@ -111,6 +111,13 @@ spec fn advice_after(twin: Twin, note: Note, matter: Matter) -> Int {
 }
 
 fn Twin.judge(self, note: Note) -> Verdict {
+  // The twin doubts timely advice just if that day's fortunes pull against it.
+  claim if note.advice is some(given) and is_deciding(@life, given.matter) {
+    pull = @life.fortunes.pull(given.matter)
+    is_against = if given.is_yes { pull < 0 } else { pull > 0 }
+    result == if is_against { Verdict.doubted } else { Verdict.welcomed }
+  }
+
   if @life.died_on is not none { return :unread }
   advice = note.advice else return :greeting
   if @life.dilemma(advice.matter).outcome is not none { return :too_late }

@@ -62,6 +62,9 @@ test "the earlier advice comes, the less it counts, down to a half" {
 }
 
 expect weigh(100, 0, 0) == 50
+expect weigh(0, 0, 0) == 20
+expect weigh(100, 25, 0) == 38
+expect weigh(0, 25, memory_days - 1) == 5
 expect weigh(100, 20, 6 * 365) == 32
 expect advise(birthday(100), yes(:moving_in)) == (:unread, 0)
 

@@ -30,6 +30,31 @@ test "a letter tells a decision, and then the advice that came after it" {
   ]
 }
 
+test "the twin owns up to what the advice had to do with a decision" {
+  (influence, ending) = each(
+    (Influence.unadvised, "a cat sat in it."),
+    (Influence.agreed, "you thought so too."),
+    (Influence.decisive, "if it weren’t for your letter."),
+    (Influence.overruled, "it isn’t what you told me. I did listen."),
+  )
+  entry = Entry { day: 3650, event: :settled(:marriage, Outcome { is_yes: true, influence }) }
+  news = News { entries: [entry], readings: [], twin: healthy }
+  expect twins_letter(news, 1, people).paragraphs[1].text.ends_with(ending)
+}
+
+test "the twin says what became of the advice" {
+  (verdict, phrase) = each(
+    (Verdict.welcomed, "makes a lot of sense"),
+    (Verdict.doubted, "hard to square"),
+    (Verdict.saved, "put it in the drawer"),
+    (Verdict.too_early, "I’ll have forgotten"),
+    (Verdict.too_late, "already settled"),
+  )
+  reading = Reading { letter: 0, day: 4100, note: Note { advice: no(:marriage) }, verdict }
+  news = News { entries: [], readings: [reading], twin: healthy }
+  expect twins_letter(news, 1, people).paragraphs[1].text.contains(phrase)
+}
+
 test "a twin who never hears back grows distant" {
   news = News {
     entries: [],
