@@ -39,13 +39,13 @@ pub fn write_from_barnard() -> BrowserTab {
 }
 
 // A trip to 82 Eridani and back at 80%, with a letter that says yes to each matter in turn.
-const days_to_eridani = 8987
+pub const days_to_eridani = 8987
 pub const pilots_days: List<Int> = [1000, 3000, 5000, 7000, 8987, 10_000, 12_000, 14_000, 17_000]
 
 pub const twins_days: List<Int> =
   List.filled_by(28, i => [21, 120, 365, 730, 1095].get(i) else ((i - 3) * 730))
 
-pub fn correspond_to_eridani() -> BrowserTab {
+pub fn correspond_to_eridani(until: Size = 2 * days_to_eridani) -> BrowserTab {
   var orders: List<Order> = [
     Order { day: 0, deed: :set_course(:eridani, 800) },
     Order { day: days_to_eridani, deed: :set_course(:sun, 800) },
@@ -54,12 +54,10 @@ pub fn correspond_to_eridani() -> BrowserTab {
     orders.push(Order { day, deed: :write(yes(Matter.all[i]), "") })
   }
 
-  open_saved(Logbook {
-    seed: 1,
-    orders: orders.sorted_by(order => order.day),
-    day: 2 * days_to_eridani,
-    letters_read: twins_days.size,
-  })
+  orders.retain(order => order.day <= until)
+  var logbook = Logbook { seed: 1, orders: orders.sorted_by(order => order.day), day: until }
+  logbook.letters_read = logbook.replay()?.inbox.size else panic("the trip is possible")
+  open_saved(logbook)
 }
 
 pub fn light_days_from_home(day: Int) -> Int { min(day, 2 * days_to_eridani - day) * 4 / 5 }

@@ -53,6 +53,16 @@ test "a ship that turns back takes as long to return" {
   expect ship.now == Mark { day: 200, place: earth }
 }
 
+test "the track has each departure and arrival, and so shows a wait at a star" {
+  var ship = Ship()
+  ship.fly(:barnard, 800)
+  for _ in 0..80 { ship.pass_day() }
+  ship.fly(:sun, 800)
+  star = Star.barnard.place()
+  expect ship.track().map(mark => (mark.day, mark.place))
+    == [(0, earth), (2720, star), (2800, star), (5520, earth), (5520, earth)]
+}
+
 test "a voyage has to go somewhere, and end within the pilot's life" {
   var ship = Ship()
   expect ship.set_course(:sun, 900) fails Refusal.already_there

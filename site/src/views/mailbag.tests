@@ -1,7 +1,7 @@
 import test_tabs { BrowserTab, css }
 import ../helpers {
-  correspond_to_eridani, finish_voyage, light_days_from_home, open_game, pilots_days, should_cross,
-  twins_days, write_from_barnard,
+  correspond_to_eridani, days_to_eridani, finish_voyage, light_days_from_home, open_game,
+  pilots_days, should_cross, twins_days, write_from_barnard,
 }
 
 with test_tabs
@@ -92,4 +92,20 @@ test "a long correspondence is listed in full, with each letter's fate and all t
     == twins_days.flat_map(day => pilots_days.filter(other => should_cross(day, other)).map(year))
   expect on_both_pages(tab, "tr:has(.pilot) .crossed button")
     == pilots_days.flat_map(day => twins_days.filter(other => should_cross(other, day)).map(year))
+}
+
+test "at a far star, most of the mail is still traveling, and no verdict has come back" {
+  // The ship is 7,190 light-days out, so it has the letters of the first 1,797 days.
+  tab = correspond_to_eridani(until: days_to_eridani)
+  expect tab.texts(css(".tally")) == ["8 letters delivered · 13 still traveling"]
+  expect (tab.count(css(".twin .envelope")), tab.count(css(".pilot .envelope"))) == (10, 3)
+  tab.click("Chart")
+  expect (tab.count(css(".twin.traveling")), tab.count(css(".pilot.traveling"))) == (10, 3)
+  tab.click("Mailbag")
+  expect tab.texts(css("tr:has(.twin) .arrived")).join(", ")
+    == "2200, 2201, 2205, 2210, 2215, 2220" + ", Still traveling".repeat(10)
+  expect tab.texts(css("tr:has(.pilot) .arrived")).join(", ")
+    == "2204, 2214" + ", Still traveling".repeat(3)
+  expect tab.texts(css(".subject.twin"))[6..] == List.filled(10, "Sealed")
+  expect tab.texts(css(".subject.pilot"))[..2] == ["“Open the boatyard”", "“Get married”"]
 }

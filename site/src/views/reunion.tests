@@ -112,6 +112,14 @@ test "the page gives no sign of the twin's death until the news has reached the 
   logbook.letters_read = logbook.replay()?.inbox.size else panic("the wait is possible")
   tab = open_saved(logbook)
   expect tab.texts(css(".clock.twin .figure")) == ["Wren, 89"]
+  tab.click("Chart")
+  expect tab.texts(css(".chart .age")).last() == "age 85"
+  tab.click("Mailbag")
+  tab.click("Next page")
+  expect tab.texts(css(".subject")).reversed()[..3] == ["Sealed", "Sealed", "Sealed"]
+  tab.click("Write home")
+  expect tab.has_text(css(".arrival"), "when Wren is 95.") and not tab.screen().contains("died")
+  tab.click("Not now")
   tab.type("Speed", "7")
   tab.type("Destination", "sun")
   tab.click("Fly home")
