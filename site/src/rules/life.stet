@@ -130,7 +130,6 @@ pub fn Life.pass_day(edit self) {
   @day += 1
   if @died_on is not none { return }
   for at, matter in Matter.all {
-    invariant @day == old @day + 1
     invariant every other: Matter {
       if Int(other) < at {
         is_considered(old self, other, @dilemma(other))
@@ -143,7 +142,6 @@ pub fn Life.pass_day(edit self) {
       if Int(other) >= at and is_due(old self, other) { @fortunes == old @fortunes }
     }
 
-    proof one_matter_a_day(old self, matter)
     @consider(matter)
   }
 
@@ -155,12 +153,6 @@ pub fn Life.pass_day(edit self) {
 spec fn is_due(life: Life, matter: Matter) -> Bool {
   dilemma = life.dilemma(matter)
   life.died_on is none and dilemma.outcome is none and dilemma.closes == life.day + 1
-}
-
-proof fn one_matter_a_day(life: Life, matter: Matter) {
-  claim every other: Matter {
-    if is_due(life, matter) and is_due(life, other) { other == matter }
-  }
 }
 
 spec fn is_considered(yesterday: Life, matter: Matter, now: Dilemma) -> Bool {

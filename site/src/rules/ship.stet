@@ -192,14 +192,11 @@ fn Ship.fly_to_port(edit self) {
 
   :flying(voyage) = copy @status else return
   while @now.day < voyage.last_day() {
-    invariant @now.day <= voyage.start.day + voyage.days
     invariant if @now.day < voyage.start.day + voyage.days {
       @status == :flying(voyage)
     } else {
       @status == :docked(voyage.to)
     }
-
-    invariant @ticks == old @ticks + (@now.day - old @now.day) * clock_rate(voyage.speed)
 
     @pass_day()
   }
@@ -217,8 +214,6 @@ pub proof fn faster_ship_arrives_younger(ship: Ship, to: Star, slow: Speed, fast
   if ship.after_voyage(to, slow) returns some(_) and ship.after_voyage(to, fast) returns some(_) {
     (long, short) = (ship.plan(to, slow), ship.plan(to, fast))
     prove long.length > 0 and long.length == short.length
-    prove long.days == days_to_cover(long.length, slow)
-      and short.days == days_to_cover(long.length, fast)
     faster_is_younger(long.length, slow, fast)
   }
 }

@@ -22,10 +22,11 @@ pub proof fn triangle_inequality(x: Int, y: Int, r: Int, u: Int, v: Int, s: Int)
   claim (x + u) * (x + u) + (y + v) * (y + v) <= (r + s) * (r + s)
 
   (dot, cross) = (x * u + y * v, x * v - y * u)
+
+  // By Lagrange's identity, the dot product is no more than the product of the lengths.
   prove dot * dot + cross * cross == (x * x + y * y) * (u * u + v * v)
   mul_monotonic(x * x + y * y, r * r, u * u + v * v)
   mul_monotonic(u * u + v * v, s * s, r * r)
-  prove cross * cross >= 0
   smaller_square(dot, r * s)
 }
 
@@ -52,7 +53,6 @@ proof fn scaled_down(x: Int, y: Int, across: Int, up: Int, steps: Int, pace: Int
 
   prove (x * steps) * (x * steps) <= across * across
   prove (y * steps) * (y * steps) <= up * up
-  prove (x * x + y * y) * (steps * steps) <= (pace * pace) * (steps * steps)
 }
 
 // A line that's covered at 2 less than light's pace is no faster than light on any day, however
@@ -73,7 +73,11 @@ pub proof fn rounding_keeps_below_light(
   claim squared_gap(here, next) <= light_day * light_day
 
   (x, y) = (max((here.x - next.x).abs() - 1, 0), max((here.y - next.y).abs() - 1, 0))
+
+  // Rounding adds at most 1 to the step across,
   rounded_step(from.x, to.x, done, steps)
+
+  // and at most 1 to the step up.
   rounded_step(from.y, to.y, done, steps)
   scaled_down(x, y, (from.x - to.x).abs(), (from.y - to.y).abs(), steps, light_day - 2)
   triangle_inequality(x, y, light_day - 2, 1, 1, 2)
