@@ -15,25 +15,28 @@ It's written in Stet, whose pages are experimental, and it has only been tried i
 
 **Nobody reacts to a letter before light could have carried it to them.**
 - Proved: a letter can't be opened until it has arrived, and doesn't arrive until light has had time to reach its reader. Writing a letter does nothing to the twin. On a day when no letter reaches Earth, the twin's life goes on just as it would have by itself.
-- Only tested: that the ship is where its course says, and that the page shows no news of the twin, even of a death, before a letter or a homecoming has brought it.
+- Proved: the ship is where its course says, and never outruns light. The pilot's news has every letter that has arrived, and no report from a day whose light hasn't reached the ship.
+- Only tested: that the page shows nothing of the twin but that news, even after a death, until you're home.
 
 **The twin weighs advice against life as it stands on arrival, and ignores advice about settled matters.**
-- Proved: advice about a settled matter changes nothing in the twin's life. Neither a letter nor a passing day undoes a decision. Advice about an open matter leans a living twin its way, and never tips a decision the other way.
-- Only tested: how much the advice weighs. That depends on the twin's money, health and company that day, on how close you've stayed, and on how early it is.
+- Proved: the twin reads just what was written, on the day that it arrives. Advice about a settled matter changes nothing in the twin's life. Neither a letter nor a passing day undoes a decision.
+- Proved: advice about an open matter leans a living twin its way, on that matter alone. Its weight comes from that day's fortunes, how close you've stayed and how early it is, and never goes up as the fortunes pull harder against it, you drift apart, or it comes earlier.
+- Proved: a living twin settles each matter on its day, by instinct, fortunes and the advice that's been kept. Of two twins who face that day alike, the one who was urged further toward a yes never says no while the other says yes. The twin's journal misreports no decision, nor your part in it.
+- Only tested: which way and how hard money, health and company pull each matter, the exact weights, and how closeness rises and falls. So are that advice has no other effect in the years before its decision, and that the letters' words follow the journal.
 
 **Every letter is delivered once, or listed as still traveling.**
-- Proved: a letter that has arrived has been handed to its reader exactly once, and one that hasn't has never been. Sending and delivering lose no letter, and one that's on its way arrives on the first day that its light has reached its reader.
-- Only tested: the list in the mailbag, and that all the mail is in by the time you're home.
+- Proved: a letter that has arrived has been handed to its reader exactly once, and one that hasn't has never been. Sending and delivering lose no letter, and one that's on its way arrives on the first day that its light has reached its reader. Whenever you're home, all the mail is in, both ways.
+- Only tested: the list in the mailbag, the tally, the envelopes on the map, and that the ship stops to put each letter on the desk.
 
 **Faster travel means fewer years aboard.**
-- Proved: by the ship's formulas, a higher speed takes less time aboard over any distance.
-- Only tested: that the formulas are relativity's, and that the planner and the clocks follow them.
+- Proved: from anywhere to any star, the faster of two ships docks with less time on its clock, and no later. A voyage that's flown to its end gets to its star on the day and at the age that were planned. The clock runs at √(1 − v²/c²), rounded down to a millionth, and keeps Earth's time in port. The ship refuses a course just if it goes nowhere or you'd be too old at its end.
+- Only tested: that the form orders the star and the speed that you chose, and that the forecast and the clocks show those figures in years.
 
 **The chart has every crossing.**
-- Proved: the search finds just the pairs in which each letter was written before the other arrived.
-- Only tested: leaving out the pairs that haven't yet passed each other, and drawing the rest.
+- Proved: the game lists just the pairs that have passed each other, and in which each letter was written before the other arrived. It lists each once, and has listed it by the time that either letter arrives, so at home it has them all.
+- Only tested: that the chart draws a dot for each where the two met, and that the mailbag names them.
 
-The proofs are about calls that return, and don't rule out a panic. The generated lives, the prose, the reunion and saving are only tested.
+The proofs cover site/src/rules, and stop where the session and the views begin. They're about calls that return, and don't rule out a panic: an overflow or a bad index is only checked at run time. The generated lives, the prose, the reunion, saving and sharing a game between tabs are only tested. A saved game is checked as it's loaded, by playing it again.
 
 ## What the brief left open
 
@@ -46,6 +49,6 @@ The proofs are about calls that return, and don't rule out a panic. The generate
 
 ## The code
 
-In site/src, rules/ has the game and its claims, with no vars or views. Begin at game.stet. words/ has the prose, session.stet has the state and the clock, and views/ draws it all.
+In site/src, rules/ has the game and its claims, with no vars or views. Begin at game.stet, and see rules/proofs/ for the geometry. words/ has the prose, session.stet has the state and the clock, and views/ draws it all.
 
 The page uses Stet's look, icons, dialog, tabs, data_table and zoomable. It leaves out tooltips: a letter is too long for one, so clicking the chart opens a dialog.
