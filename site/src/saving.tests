@@ -1,3 +1,4 @@
+import json
 import test_tabs { css }
 import ./helpers { open_saved }
 import ./rules/logbook { Logbook, Order }
@@ -16,4 +17,50 @@ test "a game that was saved when a letter came a day sooner still opens" {
   tab.click("Fly on")
   tab.click("Skip ahead")
   expect tab.has_text(css(".question"), "build boats?")
+}
+
+// A trip to Barnard's Star and back, with a letter on each leg and one from the star.
+const trip: List<Order> = [
+  Order { day: 0, deed: :set_course(:barnard, 800) },
+  Order { day: 105, deed: :write(none, "Out") },
+  Order { day: 2720, deed: :write(none, "There") },
+  Order { day: 2720, deed: :set_course(:sun, 800) },
+  Order { day: 4000, deed: :write(none, "Back") },
+]
+
+type Fault = read_too_many | day_too_soon | order_in_the_past | order_out_of_reach
+
+fn spoil(edit logbook: Logbook, fault: Fault) {
+  match fault {
+    :read_too_many => logbook.letters_read = 99
+    :day_too_soon => logbook.day -= 1
+    :order_in_the_past => logbook.orders.push(Order { day: 0, deed: :write(none, "") })
+    :order_out_of_reach => logbook.orders.push(Order { day: 999_999, deed: :write(none, "") })
+  }
+}
+
+test "wherever a saved game goes wrong, all that came before is kept, and the player is told" {
+  set_time_limit(120s)
+  sound = trip[..each(2..=trip.size)]
+  var logbook = Logbook { seed: 1, orders: sound, day: sound[sound.size - 1].day }
+  tab = open_saved(logbook)
+  expect tab.count(css(".mended")) == 0
+
+  spoil(edit logbook, Fault.all[each(0..Fault.all.size)])
+  tab.store(:local, "logbook", json.encode(logbook))
+  tab.reload()
+  expect tab.texts(css(".desk h2")) != ["One of you has to stay"]
+  expect tab.count(css(".mended")) == 1
+
+  tab.click(
+    ["Put it away", "Write home", "Fly on", "Fly to Proxima"].first_where(
+      label => tab.is_visible(label) and tab.is_enabled(label)
+    ) else panic("the game can go on")
+  )
+  if tab.is_visible("Pause") { tab.click("Pause") }
+  saved = json.decode<Logbook>(tab.stored(:local, "logbook") else "")
+  expect saved.orders[..sound.size] == sound
+  expect tab.stored(:local, "logbook.original") == json.encode(logbook)
+  tab.reload()
+  expect tab.count(css(".mended")) == 0
 }
