@@ -45,7 +45,7 @@ The proofs cover site/src/rules, and stop where the session and the views begin.
 - The twin writes on days that were agreed before the launch, and the family keeps to them after a death, until 2280. That's how the page can list letters on their way without telling you anything faster than light.
 - You can send one letter a day, and only from space, so advice can't be given in person. Advice that comes before its matter does is saved, unless it's 15 years early. Repeating it doesn't add up. A letter whose advice is too late still counts as keeping in touch.
 - You have to reach any star by the age of 85, and be home by 90. If the twin has died by then, the reunion is with a memory, at the age that the twin reached.
-- Tabs share one game. A reload in flight goes back to the last stop, and a saved game that couldn't have happened starts over.
+- Tabs share one game. A reload in flight goes back to the last stop, and a saved game that stops fitting the rules picks up from the last point that did. The page says so, and keeps the whole of it under the key `logbook.original`.
 
 ## The code
 

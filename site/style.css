@@ -43,6 +43,8 @@ h3 { font-size: 1.2rem; }
 .masthead h1 { font-size: 1.9rem; margin-right: auto; }
 .masthead em { color: var(--twin); }
 
+.mended { margin-bottom: 1rem; }
+
 .cockpit { display: grid; grid-template-columns: minmax(0, 1fr) 26rem; gap: 1.5rem; align-items: start; }
 
 .stage {

@@ -17,6 +17,11 @@ view Page() {
       <h1>"Letters to a " <em>"Faster Twin"</em></h1>
       <Clocks/>
     </header>
+    if session.was_mended {
+      <p class="mended alert warning" role="status">
+        "The end of your saved game didn’t fit the rules, so it picks up from the last point that did."
+      </p>
+    }
     if @return_home is some(home) and session.unread_letter is none and not session.is_replanning {
       <Reunion home={home}/>
     } else {

@@ -115,7 +115,7 @@ test "two tabs that fly and write at once deliver each letter once" {
   }
 }
 
-test "a saved game that couldn't have happened starts over" {
+test "a saved game in which nothing could have happened starts over" {
   expect open_saved(Logbook { seed: 1, day: 500 }).is_visible("One of you has to stay")
 }
 

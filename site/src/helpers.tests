@@ -11,6 +11,13 @@ pub fn open_saved(logbook: Logbook) -> BrowserTab {
   tab
 }
 
+// Opens a game in which every letter that has come has been put away.
+pub fn open_caught_up(logbook: Logbook) -> BrowserTab {
+  replay = logbook.replay()
+  expect replay.logbook == logbook
+  open_saved(Logbook { ..logbook, letters_read: replay.game.inbox.size })
+}
+
 pub fn open_game() -> BrowserTab { open_saved(Logbook { seed: 1 }) }
 
 // At the first speed, 80% of light's, Barnard's Star is 2,720 days away.
@@ -55,9 +62,8 @@ pub fn correspond_to_eridani(until: Size = 2 * days_to_eridani) -> BrowserTab {
   }
 
   orders.retain(order => order.day <= until)
-  var logbook = Logbook { seed: 1, orders: orders.sorted_by(order => order.day), day: until }
-  logbook.letters_read = logbook.replay()?.inbox.size else panic("the trip is possible")
-  open_saved(logbook)
+  logbook = Logbook { seed: 1, orders: orders.sorted_by(order => order.day), day: until }
+  open_caught_up(logbook)
 }
 
 pub fn light_days_from_home(day: Int) -> Int { min(day, 2 * days_to_eridani - day) * 4 / 5 }

@@ -1,4 +1,5 @@
 // The game that's being played, the clock that runs it, and its saving.
+import json
 import storage
 import ./rules/game { Game }
 import ./rules/logbook { Deed, Logbook, Order, carry_out }
@@ -22,6 +23,9 @@ pub var is_writing = false
 // Whether the pilot has asked to choose a new course, in flight or after a reunion.
 pub var is_replanning = false
 
+// Whether part of the saved game had to be left out as it was loaded.
+pub var was_mended = false
+
 live seed = @game.seed
 pub live cast = Cast(@seed)
 
@@ -40,11 +44,15 @@ fn new_seed() -> Size { Random.below(1_000_000) }
 task restore { load() }
 
 fn load() {
-  logbook = @saved.value
-  reset(logbook.seed)
-  @game = logbook.replay() else return
-  @orders = logbook.orders
-  @letters_read = logbook.letters_read
+  replay = @saved.value.replay()
+  reset(replay.logbook.seed)
+  @game = replay.game
+  @orders = replay.logbook.orders
+  @letters_read = replay.logbook.letters_read
+  @was_mended = replay.logbook != @saved.value
+  if @was_mended {
+    _ = Storage.set(:local, "logbook.original", json.encode(@saved.value))
+  }
 }
 
 fn reset(seed: Int) {
@@ -57,6 +65,7 @@ fn reset(seed: Int) {
 }
 
 fn save() {
+  @was_mended = false
   @saved.set(Logbook {
     seed: @game.seed,
     orders: @orders,

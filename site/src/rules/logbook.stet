@@ -25,14 +25,22 @@ pub fn carry_out(edit game: Game, deed: Deed) -> Bool {
   true
 }
 
-// Returns none if the logbook tells of something that couldn't have happened.
-pub fn Logbook.replay(self) -> Game? {
+// A game, and as much of a logbook as went into it.
+pub data Replay { game: Game, logbook: Logbook }
+
+// A logbook may have been saved under other rules, or edited. It's played as far as these allow.
+pub fn Logbook.replay(self) -> Replay {
   var game = Game(@seed)
-  for order in @orders {
-    if not run_to(edit game, order.day) or not carry_out(edit game, order.deed) { return none }
+  for at, order in @orders {
+    last_good_day = game.today()
+    if not run_to(edit game, order.day) or not carry_out(edit game, order.deed) {
+      return Logbook { ..self, orders: @orders[..at], day: last_good_day }.replay()
+    }
   }
 
-  if run_to(edit game, @day) and @letters_read <= game.inbox.size { game } else { none }
+  _ = run_to(edit game, @day)
+  logbook = Logbook { ..self, day: game.today(), letters_read: min(@letters_read, game.inbox.size) }
+  Replay { game, logbook }
 }
 
 fn run_to(edit game: Game, day: Int) -> Bool {

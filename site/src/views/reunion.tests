@@ -1,5 +1,5 @@
 import test_tabs { BrowserTab, css, wait }
-import ../helpers { finish_voyage, open_saved, write_from_barnard }
+import ../helpers { finish_voyage, open_caught_up, write_from_barnard }
 import ../rules/logbook { Logbook, Order }
 import ../rules/matters { no }
 import ../rules/ship { Ship }
@@ -15,8 +15,7 @@ fn round_trip(star: Star, days: [Int], advice: Choice?) -> BrowserTab {
   logbook.orders.push(Order { day: 0, deed: :set_course(star, 800) })
   for day in days { logbook.orders.push(Order { day, deed: :write(advice, "") }) }
   logbook.orders.push(Order { day: one_way, deed: :set_course(:sun, 800) })
-  logbook.letters_read = logbook.replay()?.inbox.size else panic("the trip is possible")
-  open_saved(logbook)
+  open_caught_up(logbook)
 }
 
 fn fly_home(tab: BrowserTab) {
@@ -108,9 +107,8 @@ test "the page gives no sign of the twin's death until the news has reached the 
   // Left alone, this twin dies on day 21,718. The letter that says so leaves in 2260, and takes six
   // years to get to Barnard's Star.
   orders: List<Order> = [Order { day: 0, deed: :set_course(:barnard, 999) }]
-  var logbook = Logbook { seed: 1, orders, day: 23_500 }
-  logbook.letters_read = logbook.replay()?.inbox.size else panic("the wait is possible")
-  tab = open_saved(logbook)
+  logbook = Logbook { seed: 1, orders, day: 23_500 }
+  tab = open_caught_up(logbook)
   expect tab.texts(css(".clock.twin .figure")) == ["Wren, 89"]
   tab.click("Chart")
   expect tab.texts(css(".chart .age")).last() == "age 85"
