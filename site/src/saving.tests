@@ -1,6 +1,6 @@
 import json
 import test_tabs { css }
-import ./helpers { open_saved }
+import ./helpers { launch_for_barnard, open_saved }
 import ./rules/logbook { Logbook, Order }
 
 with test_tabs
@@ -63,4 +63,15 @@ test "wherever a saved game goes wrong, all that came before is kept, and the pl
   expect tab.stored(:local, "logbook.original") == json.encode(logbook)
   tab.reload()
   expect tab.count(css(".mended")) == 0
+}
+
+const further_on = Logbook { seed: 1, orders: trip[..3], day: 2720, letters_read: 3 }
+
+test "a tab that was frozen doesn't undo what another has played since" {
+  tab = launch_for_barnard()
+  tab.click("Skip ahead")
+  tab.store(:local, "logbook", json.encode(further_on), is_heard: false)
+  tab.click("Put it away")
+  tab.reload()
+  expect tab.texts(css(".desk h2")) == ["At Barnard’s Star"]
 }
