@@ -1,6 +1,6 @@
 import json
 import test_tabs { css }
-import ./helpers { launch_for_barnard, open_saved }
+import ./helpers { finish_voyage, launch_for_barnard, open_game, open_saved }
 import ./rules/logbook { Logbook, Order }
 
 with test_tabs
@@ -74,4 +74,36 @@ test "a tab that was frozen doesn't undo what another has played since" {
   tab.click("Put it away")
   tab.reload()
   expect tab.texts(css(".desk h2")) == ["At Barnard’s Star"]
+}
+
+// The last click of each is a different way to save.
+const ways_to_save: List<List<Text>> = [
+  ["New twin"],
+  ["Fly to Proxima"],
+  ["Fly to Proxima", "Pause"],
+  ["Fly to Proxima", "Write home"],
+  ["Fly to Proxima", "Skip ahead"],
+  ["Fly to Proxima", "Skip ahead", "Put it away"],
+  ["Fly to Proxima", "Skip ahead", "Write back", "Send"],
+  ["Fly to Proxima", "Skip ahead", "Try this life again", "Start over"],
+]
+
+test "whatever is done in a tab that's behind, it catches up, and saves nothing" {
+  clicks = ways_to_save[each(0..ways_to_save.size)]
+  tab = open_game()
+  for label in clicks[..clicks.size - 1] { tab.click(label) }
+  tab.store(:local, "logbook", json.encode(further_on), is_heard: false)
+  tab.click(clicks[clicks.size - 1])
+  expect tab.stored(:local, "logbook") == json.encode(further_on)
+  expect tab.texts(css("h2")) == ["At Barnard’s Star"] and tab.is_enabled("Wait for a letter")
+}
+
+test "the game goes on while it can't be saved, and is saved once it can be" {
+  tab = launch_for_barnard()
+  tab.set_storage_full(true)
+  finish_voyage(tab)
+  tab.set_storage_full(false)
+  tab.click("Fly home")
+  tab.reload()
+  expect tab.texts(css(".desk h2")) == ["Bound for home"]
 }
