@@ -64,14 +64,19 @@ fn reset(seed: Int) {
   @is_replanning = false
 }
 
-fn save() {
-  @was_mended = false
-  @saved.set(Logbook {
-    seed: @game.seed,
-    orders: @orders,
-    day: @game.today(),
-    letters_read: @letters_read,
+// A tab that was frozen may have missed another's saves. Then this takes up the other tab's game
+// in place of saving over it, and returns false.
+fn save() -> ignorable Bool {
+  last_seen = copy @saved.value
+  logbook = Logbook { seed: @game.seed, orders: @orders, day: @game.today(), letters_read: @letters_read }
+  is_current = @saved.change(stored => {
+    if stored != last_seen { return false }
+    stored = copy logbook
+    true
   })
+
+  if is_current { @was_mended = false } else { load() }
+  is_current
 }
 
 pub fn start_over(is_same_twin: Bool) {
@@ -83,7 +88,6 @@ fn give_order(deed: Deed) -> Bool {
   if not carry_out(edit @game, deed) { return false }
   @orders.push(Order { day: @game.today(), deed })
   save()
-  true
 }
 
 pub fn set_course(to: Star, speed: Speed) {
@@ -91,8 +95,8 @@ pub fn set_course(to: Star, speed: Speed) {
 }
 
 pub fn start_writing() {
-  pause()
   @is_writing = true
+  pause()
 }
 
 pub fn stop_writing() { @is_writing = false }
@@ -113,8 +117,7 @@ pub fn run() {
 pub fn put_letter_away() {
   if @unread_letter is none { return }
   @letters_read += 1
-  save()
-  if @game.ship.port() is none { run() }
+  if save() and @game.ship.port() is none { run() }
 }
 
 pub fn pause() {
