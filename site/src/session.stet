@@ -68,7 +68,13 @@ fn reset(seed: Int) {
 // in place of saving over it, and returns false.
 fn save() -> ignorable Bool {
   last_seen = copy @saved.value
-  logbook = Logbook { seed: @game.seed, orders: @orders, day: @game.today(), letters_read: @letters_read }
+  logbook = Logbook {
+    seed: @game.seed,
+    orders: @orders,
+    day: @game.today(),
+    letters_read: @letters_read,
+  }
+
   is_current = @saved.change(stored => {
     if stored != last_seen { return false }
     stored = copy logbook

@@ -34,7 +34,7 @@ pub fn Logbook.replay(self) -> Replay {
   for at, order in @orders {
     last_good_day = game.today()
     if not run_to(edit game, order.day) or not carry_out(edit game, order.deed) {
-      return Logbook { ..self, orders: @orders[..at], day: last_good_day }.replay()
+      return Logbook { ..self, orders: copy @orders[..at], day: last_good_day }.replay()
     }
   }
 
