@@ -83,3 +83,11 @@ test "writing pauses the flight, and Escape sends nothing and keeps the pilot's 
   tab.click("Write home")
   expect tab.value("A line of your own") == "Half a thought"
 }
+
+test "a reload keeps the pilot's words" {
+  tab = answer_first_letter()
+  tab.type("A line of your own", "Half a thought")
+  tab.reload()
+  tab.click("Write back")
+  expect tab.value("A line of your own") == "Half a thought"
+}
