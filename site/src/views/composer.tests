@@ -1,4 +1,4 @@
-import test_tabs { BrowserTab, css, wait }
+import test_tabs { BrowserTab, css, open_tab, wait }
 import ../helpers { finish_voyage, launch_for_barnard }
 
 with test_tabs
@@ -90,4 +90,44 @@ test "a reload keeps the pilot's words" {
   tab.reload()
   tab.click("Write back")
   expect tab.value("A line of your own") == "Half a thought"
+}
+
+type Interruption = escape | not_now | reload | closed_tab | play_in_another_tab
+
+test "however writing is interrupted, the whole letter is there to go back to" {
+  var tab = answer_first_letter()
+  tab.click("Stay single")
+  tab.type("A line of your own", "Half a thought")
+  letter = tab.texts(css(".draft .paragraph"))
+  match Interruption.all[each(0..Interruption.all.size)] {
+    :escape => tab.press("escape")
+    :not_now => tab.click("Not now")
+    :reload => tab.reload()
+    :closed_tab => {
+      tab.close()
+      tab = open_tab("/")
+    }
+    :play_in_another_tab => {
+      other = open_tab("/")
+      other.click("Put it away")
+      other.click("Skip ahead")
+    }
+  }
+
+  tab.click("Write back")
+  expect tab.texts(css(".draft .paragraph")) == letter
+}
+
+test "the next letter is blank once one has been sent, or the game has started over" {
+  tab = answer_first_letter()
+  tab.click("Stay single")
+  tab.type("A line of your own", "Half a thought")
+  ending: List<Text> = each(
+    ["Send", "Put it away"],
+    ["Not now", "Try this life again", "Start over", "Fly to Barnard’s Star"],
+  )
+  for label in ending { tab.click(label) }
+  tab.click("Skip ahead")
+  tab.click("Write back")
+  expect tab.value("A line of your own") == "" and tab.count(css("[aria-pressed=true]")) == 0
 }
