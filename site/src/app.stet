@@ -31,7 +31,7 @@ view Page() {
       </main>
     }
     <Footer/>
-    <Composer key={session.game.seed}/>
+    <Composer/>
     <Reader/>
   </div>
 }

@@ -1,5 +1,5 @@
 // The game that's being played, the clock that runs it, and its saving.
-import json
+import json { Json }
 import storage
 import ./rules/game { Game }
 import ./rules/logbook { Deed, Logbook, Order, carry_out }
@@ -10,8 +10,14 @@ import ./words/cast { Cast }
 
 const days_per_second = 500.0
 
+// The letter that the pilot has begun, and not yet sent.
+pub data Draft { advice: Choice? = none, own_words: Text = "" }
+
+pub Draft is Json
+
 var first_seed = new_seed()
 live saved = storage.slot("logbook", Logbook { seed: @first_seed }, on.outside_change: load())
+live saved_draft = storage.slot("draft", Draft {})
 
 var orders: List<Order> = []
 var letters_read: Size = 0
@@ -29,6 +35,7 @@ pub var was_mended = false
 live seed = @game.seed
 pub live cast = Cast(@seed)
 
+pub live draft = @saved_draft.value
 pub live has_begun = not @orders.is_empty()
 pub live news = @game.news()
 pub live crossings = @game.crossings()
@@ -87,7 +94,7 @@ fn save() -> ignorable Bool {
 
 pub fn start_over(is_same_twin: Bool) {
   reset(if is_same_twin { @seed } else { new_seed() })
-  save()
+  if save() { revise(Draft {}) }
 }
 
 fn give_order(deed: Deed) -> Bool {
@@ -107,9 +114,11 @@ pub fn start_writing() {
 
 pub fn stop_writing() { @is_writing = false }
 
-pub fn send(advice: Choice?, own_words: Str) -> Bool {
+pub fn revise(revised: Draft) { @saved_draft.set(revised) }
+
+pub fn send(advice: Choice?, own_words: Str) {
   @is_writing = false
-  give_order(:write(advice, own_words))
+  if give_order(:write(advice, own_words)) { revise(Draft {}) }
 }
 
 pub fn replan(is_wanted: Bool) { @is_replanning = is_wanted }

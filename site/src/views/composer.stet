@@ -4,7 +4,7 @@ import widgets/dialog
 import ../rules/calendar { age_after, year_of }
 import ../rules/matters { Choice, Matter, no, yes }
 import ../rules/outlook { Outlook, outlook_for }
-import ../session
+import ../session { Draft }
 import ../words/letters { pilots_letter }
 import ../words/matter_words { label, topic }
 import ../words/units { time_span }
@@ -20,27 +20,23 @@ pub view WriteButton(children: view()) {
   </button>
 }
 
-// The pilot's own words are kept out here, so that closing the dialog doesn't lose them.
 pub view Composer() {
-  var own_words = ""
-
   if session.is_writing {
     <dialog.Dialog
       class="composer"
       aria-label="Write to {session.cast.twin}"
       on.close={session.stop_writing()}
     >
-      <Form own_words={edit @own_words}/>
+      <Form/>
     </dialog.Dialog>
   }
 }
 
-view Form(edit own_words: Text) {
-  var advice: Choice? = none
-  live note = session.game.draft(@advice, @own_words.trim())
+view Form() {
+  live note = session.game.draft(session.draft.advice, session.draft.own_words.trim())
 
   fn send() {
-    if session.send(@note.advice, @note.own_words) { @own_words = "" }
+    session.send(@note.advice, @note.own_words)
 
     // The button that opened the dialog is disabled now, so it can't take the focus back.
     Window.focus("desk")
@@ -49,7 +45,7 @@ view Form(edit own_words: Text) {
   <form on.submit={send()}>
     <Heading/>
     <ul class="matters" aria-label="Advice">
-      for matter in Matter.all { <MatterRow matter={matter} advice={edit @advice}/> }
+      for matter in Matter.all { <MatterRow matter={matter}/> }
     </ul>
     <div class="draft">
       <Paper
@@ -59,7 +55,13 @@ view Form(edit own_words: Text) {
       />
       <label>
         "A line of your own"
-        <input maxlength="140" autocomplete="off" placeholder="Optional" value={edit @own_words}/>
+        <input
+          maxlength="140"
+          autocomplete="off"
+          placeholder="Optional"
+          value={session.draft.own_words}
+          on.input={session.revise(Draft { ..session.draft, own_words: value })}
+        />
       </label>
     </div>
     <div class="row buttons">
@@ -85,7 +87,7 @@ view Heading() {
   </hgroup>
 }
 
-view MatterRow(matter: Matter, edit advice: Choice?) {
+view MatterRow(matter: Matter) {
   live prospect = outlook_for(matter, session.news, @arrival_day)
   live is_timely = not @is_twin_gone and @prospect is :in_time(_) | :unmentioned(:open | :coming)
   live last_advice = session.game.copies.last_where(note => note.advice?.matter == matter)?.advice
@@ -99,14 +101,19 @@ view MatterRow(matter: Matter, edit advice: Choice?) {
       <button
         type="button"
         class="small"
-        aria-pressed={@advice == choice}
-        on.click={@advice = if @advice == choice { none } else { choice }}
+        aria-pressed={session.draft.advice == choice}
+        on.click={toggle(choice)}
       >
         {label(choice)}
         if @last_advice == choice { " (sent)" }
       </button>
     }
   </li>
+}
+
+fn toggle(choice: Choice) {
+  advice = if session.draft.advice == choice { none } else { some(choice) }
+  session.revise(Draft { ..session.draft, advice })
 }
 
 fn outlook_text(matter: Matter, prospect: Outlook) -> Text {
