@@ -131,3 +131,9 @@ test "the next letter is blank once one has been sent, or the game has started o
   tab.click("Write back")
   expect tab.value("A line of your own") == "" and tab.count(css("[aria-pressed=true]")) == 0
 }
+
+test "a line that's only a wide space is left out" {
+  tab = answer_first_letter()
+  tab.type("A line of your own", "\u{3000}")
+  expect tab.count(css(".draft .paragraph")) == 1
+}
