@@ -1,5 +1,6 @@
 // The dialog in which the pilot writes home.
 import icons { Icon }
+import unicode
 import widgets/dialog
 import ../rules/calendar { age_after, year_of }
 import ../rules/matters { Choice, Matter, no, yes }
@@ -33,7 +34,7 @@ pub view Composer() {
 }
 
 view Form() {
-  live note = session.game.draft(session.draft.advice, session.draft.own_words.trim())
+  live note = session.game.draft(session.draft.advice, unicode.trim(session.draft.own_words))
 
   fn send() {
     session.send(@note.advice, @note.own_words)
