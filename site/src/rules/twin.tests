@@ -91,6 +91,16 @@ test "a year costs 3 points of closeness, and a letter wins 6 for each year sinc
   expect (twin.readings[2].verdict, twin.closeness) == (:too_late, 89 - 30 + 24)
 }
 
+test "a twin who gets a letter every month stays close" {
+  var twin = Twin(1)
+  for letter in 0..120 {
+    twin.live_until(30 * (letter + 1))
+    twin.receive(letter, Note {})
+  }
+
+  expect twin.closeness == 100
+}
+
 test "each piece of news is told once" {
   var twin = Twin(1), entries = List<Entry>(), readings = List<Reading>()
   for letter in 0..8 {
