@@ -79,13 +79,15 @@ pub fn Twin.receive(edit self, letter: LetterId, note: Note) {
   claim @readings
     == old @readings + [Reading { letter, day: @life.day, note, verdict: (old self).judge(note) }]
 
+  // Every letter counts alike as keeping in touch, so even this ignores advice that's too late.
+  claim @closeness == (old @closeness + warmth((old self).last_heard(), @life.day)).clamp(0, 100)
+
   verdict = @judge(note)
   if note.advice is some(advice) and verdict is :welcomed | :doubted | :saved {
     @life.take_advice(advice, weigh(@closeness, @resistance(advice), @days_early(advice)))
   }
 
-  // A letter means more after a silence, so sending a stack of them at once gains nothing.
-  @closeness = (@closeness + min(@days_since_letter() * 6 / days_per_year, 24)).clamp(0, 100)
+  @closeness = (@closeness + warmth(@last_heard(), @life.day)).clamp(0, 100)
   @readings.push(Reading { letter, day: @life.day, note, verdict })
 }
 
@@ -160,7 +162,20 @@ pub proof fn setbacks_never_add_weight(
   claim weigh(distant, stiff, early) <= weigh(close, mild, timely)
 }
 
-fn Twin.days_since_letter(self) -> Int { @life.day - (@readings.last()?.day else 0) }
+// The closeness that a letter wins, which is 6 for each year since the last one, up to 24.
+fn warmth(last_heard: Int, today: Int) -> Int { min((today - last_heard) * 6 / days_per_year, 24) }
+
+// Breaking a silence with one more letter never wins less closeness. It wins more only if the
+// silence was over four years long.
+pub proof fn another_letter_never_costs(last: Int, extra: Int, next: Int) {
+  require 0 <= last <= extra <= next
+  claim warmth(last, extra) + warmth(extra, next) >= warmth(last, next)
+  claim if next - last <= 4 * days_per_year {
+    warmth(last, extra) + warmth(extra, next) == warmth(last, next)
+  }
+}
+
+fn Twin.last_heard(self) -> Int { @readings.last()?.day else 0 }
 
 fn Twin.has_had(self, happening: Happening) -> Bool {
   @life.journal.any(entry => entry.event == :happened(happening))
@@ -172,7 +187,7 @@ fn Twin.snapshot(self) -> Snapshot {
     died_on: @life.died_on,
     fortunes: @life.fortunes,
     closeness: @closeness,
-    days_since_letter: @days_since_letter(),
+    days_since_letter: @life.day - @last_heard(),
     has_partner: @life.chose(yes(:marriage)) and not @has_had(:widowed),
     children: [Happening.first_child, Happening.second_child].count(birth => @has_had(birth)),
     has_grandchild: @has_had(:grandchild),
