@@ -163,7 +163,10 @@ pub proof fn setbacks_never_add_weight(
 }
 
 // The closeness that a letter wins, which is 6 for each year since the last one, up to 24.
-fn warmth(last_heard: Int, today: Int) -> Int { min((today - last_heard) * 6 / days_per_year, 24) }
+fn warmth(last_heard: Int, today: Int) -> Int {
+  // Both ends are counted from the launch, so what's rounded off one letter goes to the next.
+  min(today * 6 / days_per_year - last_heard * 6 / days_per_year, 24)
+}
 
 // Breaking a silence with one more letter never wins less closeness. It wins more only if the
 // silence was over four years long.
