@@ -1,0 +1,20 @@
+import ../rules/game { Game }
+import ../rules/ship { Speed }
+import ../rules/stars { Star }
+
+fn fly(edit game: Game, to: Star, speed: Speed) {
+  game.set_course(to, speed)
+  while game.ship.port() is none { game.pass_day() }
+}
+
+fn is_surprised(game: Game) -> Bool {
+  home = Homecoming.of(game) else panic("the ship is home")
+  welcome(home, game.pilot_age(), Cast(1)).contains("Back already?")
+}
+
+test "seventeen years isn't a short time to be away, however slow the ship" {
+  var game = Game(1)
+  fly(edit game, :proxima, 500)
+  fly(edit game, :sun, 500)
+  expect not is_surprised(game)
+}
