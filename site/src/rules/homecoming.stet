@@ -12,7 +12,7 @@ const oldest_relative = 96
 pub type Relation = partner | first_child | second_child | grandchild
 pub data Relative { key relation: Relation, age: Int }
 
-pub data Homecoming { twin: Snapshot, life: Life, unadvised: Life }
+pub data Homecoming { twin: Snapshot, life: Life, unadvised: Life, years_away: Int }
 
 // Returns none unless the pilot is back on Earth.
 pub fn Homecoming.of(game: Game) -> Homecoming? {
@@ -20,7 +20,10 @@ pub fn Homecoming.of(game: Game) -> Homecoming? {
   twin = (try game.meetings.last()).twin
   var unadvised = Life(game.seed)
   while unadvised.day < life.day { unadvised.pass_day() }
-  Homecoming { twin, life, unadvised }
+
+  // No time passes at home, so the ship left on the day of the meeting before.
+  left = game.meetings.get(game.meetings.size - 2)?.twin.day else 0
+  Homecoming { twin, life, unadvised, years_away: (life.day - left) / days_per_year }
 }
 
 // A twin who has died stays the same age.

@@ -10,7 +10,8 @@ pub fn welcome(home: Homecoming, pilot_age: Int, cast: Cast) -> Text {
     return "{cast.twin} died in {year_of(day)}, aged {home.twin_age()}, and asked to be buried where the ships come in."
   }
 
-  "{approach(home.twin.closeness, cast.twin)} “{first_words(home.twin_age() - pilot_age)}”"
+  words = first_words(home.years_away, home.twin_age() - pilot_age)
+  "{approach(home.twin.closeness, cast.twin)} “{words}”"
 }
 
 fn approach(closeness: Int, twin: Str) -> Text {
@@ -25,11 +26,12 @@ fn approach(closeness: Int, twin: Str) -> Text {
   "After so much silence, {twin} offers a handshake, and then can’t seem to let go."
 }
 
-table first_words(years_apart: Int) -> Str {
-  0..=2   => "Back already? I’d only just got used to the quiet."
-  3..=12  => "I’m the older one now, and I intend to be insufferable about it."
-  13..=34 => "They’ll think that you’re my child. Stand up straight."
-  else    => "So that’s where I left my face."
+table first_words(years_away: Int, years_apart: Int) -> Str {
+  0..=2 | _       => "Back already? I’d only just got used to the quiet."
+  _     | 0..=2   => "All that way, and you’ve aged nearly as much as I have."
+  _     | 3..=12  => "I’m the older one now, and I intend to be insufferable about it."
+  _     | 13..=34 => "They’ll think that you’re my child. Stand up straight."
+  _     | _       => "So that’s where I left my face."
 }
 
 // Says whether the letters changed how long the twin has lived.
