@@ -127,3 +127,20 @@ test "the page gives no sign of the twin's death until the news has reached the 
   finish_voyage(tab)
   expect tab.texts(css(".wide-only .age")).last() == "age 75"
 }
+
+// Opens a game that turned back in time to be home on this day.
+fn home_on(day: Size) -> BrowserTab {
+  turn = day / 2
+  orders: List<Order> = [
+    Order { day: 0, deed: :set_course(:chara, 500) },
+    Order { day: turn, deed: :set_course(:sun, 500) },
+  ]
+  open_caught_up(Logbook { seed: 1, orders, day })
+}
+
+test "on the eve of a decision, the reunion doesn't say that a letter could count" {
+  // The boatyard is settled on day 3,285.
+  tab = home_on(3284)
+  expect tab.texts(css(".choices span"))[..2]
+    == ["It’s too late for a letter.", "A letter could still count."]
+}
