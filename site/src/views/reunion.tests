@@ -1,5 +1,6 @@
 import test_tabs { BrowserTab, css, wait }
 import ../helpers { finish_voyage, open_caught_up, write_from_barnard }
+import ../rules/life { Life }
 import ../rules/logbook { Logbook, Order }
 import ../rules/matters { no }
 import ../rules/ship { Ship }
@@ -128,19 +129,39 @@ test "the page gives no sign of the twin's death until the news has reached the 
   expect tab.texts(css(".wide-only .age")).last() == "age 75"
 }
 
-// Opens a game that turned back in time to be home on this day.
-fn home_on(day: Size) -> BrowserTab {
-  turn = day / 2
-  orders: List<Order> = [
-    Order { day: 0, deed: :set_course(:chara, 500) },
-    Order { day: turn, deed: :set_course(:sun, 500) },
-  ]
-  open_caught_up(Logbook { seed: 1, orders, day })
+// A game that's home on this day. An odd day takes a first hop of three days.
+fn home_on(day: Size) -> Logbook {
+  var logbook = Logbook { seed: 1, day }
+  start = if day % 2 == 1 { 3 } else { 0 }
+  if start > 0 {
+    logbook.orders.push(Order { day: 0, deed: :set_course(:chara, 900) })
+    logbook.orders.push(Order { day: 1, deed: :set_course(:sun, 500) })
+  }
+
+  logbook.orders.push(Order { day: start, deed: :set_course(:chara, 500) })
+  logbook.orders.push(Order { day: (start + day) / 2, deed: :set_course(:sun, 500) })
+  logbook
 }
 
 test "on the eve of a decision, the reunion doesn't say that a letter could count" {
   // The boatyard is settled on day 3,285.
-  tab = home_on(3284)
+  tab = open_caught_up(home_on(3284))
   expect tab.texts(css(".choices span"))[..2]
     == ["It’s too late for a letter.", "A letter could still count."]
+}
+
+test "the reunion says that a letter could count just if the quickest one would" {
+  matter = each(Matter.workshop, Matter.child)
+  logbook = home_on(Life(1).dilemma(matter).closes - each(1..=4))
+  tab = open_caught_up(logbook)
+
+  var game = logbook.replay().game
+  game.set_course(:proxima, 500)
+  game.pass_day()
+  game.write(no(matter), "")
+  game.set_course(:sun, 999)
+  game.pass_day()
+  twin = game.meet_twin() else panic("the ship is home")
+  expect tab.has_text(css(".choices li", showing: topic(matter)), "A letter could still count.")
+    == (twin.readings[0].verdict != :too_late)
 }
