@@ -35,6 +35,11 @@ pub fn Homecoming.was_changed(self, matter: Matter) -> Bool {
   @unadvised.dilemma(matter).outcome?.is_yes == (not actual.is_yes)
 }
 
+// The quickest letter is written a day out, and takes a day to come back.
+pub fn Homecoming.has_time_to_advise(self, matter: Matter) -> Bool {
+  @life.day + 2 < @life.dilemma(matter).closes
+}
+
 pub fn Homecoming.family(self) -> List<Relative> {
   var family = List<Relative>()
   if @twin.has_partner and @life.died_on is none {

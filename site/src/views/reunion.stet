@@ -85,7 +85,13 @@ view Decision(home: Homecoming, matter: Matter) {
       <small>"{year_of(dilemma.closes)} · {topic(matter)}"</small>
       <strong>"Still deciding"</strong>
       <span>
-        if dilemma.advice == 0 { "A letter could still count." } else { "Your advice is in mind." }
+        if dilemma.advice != 0 {
+          "Your advice is in mind."
+        } else if home.has_time_to_advise(matter) {
+          "A letter could still count."
+        } else {
+          "It’s too late for a letter."
+        }
       </span>
     </li>
   }
