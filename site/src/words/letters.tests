@@ -99,3 +99,8 @@ test "centuries on, the unread letters are with the archivist" {
   expect prose.signature == "The town archivist"
   expect prose.paragraphs[1].text.starts_with("2 letters from you have come since 2300")
 }
+
+test "the letter of 2242 doesn't tell of the launch again" {
+  quiet = News { entries: [], readings: [], twin: healthy }
+  expect twins_letter(quiet, 24, people) != twins_letter(quiet, 0, people)
+}
