@@ -165,3 +165,12 @@ test "the reunion says that a letter could count just if the quickest one would"
   expect tab.has_text(css(".choices li", showing: topic(matter)), "A letter could still count.")
     == (twin.readings[0].verdict != :too_late)
 }
+
+test "what's handed over on the quay isn't in the next letter too" {
+  tab = open_caught_up(home_on(2))
+  handed = tab.texts(css(".paragraph"))
+  for button in ["Set out again", "Fly to Proxima", "Skip ahead"] { tab.click(button) }
+  posted = tab.texts(css(".paragraph"))
+  expect not handed.is_empty() and not posted.is_empty()
+  expect posted.filter(text => handed.has(text)) == []
+}

@@ -1,5 +1,6 @@
 import ../rules/life { Outcome }
-import ../rules/matters { no }
+import ../rules/matters { Matter, no }
+import ../rules/pact { is_letter_day }
 import ../rules/twin { Twin }
 
 const people = Cast { ..Cast(0), twin: "Mara", partner: "Idris", child: "Lyra", friend: "Dov" }
@@ -103,4 +104,30 @@ test "centuries on, the unread letters are with the archivist" {
 test "the letter of 2242 doesn't tell of the launch again" {
   quiet = News { entries: [], readings: [], twin: healthy }
   expect twins_letter(quiet, 24, people) != twins_letter(quiet, 0, people)
+}
+
+test "nothing is told twice, in a long life or after a short one" {
+  is_careful = each(true, false)
+  for seed in 0..60 {
+    var twin = Twin(seed), told = List<Text>(), number = 0
+    while twin.life.day < last_letter_day {
+      twin.pass_day()
+      if not is_letter_day(twin.life.day) { continue }
+
+      // With no other news, each letter has to be filled out.
+      news = twin.tell_news()
+      quiet = News { ..news, entries: [], readings: [] }
+      text = twins_letter(quiet, number, people).paragraphs[0].text
+      expect not told.has(text)
+      told.push(text)
+      number += 1
+
+      // A yes is good for the twin's health, except to the sea wall.
+      for matter in Matter.all {
+        twin.receive(0, Note {
+          advice: Choice { matter, is_yes: is_careful != (matter == :sea_wall) },
+        })
+      }
+    }
+  }
 }
