@@ -104,7 +104,7 @@ view LastLetter() {
   if news.entries.is_empty() and news.readings.is_empty() { return }
   <Paper
     class="twin"
-    prose={twins_letter(news, session.game.from_twin.letters.size, session.cast)}
+    prose={twins_letter(news, none, session.cast)}
     postmark="Never sent · handed to you on the quay"
   />
 }

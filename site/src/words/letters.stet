@@ -35,15 +35,19 @@ fn postcard_text(postcard: Postcard) -> Text {
   }
 }
 
-// `number` is how many letters the twin has sent before this one.
-pub fn twins_letter(news: News, number: Int, cast: Cast) -> Prose {
+// `number` is how many letters the twin has sent before this one. It's none for a letter that's
+// handed over in person, which has only the news.
+pub fn twins_letter(news: News, number: Int?, cast: Cast) -> Prose {
   if news.twin.died_on is some(day) { return survivors_letter(news, number, day, cast) }
   var paragraphs = twins_paragraphs(news, cast)
-  if paragraphs.size < 2 {
-    paragraphs.insert(0, Paragraph { text: small_talk[number % small_talk.size] })
+  if number is some(sent) {
+    if paragraphs.size < 2 {
+      paragraphs.insert(0, Paragraph { text: small_talk[sent % small_talk.size] })
+    }
+
+    if silence(news.twin, sent) is some(text) { paragraphs.push(Paragraph { text }) }
   }
 
-  if silence(news.twin, number) is some(text) { paragraphs.push(Paragraph { text }) }
   (greeting, closing) = manners(news.twin.closeness)
   Prose { greeting, paragraphs, closing, signature: cast.twin }
 }
@@ -66,15 +70,15 @@ fn silence(twin: Snapshot, number: Int) -> Text? {
   }
 }
 
-fn survivors_letter(news: News, number: Int, died_on: Int, cast: Cast) -> Prose {
+fn survivors_letter(news: News, number: Int?, died_on: Int, cast: Cast) -> Prose {
   var paragraphs = List<Paragraph>()
   if news.entries.any(entry => entry.event == :died) {
     paragraphs.push(Paragraph {
       kind: :decision,
       text: "I’m so sorry. {cast.twin} died in {year_of(died_on)}, aged {age_after(died_on)}, in a chair by the window, with the curtains open. We’ll keep up the letters.",
     })
-  } else {
-    paragraphs.push(Paragraph { text: memory(number, cast.twin) })
+  } else if number is some(sent) {
+    paragraphs.push(Paragraph { text: memory(sent, cast.twin) })
   }
 
   unread = news.readings.filter(reading => reading.verdict == :unread)
