@@ -1,3 +1,4 @@
+import ./life { Life }
 import ./matters { yes }
 import ./twin { Note, Twin }
 
@@ -22,4 +23,19 @@ expect [33, 34, 47, 48, 59, 60].map(age => guess(:operation, birthday(age)))
 
 test "at 60, most twins haven't yet decided on the operation" {
   expect guess(:operation, birthday(60)) == :open
+}
+
+test "a matter is called settled just if it is for most twins, and far off only if for all" {
+  lives = List.filled_by(200, seed => Life(seed))
+  for matter in Matter.all {
+    for age in 26..80 {
+      for day in [birthday(age) - 1, birthday(age)] {
+        settled = lives.count(life => life.dilemma(matter).closes <= day)
+        expect (guess(matter, day) == :past) == (settled > lives.size / 2)
+        if guess(matter, day) == :far_off {
+          expect lives.all(life => life.dilemma(matter).opens - day >= 15 * 365)
+        }
+      }
+    }
+  }
 }
