@@ -33,5 +33,8 @@ pub fn outlook_for(matter: Matter, heard: [News], arrival_day: Int) -> Outlook {
 fn guess(matter: Matter, day: Int) -> Guess {
   if day <= birthday(matter.age) - memory_days { return :far_off }
   if day < birthday(matter.age) { return :coming }
-  if day < birthday(matter.age + matter.years_open) { :open } else { :past }
+
+  // After the first, a matter comes up in any of three years, so this goes by the middle one.
+  delay = if matter == :workshop { 0 } else { 1 }
+  if day < birthday(matter.age + delay + matter.years_open) { :open } else { :past }
 }

@@ -18,7 +18,7 @@ test "advice that the pilot expects to be in time is, and advice that looks too 
   }
 }
 
-expect [33, 34, 47, 48, 59, 60].map(age => guess(:operation, birthday(age)))
+expect [33, 34, 47, 48, 60, 61].map(age => guess(:operation, birthday(age)))
   == [:far_off, :coming, :coming, :open, :open, :past]
 
 test "at 60, most twins haven't yet decided on the operation" {
