@@ -72,6 +72,17 @@ test "a pause stops the ship, which can then turn back" {
   expect tab.is_visible("Bound for home")
 }
 
+test "speeding up on the way home doesn't turn the ship around" {
+  tab = write_from_barnard()
+  tab.click("Fly home")
+  wait(100ms)
+  tab.click("Pause")
+  tab.click("Change course")
+  tab.type("Speed", "7")
+  tab.click(css(".planner button"))
+  expect tab.texts(css(".desk h2")) == ["Bound for home"]
+}
+
 test "a voyage that the pilot wouldn't outlive is refused" {
   tab = open_game()
   tab.type("Destination", "chara")
