@@ -1,6 +1,8 @@
 import test_tabs { css, open_tab, wait }
 import ./helpers { finish_voyage, launch_for_barnard, open_game, open_saved, write_from_barnard }
-import ./rules/logbook { Logbook }
+import ./rules/logbook { Logbook, Order }
+import ./rules/ship { Speed }
+import ./rules/stars { Star }
 
 with test_tabs
 
@@ -81,6 +83,18 @@ test "speeding up on the way home doesn't turn the ship around" {
   tab.type("Speed", "7")
   tab.click(css(".planner button"))
   expect tab.texts(css(".desk h2")) == ["Bound for home"]
+}
+
+test "a change of course starts from the course that's being flown, whoever set it" {
+  to = each(Star.sun, Star.chara)
+  (speed, notch): (Speed, Text) = each((500, "0"), (999, "7"))
+  orders: List<Order> = [
+    Order { day: 0, deed: :set_course(:sirius, 800) },
+    Order { day: 10, deed: :set_course(to, speed) },
+  ]
+  tab = open_saved(Logbook { seed: 1, orders, day: 11 })
+  tab.click("Change course")
+  expect tab.value("Destination") == to.name and tab.value("Speed") == notch
 }
 
 test "a voyage that the pilot wouldn't outlive is refused" {
