@@ -76,6 +76,11 @@ view AtStar(star: Star) {
 }
 
 view InFlight(voyage: Voyage) {
+  fn change_course() {
+    planner.start_from(voyage)
+    session.replan(true)
+  }
+
   <h2>
     if voyage.to == :sun { "Bound for home" } else { "Bound for {voyage.to.title}" }
   </h2>
@@ -96,7 +101,7 @@ view InFlight(voyage: Voyage) {
         <Icon name={icons.play}/>"Fly on"
       </button>
       <WriteButton>"Write home"</WriteButton>
-      <button on.click={session.replan(true)}>"Change course"</button>
+      <button on.click={change_course()}>"Change course"</button>
     </div>
   }
 }

@@ -1,7 +1,7 @@
 // The form that chooses a voyage, and says what it will cost each twin.
 import icons { Icon }
 import ../rules/calendar { age_after, year_of }
-import ../rules/ship { Refusal, Speed, oldest_at_a_star, oldest_at_home }
+import ../rules/ship { Refusal, Speed, Voyage, oldest_at_a_star, oldest_at_home }
 import ../rules/stars { Star }
 import ../session
 import ../words/units { distance_text, speed_text, time_span }
@@ -26,6 +26,11 @@ live refusal = session.game.ship.refusal(@voyage)
 
 pub fn choose(star: Star) {
   if session.game.ship.port() != star { @chosen = star }
+}
+
+pub fn start_from(course: Voyage) {
+  @chosen = course.to
+  @throttle = speeds.partition_point(notch => notch < course.speed)
 }
 
 pub view Planner() {
