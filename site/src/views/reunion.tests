@@ -104,6 +104,20 @@ test "the reunion fits a phone, and opens on the drawing" {
   expect tab.bounding_box(css(".scene")).y > 0.0
 }
 
+fn expect_in_picture(tab: BrowserTab, target: Str) {
+  frame = tab.bounding_box(css(".reunion"))
+  for box in tab.bounding_boxes(target) {
+    expect frame.x <= box.x and box.x + box.width <= frame.x + frame.width
+  }
+}
+
+test "a phone shows the twin's children" {
+  set_time_limit(120s)
+  tab = round_trip(:tau_ceti, [], none)
+  tab.resize(360, 800)
+  expect_in_picture(tab, css(".kin"))
+}
+
 test "the page gives no sign of the twin's death until the news has reached the ship" {
   // Left alone, this twin dies on day 21,718. The letter that says so leaves in 2260, and takes six
   // years to get to Barnard's Star.
