@@ -118,6 +118,20 @@ test "a phone shows the twin's children" {
   expect_in_picture(tab, css(".kin"))
 }
 
+test "at any width, the drawing fills its frame and has everyone in it" {
+  set_time_limit(120s)
+
+  // These have the twins alone, the dog, the whole family, and the family at the grave.
+  tab = open_caught_up(home_on(each(2, 5000, 20_000, 22_000)))
+  for width in [320, 390, 600, 880, 1280] {
+    tab.resize(width, 800)
+    expect_in_picture(tab, css(".scene :is(text, .face, .cane, .dog, .headstone)"))
+    (frame, scene) = (tab.bounding_box(css(".reunion")), tab.bounding_box(css(".scene")))
+    expect scene.x <= frame.x and frame.x + frame.width <= scene.x + scene.width
+    expect not tab.overflows_horizontally(css("html"))
+  }
+}
+
 test "the page gives no sign of the twin's death until the news has reached the ship" {
   // Left alone, this twin dies on day 21,718. The letter that says so leaves in 2260, and takes six
   // years to get to Barnard's Star.
