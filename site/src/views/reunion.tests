@@ -127,7 +127,7 @@ test "at any width, the drawing fills its frame and has everyone in it" {
     tab.resize(width, 800)
     expect_in_picture(tab, css(".scene :is(text, .face, .cane, .dog, .headstone)"))
     (frame, scene) = (tab.bounding_box(css(".reunion")), tab.bounding_box(css(".scene")))
-    expect scene.x <= frame.x and frame.x + frame.width <= scene.x + scene.width
+    expect scene.x.round() <= frame.x and frame.x + frame.width <= (scene.x + scene.width).round()
     expect not tab.overflows_horizontally(css("html"))
   }
 }

@@ -9,50 +9,67 @@ import ./person { Outfit, Person }
 
 const ground = 430
 
-// The twins are in the middle, so a narrow screen can crop the sides.
+// The family lines up beside the twin, or beside the headstone.
+fn place_in_line(home: Homecoming, position: Int) -> Int {
+  (if home.life.died_on is none { 850 } else { 940 }) + position * 92
+}
+
+// The left and right ends of the stretch of quay that has someone on it.
+fn crowd(home: Homecoming) -> (F64, F64) {
+  (if home.twin.has_dog { 395.0 } else { 485.0 }, F64(place_in_line(home, home.family().size) - 20))
+}
+
+// A narrow screen crops the scenery at each side, and then shrinks the drawing to fit everyone in.
 pub view ReunionScene(home: Homecoming) {
   live age = session.game.pilot_age()
   live is_alive = home.life.died_on is none
   live mood: Mood = if @is_alive { :joyful } else { :grave }
 
-  <svg
-    class="scene"
-    viewBox="0 0 {width} {height}"
-    preserveAspectRatio="xMidYMid slice"
-    role="img"
-    aria-label="On the quay at dawn, you at {@age} {if @is_alive { "hold hands with" } else { "remember" }} {session.cast.twin} at {home.twin_age()}"
-  >
-    <Harbor life={home.life}/>
-    for i, relative in home.family() {
-      <g transform="translate({(if @is_alive { 850 } else { 940 }) + i * 92} {ground - 12})">
-        <Kin relative={relative} mood={if @is_alive { :calm } else { :grave }}/>
+  (left, right) = crowd(home)
+  left_share = 100.0 * left / (left + width - right)
+
+  <div class="frame">
+    <svg
+      class="scene"
+      viewBox="0 0 {width} {height}"
+      style.max-width="{100.0 * width / (right - left)}%"
+      style.left="{left_share}%"
+      style.translate="{-left_share}%"
+      role="img"
+      aria-label="On the quay at dawn, you at {@age} {if @is_alive { "hold hands with" } else { "remember" }} {session.cast.twin} at {home.twin_age()}"
+    >
+      <Harbor life={home.life}/>
+      for i, relative in home.family() {
+        <g transform="translate({place_in_line(home, i)} {ground - 12})">
+          <Kin relative={relative} mood={if @is_alive { :calm } else { :grave }}/>
+        </g>
+      }
+      <g class="the-twin" transform="translate(716 {ground})">
+        <g transform="scale(-1 1)" opacity={if @is_alive { 1.0 } else { 0.42 }}>
+          <Person
+            looks={session.cast.looks}
+            age={home.twin_age()}
+            mood={if @is_alive { :joyful } else { :calm }}
+            outfit={:amber_coat}
+            reaches_out={true}
+          />
+        </g>
+        <text class="name twin" x="8" y="35">"{session.cast.twin}, {home.twin_age()}"</text>
       </g>
-    }
-    <g class="the-twin" transform="translate(716 {ground})">
-      <g transform="scale(-1 1)" opacity={if @is_alive { 1.0 } else { 0.42 }}>
+      <g class="the-pilot" transform="translate(584 {ground})">
         <Person
           looks={session.cast.looks}
-          age={home.twin_age()}
-          mood={if @is_alive { :joyful } else { :calm }}
-          outfit={:amber_coat}
+          age={@age}
+          mood={@mood}
+          outfit={:flight_suit}
           reaches_out={true}
         />
+        <text class="name pilot" x="-8" y="35">"You, {@age}"</text>
       </g>
-      <text class="name twin" x="8" y="35">"{session.cast.twin}, {home.twin_age()}"</text>
-    </g>
-    <g class="the-pilot" transform="translate(584 {ground})">
-      <Person
-        looks={session.cast.looks}
-        age={@age}
-        mood={@mood}
-        outfit={:flight_suit}
-        reaches_out={true}
-      />
-      <text class="name pilot" x="-8" y="35">"You, {@age}"</text>
-    </g>
-    if home.life.died_on is some(day) { <Headstone day={day}/> }
-    if home.twin.has_dog { <Dog/> }
-  </svg>
+      if home.life.died_on is some(day) { <Headstone day={day}/> }
+      if home.twin.has_dog { <Dog/> }
+    </svg>
+  </div>
 }
 
 view Kin(relative: Relative, mood: Mood) {
