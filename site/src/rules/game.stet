@@ -9,7 +9,7 @@ import ./ship { Ship, Speed, oldest_at_a_star }
 import ./space { Mark, earth, in_light_cone }
 import ./stars { Star }
 import ./survey { Survey }
-import ./twin { News, Note, Postcard, Reading, Twin }
+import ./twin { News, Note, Postcard, Reading, Twin, has_only_drifted }
 
 pub type Game {
   pub readonly seed: Int,
@@ -169,6 +169,14 @@ pub fn Game.pass_day(edit self) {
   claim if @twin.readings.size == old @twin.readings.size {
     identical(@twin.life, left_alone(old @twin.life))
   }
+
+  // Nor does it touch how the twin feels, which shows in the next letter's greeting.
+  claim if @twin.readings.size == old @twin.readings.size { has_only_drifted(old @twin, @twin) }
+
+  // Home writes on the agreed days, come what may, so the list of traveling letters gives nothing
+  // away.
+  claim @from_twin.letters.size
+    == old @from_twin.letters.size + if is_letter_day(@ship.now.day) { 1 } else { 0 }
 
   // A letter to the pilot arrives just when its light has reached the ship, and so does one to
   // Earth.

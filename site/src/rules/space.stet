@@ -50,7 +50,14 @@ pub fn distance(a: Point, b: Point) -> Int {
 }
 
 // The first day on which light from this mark has reached Earth.
-pub fn Mark.seen_on_earth(self) -> Int { @day + distance(@place, earth).ceil_div(light_day) }
+pub fn Mark.seen_on_earth(self) -> Int {
+  claim in_light_cone(self, Mark { day: result, place: earth })
+  claim every day: Int {
+    day >= result or not in_light_cone(self, Mark { day, place: earth })
+  }
+
+  @day + distance(@place, earth).ceil_div(light_day)
+}
 
 // The point that's `done` steps along a straight line of `steps`.
 pub fn between(from: Point, to: Point, done: Int, steps: Int) -> Point {

@@ -55,6 +55,12 @@ pub fn Twin.pass_day(edit self) {
   if @life.day % days_per_year == 0 { @closeness = max(@closeness - 3, 0) }
 }
 
+// Without a letter, the twins grow 3 points less close on each birthday.
+pub spec fn has_only_drifted(yesterday: Twin, today: Twin) -> Bool {
+  loss = if today.life.day % days_per_year == 0 { 3 } else { 0 }
+  today.closeness == max(yesterday.closeness - loss, 0)
+}
+
 pub fn Twin.receive(edit self, letter: LetterId, note: Note) {
   // Advice about a matter that's settled changes nothing in the twin's life.
   claim if note.advice is some(advice) and (old @life).dilemma(advice.matter).outcome is not none {

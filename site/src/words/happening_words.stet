@@ -110,7 +110,8 @@ pub fn memory(number: Int, twin: Str) -> Text {
     4 => "A stranger stopped us to tell of some kindness of {twin}’s that we’d never heard about."
     5 => "We’ve found {twin}’s lists of things to tell you. One of them just says “herons”."
     6 => "{twin}’s coat is still on its hook. There was a star chart in the pocket, worn soft."
-    7 => "We tried to make {twin}’s soup from the recipe. Something was left out, we think on purpose."
+    7 =>
+      "We tried to make {twin}’s soup from the recipe. Something was left out, we think on purpose."
     8 => "The ferry’s captain still slows down at the spot where {twin} used to wave."
     9 => "{twin} kept a calendar of your time, as well as ours. We’ve been turning its pages."
     10 => "A child asked which of you was in the launch photo. We had to look at the back."
