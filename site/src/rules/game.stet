@@ -282,6 +282,11 @@ pub fn Game.news(self) -> List<News> {
   claim every letter in @from_twin.letters { letter.arrived is none or result.has(letter.says()) }
   claim every news in @meetings { result.has(news) }
 
+  // Nothing is listed twice, and the last of it is the latest.
+  claim result.size
+    == @from_twin.letters.count(letter => letter.arrived is not none) + @meetings.size
+  claim every i in 1..result.size { result[i - 1].twin.day <= result[i].twin.day }
+
   by_post = @from_twin.letters.filter_map(letter => copy letter.open())
   (by_post + @meetings).sorted_by(news => news.twin.day)
 }

@@ -126,6 +126,13 @@ fn Twin.judge(self, note: Note) -> Verdict {
     result == if is_against { Verdict.doubted } else { Verdict.welcomed }
   }
 
+  // A letter is unread just if the twin has died, and too late just if its matter is settled.
+  claim (result == :unread) == (@life.died_on is not none)
+  claim (result == :too_late)
+    == (@life.died_on is none
+      and note.advice is some(given)
+      and @life.dilemma(given.matter).outcome is not none)
+
   if @life.died_on is not none { return :unread }
   advice = note.advice else return :greeting
   if @life.dilemma(advice.matter).outcome is not none { return :too_late }
@@ -214,7 +221,11 @@ pub fn Twin.untold_news(self) -> News {
 
 pub fn Twin.tell_news(edit self) -> News {
   claim identical(@life, old @life) and identical(@readings, old @readings)
-  claim result.twin.day == @life.day
+  claim result.twin.day == @life.day and result.twin.died_on == @life.died_on
+
+  // The news starts where the last left off, and goes up to today.
+  claim result.entries == @life.journal[old @entries_told..] and @entries_told == @life.journal.size
+  claim result.readings == @readings[old @readings_told..] and @readings_told == @readings.size
 
   news = @untold_news()
   @entries_told = @life.journal.size
