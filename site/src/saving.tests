@@ -107,3 +107,14 @@ test "the game goes on while it can't be saved, and is saved once it can be" {
   tab.reload()
   expect tab.texts(css(".desk h2")) == ["Bound for home"]
 }
+
+test "a letter that a tab was too far behind to send is kept" {
+  tab = launch_for_barnard()
+  tab.click("Skip ahead")
+  tab.click("Write back")
+  tab.type("A line of your own", "Feed my fern.")
+  tab.store(:local, "logbook", json.encode(Logbook { ..further_on, day: 2721 }), is_heard: false)
+  tab.click("Send")
+  tab.click("Write home")
+  expect tab.value("A line of your own") == "Feed my fern."
+}

@@ -1,4 +1,4 @@
-import ./matters { yes }
+import ./matters { no, yes }
 
 fn Game.run_to(edit self, day: Int) {
   while @today() < day { @pass_day() }
@@ -57,6 +57,20 @@ test "a letter makes no difference to anyone until light has got there" (seed: u
   silent.run_to(sent + 2 * 1548)
   writing.run_to(sent + 2 * 1548)
   expect writing.news() == silent.news()
+}
+
+test "of two letters that arrive on one day, the one that was written later has the last word" {
+  var game = Game(1)
+  game.fly(:proxima, 999)
+  game.set_course(:sun, 999)
+  for advice in [yes(:child), no(:child)] {
+    game.pass_day()
+    game.write(advice, "")
+  }
+
+  while not game.is_home() { game.pass_day() }
+  expect game.twin.readings[0].day == game.twin.readings[1].day
+  expect game.twin.life.dilemma(:child).advice < 0
 }
 
 type Step = steer(Star, Speed) | write(Choice?) | coast(weeks: u8)
