@@ -1,5 +1,5 @@
 import json
-import test_tabs { css }
+import test_tabs { css, open_tab }
 import ./helpers { finish_voyage, launch_for_barnard, open_game, open_saved }
 import ./rules/logbook { Logbook, Order }
 
@@ -117,4 +117,15 @@ test "a letter that a tab was too far behind to send is kept" {
   tab.click("Send")
   tab.click("Write home")
   expect tab.value("A line of your own") == "Feed my fern."
+}
+
+test "a letter that's being read again closes when another tab starts over" {
+  tab = open_saved(further_on)
+  tab.click("Mailbag")
+  tab.click("Asks about the boatyard")
+  expect tab.is_visible("From the mailbag")
+  other = open_tab("/")
+  other.click("New twin")
+  other.click("Start over")
+  expect not tab.is_visible("From the mailbag")
 }
