@@ -129,3 +129,13 @@ test "a letter that's being read again closes when another tab starts over" {
   other.click("Start over")
   expect not tab.is_visible("From the mailbag")
 }
+
+test "whatever was open, a tab that takes up another game shows what a new tab would" {
+  tab = open_saved(Logbook { ..further_on, orders: trip[..4], day: 2721 })
+  tab.click("Mailbag")
+  tab.click(each("Write home", "Change course", "Fly on", "A picture of Barnard’s Star"))
+  tab.store(:local, "logbook", json.encode(Logbook { seed: 2, orders: trip[..1], day: 50 }))
+  fresh = open_tab("/")
+  fresh.click("Mailbag")
+  expect tab.screen() == fresh.screen()
+}
