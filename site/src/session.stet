@@ -4,6 +4,7 @@ import storage
 import ./rules/game { Game }
 import ./rules/logbook { Deed, Logbook, Order, carry_out }
 import ./rules/matters { Choice }
+import ./rules/post { LetterId }
 import ./rules/ship { Speed }
 import ./rules/stars { Star }
 import ./words/cast { Cast }
@@ -15,6 +16,9 @@ pub data Draft { advice: Choice? = none, own_words: Text = "" }
 
 pub Draft is Json
 
+// An old letter that's open again, or two that crossed.
+pub data Rereading { from_twin: LetterId?, from_pilot: LetterId? }
+
 var first_seed = new_seed()
 live saved = storage.slot("logbook", Logbook { seed: @first_seed }, on.outside_change: load())
 live saved_draft = storage.slot("draft", Draft {})
@@ -25,6 +29,7 @@ var letters_read: Size = 0
 pub var game = Game(@saved.value.seed)
 pub var is_running = false
 pub var is_writing = false
+pub var rereading: Rereading? = none
 
 // Whether the pilot has asked to choose a new course, in flight or after a reunion.
 pub var is_replanning = false
@@ -68,6 +73,7 @@ fn reset(seed: Int) {
   @letters_read = 0
   @is_running = false
   @is_writing = false
+  @rereading = none
   @is_replanning = false
 }
 
@@ -120,6 +126,12 @@ pub fn send(advice: Choice?, own_words: Str) {
   @is_writing = false
   if give_order(:write(advice, own_words)) { revise(Draft {}) }
 }
+
+pub fn reread(from_twin: LetterId? = none, from_pilot: LetterId? = none) {
+  @rereading = Rereading { from_twin, from_pilot }
+}
+
+pub fn stop_rereading() { @rereading = none }
 
 pub fn replan(is_wanted: Bool) { @is_replanning = is_wanted }
 

@@ -4,7 +4,6 @@ import ../rules/calendar { days_per_year, launch_age, launch_year }
 import ../rules/crossings { passing_day }
 import ../rules/space { Mark, Point, between, distance, earth, light_day }
 import ../session
-import ./reader
 
 const year = F64(days_per_year)
 const left = 56.0
@@ -108,7 +107,7 @@ view Beams(axes: Axes) {
       to={(end, end - start)}
       writer="twin"
       is_traveling={letter.arrived is none}
-      on.open={reader.show(from_twin: id)}
+      on.open={session.reread(from_twin: id)}
     />
   }
   for id, letter in session.game.from_pilot.letters key id {
@@ -121,7 +120,7 @@ view Beams(axes: Axes) {
       to={(start + flown, out - flown)}
       writer="pilot"
       is_traveling={letter.arrived is none}
-      on.open={reader.show(from_pilot: id)}
+      on.open={session.reread(from_pilot: id)}
     />
   }
 }
@@ -162,7 +161,7 @@ view Crossings(axes: Axes) {
       cx={axes.x(day)}
       cy={axes.y(day - F64(from_twin.day))}
       r={radius}
-      on.click={reader.show(crossing.from_twin, crossing.from_pilot)}
+      on.click={session.reread(crossing.from_twin, crossing.from_pilot)}
     />
   }
 }

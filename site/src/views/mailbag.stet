@@ -5,7 +5,6 @@ import ../rules/calendar { year_of }
 import ../rules/post { Letter, LetterId }
 import ../session
 import ../words/subjects { pilots_subject, twins_subject }
-import ./reader
 
 // A letter that's still traveling sorts after all those that have arrived.
 const still_traveling = 1_000_000_000
@@ -75,9 +74,9 @@ view Cell(line: Line, field: Str) {
       class="link subject {if line.is_from_twin { "twin" } else { "pilot" }}"
       on.click={
         if line.is_from_twin {
-          reader.show(from_twin: line.id)
+          session.reread(from_twin: line.id)
         } else {
-          reader.show(from_pilot: line.id)
+          session.reread(from_pilot: line.id)
         }
       }
     >
@@ -99,7 +98,7 @@ view Crossed(line: Line) {
       }
       (from_twin, from_pilot) = session.game.postmarks(crossing)
       other = if line.is_from_twin { from_pilot } else { from_twin }
-      <button class="link" on.click={reader.show(crossing.from_twin, crossing.from_pilot)}>
+      <button class="link" on.click={session.reread(crossing.from_twin, crossing.from_pilot)}>
         "{year_of(other.day)}"
       </button>
     }

@@ -6,25 +6,17 @@ import ../session
 import ../words/letters { pilots_letter }
 import ./paper { Paper, TwinsLetter }
 
-data Shown { from_twin: LetterId?, from_pilot: LetterId? }
-
-var shown: Shown? = none
-
-pub fn show(from_twin: LetterId? = none, from_pilot: LetterId? = none) {
-  @shown = Shown { from_twin, from_pilot }
-}
-
 pub view Reader() {
-  if @shown is some(shown) {
+  if session.rereading is some(shown) {
     title = if shown.from_twin is none or shown.from_pilot is none {
       "From the mailbag"
     } else {
       "These two crossed"
     }
-    <dialog.Dialog class="reader" aria-label={title} on.close={@shown = none}>
+    <dialog.Dialog class="reader" aria-label={title} on.close={session.stop_rereading()}>
       <div class="row">
         <h2>{title}</h2>
-        <button class="end" on.click={@shown = none}>"Close"</button>
+        <button class="end" on.click={session.stop_rereading()}>"Close"</button>
       </div>
       <div class="sheets">
         if shown.from_twin is some(id) { <TwinsLetter id={id}/> }
