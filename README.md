@@ -11,18 +11,26 @@ It's written in Stet, whose pages are experimental, and it has only been tried i
     stet prove          # proves the claims
     stet release        # writes the site to site/dist
 
+## Questions for the owner
+
+- **Should a second copy of a letter count for more than the first?** It does after a silence, since a letter is weighed before it brings the twins closer, and the next one after. That can tip a decision. Weighing each letter afterward would end that, but would make lone letters stronger, and change decisions in saved games.
+- **Should the letter that's handed over on the quay go in the mailbag?** It can only be read at that reunion, and its news, which may include a question, isn't told again.
+- **Should a partner who outlives the twin be at the grave?** Only the children and the grandchild are drawn, and nothing says what became of the partner.
+- **Should a saved game keep the rules that it began with?** It's replayed by today's, so a change to the rules can change letters that have been read. The alternative is to keep every old version of the rules.
+
 ## The rules that it keeps
 
 **Nobody reacts to a letter before light could have carried it to them.**
-- Proved: a letter can't be opened until it has arrived, and doesn't arrive until light has had time to reach its reader. Writing a letter does nothing to the twin. On a day when no letter reaches Earth, the twin's life goes on just as it would have by itself.
-- Proved: the ship is where its course says, and never outruns light. The pilot's news has every letter that has arrived, and no report from a day whose light hasn't reached the ship.
+- Proved: a letter can't be opened until it has arrived, and doesn't arrive until light has had time to reach its reader. Writing a letter does nothing to the twin. On a day when no letter reaches Earth, the twin's life goes on just as it would have by itself, and closeness changes only by its yearly fall. Home writes on the agreed days, whatever has happened there.
+- Proved: the ship is where its course says, and never outruns light. The pilot's news has every letter that has arrived, in order, and no report from a day whose light hasn't reached the ship.
 - Only tested: that the page shows nothing of the twin but that news, even after a death, until you're home.
 
 **The twin weighs advice against life as it stands on arrival, and ignores advice about settled matters.**
-- Proved: the twin reads just what was written, on the day that it arrives. Advice about a settled matter changes nothing in the twin's life. Neither a letter nor a passing day undoes a decision.
+- Proved: the twin reads just what was written, on the day that it arrives. Advice about a settled matter changes nothing in the twin's life, and is just the advice that a living twin judges too late. Neither a letter nor a passing day undoes a decision.
 - Proved: advice about an open matter leans a living twin its way, on that matter alone. Its weight comes from that day's fortunes, how close you've stayed and how early it is, and never goes up as the fortunes pull harder against it, you drift apart, or it comes earlier.
 - Proved: a living twin settles each matter on its day, by instinct, fortunes and the advice that's been kept. Of two twins who face that day alike, the one who was urged further toward a yes never says no while the other says yes. The twin's journal misreports no decision, nor your part in it.
-- Only tested: which way and how hard money, health and company pull each matter, the exact weights, and how closeness rises and falls. So are that advice has no other effect in the years before its decision, and that the letters' words follow the journal.
+- Proved: every letter counts alike as keeping in touch, and breaking a silence with one more never wins fewer points of closeness. Points that would take it over 100 are lost.
+- Only tested: which way and how hard money, health and company pull each matter, the exact weights, and how many points of closeness a letter wins. So are that advice has no other effect in the years before its decision, that letters which arrive together are read in order, that the journal leaves nothing out, and that the letters' words follow the journal.
 
 **Every letter is delivered once, or listed as still traveling.**
 - Proved: a letter that has arrived has been handed to its reader exactly once, and one that hasn't has never been. Sending and delivering lose no letter, and one that's on its way arrives on the first day that its light has reached its reader. Whenever you're home, all the mail is in, both ways.
@@ -43,9 +51,10 @@ The proofs cover site/src/rules, and stop where the session and the views begin.
 - The "faster" twin is the one who ages faster, at home.
 - The search for life is there to give you a reason to go far. The stars are at their real distances from Earth, pressed into a plane. The ship changes speed in no time, and voyages are rounded up to whole days.
 - The twin writes on days that were agreed before the launch, and the family keeps to them after a death, until 2280. That's how the page can list letters on their way without telling you anything faster than light.
-- You can send one letter a day, and only from space, so advice can't be given in person. Advice that comes before its matter does is saved, unless it's 15 years early. Repeating it doesn't add up. A letter whose advice is too late still counts as keeping in touch.
+- You can send one letter a day, and only from space, so advice can't be given in person. Advice that comes before its matter does is saved, unless it's 15 years early. If you repeat it, only the weightiest copy counts. A letter whose advice is too late still counts as keeping in touch.
 - You have to reach any star by the age of 85, and be home by 90. If the twin has died by then, the reunion is with a memory, at the age that the twin reached.
-- Tabs share one game. A reload in flight goes back to the last stop, and a saved game that stops fitting the rules picks up from the last point that did. The page says so, and keeps the whole of it under the key `logbook.original`.
+- Tabs share one game, and one unsent letter, which is kept until it's sent or you start over. A tab that has missed another's play catches up when it would have saved, and drops what it was doing.
+- A reload in flight goes back to the last stop, and a saved game that stops fitting the rules picks up from the last point that did. The page says so, and keeps the whole of it under the key `logbook.original`.
 
 ## The code
 
