@@ -26,7 +26,7 @@ It's written in Stet, whose pages are experimental, and it has only been tried i
 - Only tested: that the page shows nothing of the twin but that news, even after a death, until you're home.
 
 **The twin weighs advice against life as it stands on arrival, and ignores advice about settled matters.**
-- Proved: the twin reads just what was written, on the day that it arrives. Advice about a settled matter changes nothing in the twin's life, and is just the advice that a living twin judges too late. Neither a letter nor a passing day undoes a decision.
+- Proved: the twin reads just what was written, on the day that it arrives. Advice about a settled matter changes nothing in the twin's life. A living twin judges it too late, and never says that of any other. Neither a letter nor a passing day undoes a decision.
 - Proved: advice about an open matter leans a living twin its way, on that matter alone. Its weight comes from that day's fortunes, how close you've stayed and how early it is, and never goes up as the fortunes pull harder against it, you drift apart, or it comes earlier.
 - Proved: a living twin settles each matter on its day, by instinct, fortunes and the advice that's been kept. Of two twins who face that day alike, the one who was urged further toward a yes never says no while the other says yes. The twin's journal misreports no decision, nor your part in it.
 - Proved: every letter counts alike as keeping in touch, and breaking a silence with one more never wins fewer points of closeness. Points that would take it over 100 are lost.
