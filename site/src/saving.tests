@@ -139,3 +139,12 @@ test "whatever was open, a tab that takes up another game shows what a new tab w
   fresh.click("Mailbag")
   expect tab.screen() == fresh.screen()
 }
+
+test "a game is saved on a first visit, and in place of text that can't be read" {
+  tab = open_tab("/")
+  tab.store(:local, "logbook", each(none, some("nonsense")))
+  tab.reload()
+  tab.click("Fly to Proxima")
+  tab.reload()
+  expect tab.texts(css(".desk h2")) == ["Bound for Proxima"]
+}
