@@ -11,13 +11,6 @@ It's written in Stet, whose pages are experimental, and it has only been tried i
     stet prove          # proves the claims
     stet release        # writes the site to site/dist
 
-## Questions for the owner
-
-- **Should a second copy of a letter count for more than the first?** It does after a silence, since a letter is weighed before it brings the twins closer, and the next one after. That can tip a decision. Weighing each letter afterward would end that, but would make lone letters stronger, and change decisions in saved games.
-- **Should the letter that's handed over on the quay go in the mailbag?** It can only be read at that reunion, and its news, which may include a question, isn't told again.
-- **Should a partner who outlives the twin be at the grave?** Only the children and the grandchild are drawn, and nothing says what became of the partner.
-- **Should a saved game keep the rules that it began with?** It's replayed by today's, so a change to the rules can change letters that have been read. The alternative is to keep every old version of the rules.
-
 ## The rules that it keeps
 
 **Nobody reacts to a letter before light could have carried it to them.**
@@ -44,7 +37,24 @@ It's written in Stet, whose pages are experimental, and it has only been tried i
 - Proved: the game lists just the pairs that have passed each other, and in which each letter was written before the other arrived. It lists each once, and has listed it by the time that either letter arrives, so at home it has them all.
 - Only tested: that the chart draws a dot for each where the two met, and that the mailbag names them.
 
+**Every letter that you've been given, by post or by hand, is in the mailbag once, and can be reread for the rest of the game.**
+
+**Nothing on the page depends on news that hasn't reached you, not even which matters are folded away.**
+
+**A game that was saved on 8 January 2027 or later loads whole, with the same arrivals, decisions and ages.**
+- No old versions of the rules are kept, so no change to them may alter those. Wording and drawing may improve. An earlier save is played by the same rules, as far as it fits them.
+
 The proofs cover site/src/rules, and stop where the session and the views begin. They're about calls that return, and don't rule out a panic: an overflow or a bad index is only checked at run time. The generated lives, the prose, the reunion, saving and sharing a game between tabs are only tested. A saved game is checked as it's loaded, by playing it again.
+
+## What the owner has decided
+
+- A homecoming with untold news brings a letter that's handed over on the quay. The mailbag lists it as sent and arrived that day, and the tally counts it. It crosses nothing, and isn't on the map or the chart.
+- A partner who outlives the twin stands nearest the headstone, at the age that the twin would have been. Relatives who'd be 96 or more are left out, and for such a partner the reunion says why.
+- Late advice that agrees with the twin's choice is told that it's already done. It's still too late, and changes nothing.
+- "Write back" shows the letter that you're answering. The form folds away the matters that are too far off to be remembered, except one that you've chosen.
+- Hair goes gray, and stands out from every skin at every age. On the map, envelopes keep off the ship and the labels.
+- A second copy of a letter may count for more than the first, since breaking a silence earns a better hearing.
+- How money, health and company pull each matter is a tested table. A reload in flight goes back to the last stop.
 
 ## What the brief left open
 
@@ -54,7 +64,7 @@ The proofs cover site/src/rules, and stop where the session and the views begin.
 - You can send one letter a day, and only from space, so advice can't be given in person. Advice that comes before its matter does is saved, unless it's 15 years early. If you repeat it, only the weightiest copy counts. A letter whose advice is too late still counts as keeping in touch.
 - You have to reach any star by the age of 85, and be home by 90. If the twin has died by then, the reunion is with a memory, at the age that the twin reached.
 - Tabs share one game, and one unsent letter, which is kept until it's sent or you start over. A tab that has missed another's play catches up when it would have saved, and drops what it was doing.
-- A reload in flight goes back to the last stop, and a saved game that stops fitting the rules picks up from the last point that did. The page says so, and keeps the whole of it under the key `logbook.original`.
+- A saved game that stops fitting the rules picks up from the last point that did. The page says so, and keeps the whole of it under the key `logbook.original`.
 
 ## The code
 
