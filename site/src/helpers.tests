@@ -3,6 +3,8 @@ import json
 import test_tabs { BrowserTab, open_tab }
 import ./rules/logbook { Logbook, Order }
 import ./rules/matters { Matter, yes }
+import ./rules/ship { Ship, Speed }
+import ./rules/stars { Star }
 
 pub fn open_saved(logbook: Logbook) -> BrowserTab {
   tab = open_tab("/")
@@ -16,6 +18,19 @@ pub fn open_caught_up(logbook: Logbook) -> BrowserTab {
   replay = logbook.replay()
   expect replay.logbook == logbook
   open_saved(Logbook { ..logbook, letters_read: replay.game.inbox.size })
+}
+
+// A game that's been to each of these stars and straight back, and has written nothing.
+pub fn round_trips(seed: Size, trips: [(Star, Speed)]) -> Logbook {
+  var logbook = Logbook { seed }
+  for (star, speed) in trips {
+    for to in [star, Star.sun] {
+      logbook.orders.push(Order { day: logbook.day, deed: :set_course(to, speed) })
+      logbook.day += Ship().plan(star, speed).days
+    }
+  }
+
+  logbook
 }
 
 pub fn open_game() -> BrowserTab { open_saved(Logbook { seed: 1 }) }

@@ -1,8 +1,9 @@
 import test_tabs { BrowserTab, css }
 import ../helpers {
-  correspond_to_eridani, days_to_eridani, finish_voyage, light_days_from_home, open_game,
-  pilots_days, should_cross, twins_days, write_from_barnard,
+  correspond_to_eridani, days_to_eridani, finish_voyage, light_days_from_home, open_caught_up,
+  open_game, pilots_days, round_trips, should_cross, twins_days, write_from_barnard,
 }
+import ../rules/ship { Speed }
 
 with test_tabs
 
@@ -108,4 +109,34 @@ test "at a far star, most of the mail is still traveling, and no verdict has com
     == "2204, 2214" + ", Still traveling".repeat(3)
   expect tab.texts(css(".subject.twin"))[6..] == List.filled(10, "Sealed")
   expect tab.texts(css(".subject.pilot"))[..2] == ["“Open the boatyard”", "“Get married”"]
+}
+
+test "the quay letter is in the mailbag, and can be read again after setting out" {
+  tab = open_caught_up(round_trips(1, [(:barnard, 600)]))
+  on_the_quay = tab.texts(css(".paper"))
+  expect tab.texts(css(".tally")) == ["14 letters delivered · 0 still traveling"]
+  expect tab.texts(css("tbody tr:last-child :is(.subject, .sent, .arrived, .by-hand)"))
+    == ["Asks about ambition", "Handed over", "2219", "2219"]
+
+  tab.click("Set out again")
+  tab.click("Fly to Proxima")
+  tab.reload()
+  expect tab.count(css(".envelope")) == 0
+  tab.click("Mailbag")
+  tab.click("Asks about ambition")
+  expect tab.texts(css("dialog .paper")) == on_the_quay
+  for words in ["a sea wall", "I had pneumonia", "This is Ned."] {
+    expect tab.has_text(css("dialog .paper"), words)
+  }
+}
+
+test "a second homecoming adds a quay letter only if there is one, and the chart has neither" {
+  (speed, by_post, by_hand): (Speed, Int, List<Text>) = each(
+    (900, 18, ["Asks about ambition", "2219", "I’ve taken to swimming in the…", "2229"]),
+    (800, 19, ["Asks about ambition", "2219"]),
+  )
+  tab = open_caught_up(round_trips(1, [(:barnard, 600), (:proxima, speed)]))
+  expect tab.texts(css(".tally")) == ["20 letters delivered · 0 still traveling"]
+  expect tab.texts(css("tr:has(.by-hand) :is(.subject, .sent)")) == by_hand
+  expect tab.count(css(".wide-only .beam")) == by_post and tab.count(css(".crossing")) == 0
 }
