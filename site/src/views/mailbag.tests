@@ -1,9 +1,12 @@
+import json
 import test_tabs { BrowserTab, css }
 import ../helpers {
   correspond_to_eridani, days_to_eridani, finish_voyage, light_days_from_home, open_caught_up,
   open_game, pilots_days, round_trips, should_cross, twins_days, write_from_barnard,
 }
+import ../rules/logbook { Logbook, Order }
 import ../rules/ship { Speed }
+import ../rules/stars
 
 with test_tabs
 
@@ -139,4 +142,65 @@ test "a second homecoming adds a quay letter only if there is one, and the chart
   expect tab.texts(css(".tally")) == ["20 letters delivered · 0 still traveling"]
   expect tab.texts(css("tr:has(.by-hand) :is(.subject, .sent)")) == by_hand
   expect tab.count(css(".wide-only .beam")) == by_post and tab.count(css(".crossing")) == 0
+}
+
+// Opens each letter from home in the mailbag, and returns its words.
+fn reread_all(tab: BrowserTab) -> List<Text> {
+  var papers = List<Text>()
+  loop {
+    for row in 1..=tab.count(css("tbody tr")) {
+      subject = css("tbody tr:nth-child({row}) .subject.twin")
+      if tab.count(subject) == 0 { continue }
+      tab.click(subject)
+      papers += tab.texts(css("dialog .paper"))
+      tab.press("escape")
+    }
+
+    if not tab.is_enabled("Next page") { return papers }
+    tab.click("Next page")
+  }
+}
+
+// Each trip heads for a star for this many days, writes a letter, and takes as long to come home.
+fn expect_every_letter_kept(seed: Size, trips: [(stars.Star, Int)]) {
+  tab = open_game()
+  var logbook = Logbook { seed }, given = List<Text>()
+  for (star, days_out) in trips {
+    turn = logbook.day + days_out
+    logbook.orders.push(Order { day: logbook.day, deed: :set_course(star, 500) })
+    logbook.orders.push(Order { day: turn, deed: :write(none, "") })
+    logbook.orders.push(Order { day: turn, deed: :set_course(:sun, 500) })
+    logbook = Logbook { ..logbook, day: 999_999 }.replay().logbook
+    tab.store(:local, "logbook", json.encode(logbook))
+    while tab.count(css(".desk .paper")) > 0 {
+      given += tab.texts(css(".paper"))
+      tab.click("Put it away")
+      logbook.letters_read += 1
+    }
+
+    given += tab.texts(css(".paper"))
+  }
+
+  expect logbook.orders.size == 3 * trips.size
+  expect tab.count(css("tr:has(.by-hand) .crossed button")) == 0
+  expect reread_all(tab) == given
+  expect tab.texts(css(".tally"))
+    == ["{given.size + trips.size} letters delivered · 0 still traveling"]
+}
+
+test "the mailbag has just the letters that the pilot was given, in order and word for word" (
+  seed: u8,
+  trips: [u8; 3],
+) {
+  set_time_limit(120s)
+  expect_every_letter_kept(seed, trips.map(days => (stars.Star.proxima, Int(days) + 1)))
+}
+
+test "that holds for a homecoming on a letter day, and for those after a death" {
+  set_time_limit(120s)
+
+  // Home writes on days 120, 730 and 21,900, and this twin dies on day 21,718.
+  trips: List<(stars.Star, Int)> =
+    each([(:proxima, 60), (:proxima, 305)], [(:chara, 10_900), (:proxima, 10), (:proxima, 100)])
+  expect_every_letter_kept(1, trips)
 }
