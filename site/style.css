@@ -153,6 +153,7 @@ h3 { font-size: 1.2rem; }
 /* The mailbag */
 
 .mailbag { padding: 0.5rem 1rem 1rem; }
+.mailbag .about { display: inline-flex; flex-wrap: wrap; align-items: center; gap: 0.2rem 0.6rem; }
 .mailbag .subject { color: var(--tone); text-align: left; white-space: normal; }
 .crossed { display: flex; flex-wrap: wrap; gap: 0 0.5rem; max-width: 26rem; }
 .crossed .link { color: var(--muted-foreground); }

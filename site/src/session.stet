@@ -17,7 +17,7 @@ pub data Draft { advice: Choice? = none, own_words: Text = "" }
 pub Draft is Json
 
 // An old letter that's open again, or two that crossed.
-pub data Rereading { from_twin: LetterId?, from_pilot: LetterId? }
+pub data Rereading { from_twin: LetterId?, from_pilot: LetterId?, by_hand: LetterId? }
 
 var first_seed = new_seed()
 live saved = storage.slot("logbook", Logbook { seed: @first_seed }, on.outside_change: load())
@@ -43,6 +43,7 @@ pub live cast = Cast(@seed)
 pub live draft = @saved_draft.value
 pub live has_begun = not @orders.is_empty()
 pub live news = @game.news()
+pub live quay_letters = @game.quay_letters()
 pub live crossings = @game.crossings()
 
 // The day of the twin's death, once word of it has reached the pilot.
@@ -127,8 +128,8 @@ pub fn send(advice: Choice?, own_words: Str) {
   if give_order(:write(advice, own_words)) { revise(Draft {}) }
 }
 
-pub fn reread(from_twin: LetterId? = none, from_pilot: LetterId? = none) {
-  @rereading = Rereading { from_twin, from_pilot }
+pub fn reread(from_twin: LetterId? = none, from_pilot: LetterId? = none, by_hand: LetterId? = none) {
+  @rereading = Rereading { from_twin, from_pilot, by_hand }
 }
 
 pub fn stop_rereading() { @rereading = none }

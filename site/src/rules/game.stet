@@ -291,6 +291,11 @@ pub fn Game.news(self) -> List<News> {
   (by_post + @meetings).sorted_by(news => news.twin.day)
 }
 
+// A homecoming brings a letter by hand if anything has happened since the last one was posted.
+pub fn Game.quay_letters(self) -> List<News> {
+  @meetings.filter(news => not news.is_empty())
+}
+
 // Time passes in flight, and at a star for as long as the pilot can afford to wait for mail.
 pub fn Game.can_pass_time(self) -> Bool {
   @ship.port() is none or (not @is_home() and @expects_mail() and @pilot_age() < oldest_at_a_star)

@@ -35,6 +35,8 @@ pub data Snapshot {
 // What a letter from the twin says, which is all that's happened since the one before.
 pub data News { entries: List<Entry>, readings: List<Reading>, twin: Snapshot }
 
+pub fn News.is_empty(self) -> Bool { @entries.is_empty() and @readings.is_empty() }
+
 pub type Closeness = Int where 0 <= it <= 100
 
 pub type Twin {

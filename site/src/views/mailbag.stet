@@ -9,11 +9,18 @@ import ../words/subjects { pilots_subject, twins_subject }
 // A letter that's still traveling sorts after all those that have arrived.
 const still_traveling = 1_000_000_000
 
-data Line { id: LetterId, is_from_twin: Bool, subject: Text, writer: Text, sent: Int, arrived: Int }
+// Each of these numbers its own letters.
+table Source | writer: Str | tone: Literal {
+  from_twin  | "Home"      | "twin"
+  from_pilot | "You"       | "pilot"
+  by_hand    | "Home"      | "twin"
+}
+
+data Line { id: LetterId, source: Source, subject: Text, writer: Text, sent: Int, arrived: Int }
 
 pub Line is fields.Fields
 
-live lines = (twins_lines() + pilots_lines()).sorted_by(line => line.sent)
+live lines = (twins_lines() + pilots_lines() + quay_lines()).sorted_by(line => line.sent)
 
 fn twins_lines() -> List<Line> {
   letters = session.game.from_twin.letters
@@ -24,7 +31,7 @@ fn twins_lines() -> List<Line> {
       "Sealed"
     }
 
-    line_for(letters[id], id, true, subject)
+    line_for(letters[id], id, :from_twin, subject)
   })
 }
 
@@ -33,17 +40,30 @@ fn pilots_lines() -> List<Line> {
   readings = session.news.flat_map(news => news.readings)
   List.filled_by(letters.size, id => {
     verdict = readings.first_where(reading => reading.letter == id)?.verdict
-    line_for(letters[id], id, false, pilots_subject(session.game.copies[id], verdict))
+    line_for(letters[id], id, :from_pilot, pilots_subject(session.game.copies[id], verdict))
   })
 }
 
-fn line_for<T>(letter: Letter<T>, id: LetterId, is_from_twin: Bool, subject: Str) -> Line {
-  writer = if is_from_twin { "Home" } else { "You" }
+fn quay_lines() -> List<Line> {
+  List.filled_by(session.quay_letters.size, id => {
+    news = session.quay_letters[id]
+    Line {
+      id,
+      source: :by_hand,
+      subject: twins_subject(news, none, session.cast),
+      writer: Source.by_hand.writer,
+      sent: news.twin.day,
+      arrived: news.twin.day,
+    }
+  })
+}
+
+fn line_for<T>(letter: Letter<T>, id: LetterId, source: Source, subject: Str) -> Line {
   Line {
     id,
-    is_from_twin,
+    source,
     subject,
-    writer,
+    writer: source.writer,
     sent: letter.sent.day,
     arrived: letter.arrived?.day else still_traveling,
   }
@@ -58,7 +78,7 @@ pub view Mailbag() {
     data_table.column("crossed", "Crossed letters of", sortable: false, has_data: false),
   ]
   live letters =
-    data_table.table(@lines, line => "{line.writer} {line.id}", @columns, default_sort: "sent")
+    data_table.table(@lines, line => "{line.source.name} {line.id}", @columns, default_sort: "sent")
 
   <div class="mailbag">
     <data_table.Table table={@letters} label="Every letter" empty="Nobody has written yet.">
@@ -70,18 +90,7 @@ pub view Mailbag() {
 
 view Cell(line: Line, field: Str) {
   match field {
-    "subject" => <button
-      class="link subject {if line.is_from_twin { "twin" } else { "pilot" }}"
-      on.click={
-        if line.is_from_twin {
-          session.reread(from_twin: line.id)
-        } else {
-          session.reread(from_pilot: line.id)
-        }
-      }
-    >
-      {line.subject}
-    </button>
+    "subject" => <Subject line={line}/>
     "writer" => "{line.writer}"
     "sent" => <span class="sent">"{year_of(line.sent)}"</span>
     "arrived" if line.arrived == still_traveling => <em class="arrived">"Still traveling"</em>
@@ -90,14 +99,31 @@ view Cell(line: Line, field: Str) {
   }
 }
 
+view Subject(line: Line) {
+  fn reread() {
+    match line.source {
+      :from_twin => session.reread(from_twin: line.id)
+      :from_pilot => session.reread(from_pilot: line.id)
+      :by_hand => session.reread(by_hand: line.id)
+    }
+  }
+
+  <span class="about">
+    <button class="link subject {line.source.tone}" on.click={reread()}>{line.subject}</button>
+    if line.source == :by_hand { <span class="by-hand badge">"Handed over"</span> }
+  </span>
+}
+
 view Crossed(line: Line) {
+  if line.source == :by_hand { return }
+
+  is_from_twin = line.source == :from_twin
+
   <span class="crossed">
     for crossing in session.crossings key (crossing.from_twin, crossing.from_pilot) {
-      if line.id != if line.is_from_twin { crossing.from_twin } else { crossing.from_pilot } {
-        continue
-      }
+      if line.id != if is_from_twin { crossing.from_twin } else { crossing.from_pilot } { continue }
       (from_twin, from_pilot) = session.game.postmarks(crossing)
-      other = if line.is_from_twin { from_pilot } else { from_twin }
+      other = if is_from_twin { from_pilot } else { from_twin }
       <button class="link" on.click={session.reread(crossing.from_twin, crossing.from_pilot)}>
         "{year_of(other.day)}"
       </button>
@@ -106,8 +132,9 @@ view Crossed(line: Line) {
 }
 
 pub view Tally() {
-  live delivered =
-    session.game.from_twin.delivered_count() + session.game.from_pilot.delivered_count()
+  live delivered = session.game.from_twin.delivered_count()
+    + session.game.from_pilot.delivered_count()
+    + session.quay_letters.size
   live traveling =
     session.game.from_twin.traveling_count() + session.game.from_pilot.traveling_count()
 

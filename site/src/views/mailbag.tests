@@ -1,4 +1,5 @@
 import json
+import random
 import test_tabs { BrowserTab, css }
 import ../helpers {
   correspond_to_eridani, days_to_eridani, finish_voyage, light_days_from_home, open_caught_up,
@@ -6,7 +7,7 @@ import ../helpers {
 }
 import ../rules/logbook { Logbook, Order }
 import ../rules/ship { Speed }
-import ../rules/stars
+import ../rules/stars { Star }
 
 with test_tabs
 
@@ -76,8 +77,10 @@ fn year(day: Int) -> Text { "{2200 + day / 365}" }
 test "a long correspondence is listed in full, with each letter's fate and all that it crossed" {
   set_time_limit(120s)
   tab = correspond_to_eridani()
-  expect tab.texts(css(".tally")) == ["37 letters delivered · 0 still traveling"]
-  expect on_both_pages(tab, "tr:has(.twin) .sent") == twins_days.map(year)
+  expect tab.texts(css(".tally")) == ["38 letters delivered · 0 still traveling"]
+
+  // The last is handed over on the quay.
+  expect on_both_pages(tab, "tr:has(.twin) .sent") == (twins_days + [2 * days_to_eridani]).map(year)
   expect on_both_pages(tab, "tr:has(.pilot) .sent") == pilots_days.map(year)
   expect on_both_pages(tab, "tr:has(.pilot) .arrived")
     == pilots_days.map(day => year(day + light_days_from_home(day)))
@@ -162,7 +165,7 @@ fn reread_all(tab: BrowserTab) -> List<Text> {
 }
 
 // Each trip heads for a star for this many days, writes a letter, and takes as long to come home.
-fn expect_every_letter_kept(seed: Size, trips: [(stars.Star, Int)]) {
+fn expect_every_letter_kept(seed: Size, trips: [(Star, Int)]) {
   tab = open_game()
   var logbook = Logbook { seed }, given = List<Text>()
   for (star, days_out) in trips {
@@ -188,19 +191,30 @@ fn expect_every_letter_kept(seed: Size, trips: [(stars.Star, Int)]) {
     == ["{given.size + trips.size} letters delivered · 0 still traveling"]
 }
 
-test "the mailbag has just the letters that the pilot was given, in order and word for word" (
-  seed: u8,
-  trips: [u8; 3],
-) {
+test "the mailbag has just the letters that the pilot was given, in order and word for word" {
   set_time_limit(120s)
-  expect_every_letter_kept(seed, trips.map(days => (stars.Star.proxima, Int(days) + 1)))
+  seed = each(0..8)
+  var rng = random.new(seed)
+  expect_every_letter_kept(seed, List.filled_by(3, _ => (Star.proxima, 1 + rng.below(3.pow(seed)))))
 }
 
-test "that holds for a homecoming on a letter day, and for those after a death" {
+test "no letter is lost or doubled by a homecoming on a letter day, or after a death" {
   set_time_limit(120s)
 
   // Home writes on days 120, 730 and 21,900, and this twin dies on day 21,718.
-  trips: List<(stars.Star, Int)> =
+  trips: List<(Star, Int)> =
     each([(:proxima, 60), (:proxima, 305)], [(:chara, 10_900), (:proxima, 10), (:proxima, 100)])
   expect_every_letter_kept(1, trips)
+}
+
+test "after a death, a quay letter's subject says what's in it" {
+  var logbook = round_trips(1, [(:chara, 900)])
+  logbook.orders.push(Order { day: logbook.day, deed: :set_course(:proxima, 500) })
+  logbook.orders.push(Order { day: logbook.day + 1, deed: :write(none, "") })
+  logbook.orders.push(Order { day: logbook.day + 1, deed: :set_course(:sun, 999) })
+  tab = open_caught_up(Logbook { ..logbook, day: logbook.day + 2 })
+  expect tab.texts(css(".paragraph"))
+    == ["A letter from you came in 2261, too late for Wren. We’ve left it sealed."]
+  tab.click("Next page")
+  expect tab.texts(css("tr:has(.by-hand) .subject")) == ["A reply"]
 }

@@ -1,7 +1,7 @@
 // A letter, laid out on paper.
 import ../rules/calendar { age_after, year_of }
 import ../rules/post { LetterId }
-import ../rules/twin { Snapshot }
+import ../rules/twin { News, Snapshot }
 import ../session
 import ../words/letters { Prose, twins_letter }
 import ../words/units { time_span }
@@ -50,6 +50,14 @@ pub view TwinsLetter(id: LetterId) {
       </figure>
     }
   </Paper>
+}
+
+pub view QuayLetter(news: News) {
+  <Paper
+    class="twin"
+    prose={twins_letter(news, none, session.cast)}
+    postmark="Never sent · handed to you on the quay"
+  />
 }
 
 fn mood_of(twin: Snapshot) -> Mood {

@@ -4,7 +4,7 @@ import ../rules/calendar { year_of }
 import ../rules/post { LetterId }
 import ../session
 import ../words/letters { pilots_letter }
-import ./paper { Paper, TwinsLetter }
+import ./paper { Paper, QuayLetter, TwinsLetter }
 
 pub view Reader() {
   if session.rereading is some(shown) {
@@ -21,6 +21,9 @@ pub view Reader() {
       <div class="sheets">
         if shown.from_twin is some(id) { <TwinsLetter id={id}/> }
         if shown.from_pilot is some(id) { <PilotsLetter id={id}/> }
+        if shown.by_hand is some(id) and session.quay_letters.get(id) is some(news) {
+          <QuayLetter news={news}/>
+        }
       </div>
     </dialog.Dialog>
   }

@@ -4,13 +4,12 @@ import ../rules/homecoming { Homecoming }
 import ../rules/matters { Choice, Matter }
 import ../rules/ship { oldest_at_a_star }
 import ../session
-import ../words/letters { twins_letter }
 import ../words/matter_words { label, topic }
 import ../words/reunion_words { life_or_death, welcome, your_part }
 import ../words/units { time_span }
 import ./chart { Chart }
 import ./mailbag { Mailbag, Tally }
-import ./paper { Paper }
+import ./paper { QuayLetter }
 import ./reunion_scene { ReunionScene }
 
 pub view Reunion(home: Homecoming) {
@@ -30,7 +29,9 @@ pub view Reunion(home: Homecoming) {
           for matter in Matter.all { <Decision home={home} matter={matter}/> }
         </ul>
       </section>
-      <LastLetter/>
+      if session.quay_letters.last() is some(news) and news.twin.day == home.life.day {
+        <QuayLetter news={news}/>
+      }
     </div>
     <section>
       <h2>"The letters that crossed"</h2>
@@ -95,16 +96,4 @@ view Decision(home: Homecoming, matter: Matter) {
       </span>
     </li>
   }
-}
-
-// This has whatever has happened since the last letter was sent.
-view LastLetter() {
-  news = session.game.meetings.last() else return
-
-  if news.entries.is_empty() and news.readings.is_empty() { return }
-  <Paper
-    class="twin"
-    prose={twins_letter(news, none, session.cast)}
-    postmark="Never sent · handed to you on the quay"
-  />
 }

@@ -5,9 +5,10 @@ import ./cast { Cast }
 import ./letters { twins_letter }
 import ./matter_words { label, topic }
 
-pub fn twins_subject(news: News, number: Int, cast: Cast) -> Text {
+// `number` is none for a letter that's handed over, which has only the news, and so no memory.
+pub fn twins_subject(news: News, number: Int?, cast: Cast) -> Text {
   if news.entries.any(entry => entry.event == :died) { return "Sad news" }
-  if news.twin.died_on is not none { return "A memory" }
+  if news.twin.died_on is not none and number is not none { return "A memory" }
   headlines = news.entries.filter_map(entry => headline(entry.event))
   if not headlines.is_empty() { return headlines.join(" · ") }
   if not news.readings.is_empty() { return "A reply" }
