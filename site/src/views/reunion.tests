@@ -1,5 +1,5 @@
 import test_tabs { BrowserTab, css, wait }
-import ../helpers { finish_voyage, open_caught_up, write_from_barnard }
+import ../helpers { finish_voyage, open_caught_up, round_trips, write_from_barnard }
 import ../rules/life { Life }
 import ../rules/logbook { Logbook, Order }
 import ../rules/matters { no }
@@ -201,4 +201,25 @@ test "what's handed over on the quay isn't in the next letter too" {
   posted = tab.texts(css(".paragraph"))
   expect not handed.is_empty() and not posted.is_empty()
   expect posted.filter(text => handed.has(text)) == []
+}
+
+test "a partner who outlives the twin stands nearest the headstone, on a phone too" {
+  set_time_limit(120s)
+  tab = open_caught_up(round_trips(4, [(:chara, 900)]))
+  expect tab.is_visible("Home, in 2261")
+  expect tab.texts(css(".clock .figure")) == ["You, 51", "Remy died at 80"]
+  expect tab.texts(css(".kin")) == ["Yuki, 86", "Mira, 42", "Pip, 40"]
+  expect not tab.screen().contains("outlived")
+
+  tab.resize(390, 800)
+  expect_in_picture(tab, css(".scene :is(text, .face, .cane, .headstone)"))
+  line = tab.bounding_boxes(css(".headstone")) + tab.bounding_boxes(css(".kin"))
+  for i in 1..line.size { expect line[i - 1].x + line[i - 1].width < line[i].x }
+}
+
+test "a partner who has died since is spoken of, and one who died first isn't" {
+  (seed, said): (Size, List<Text>) = each((4, ["Yuki outlived Remy and has since died."]), (1, []))
+  tab = open_caught_up(round_trips(seed, [(:chara, 700)]))
+  expect tab.is_visible("Home, in 2278") and tab.count(css(".kin"), showing: "Yuki") == 0
+  expect tab.texts(css(".outlived")) == said
 }
