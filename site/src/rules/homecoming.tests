@@ -30,3 +30,38 @@ test "advice that was taken shows as a change" {
   expect Matter.all.filter(matter => home.was_changed(matter)) == [:marriage]
   expect home.family().is_empty()
 }
+
+// The day on which each relative was born, going only by what the pilot has been told.
+fn told_of(game: Game) -> List<(Relation, Int)> {
+  var people = List<(Relation, Int)>()
+  for entry in game.news().flat_map(news => news.entries) {
+    match entry.event {
+      :settled(:marriage, outcome) if outcome.is_yes => people.push((:partner, -25 * 365))
+      :happened(:widowed) => people.retain(((relation, _)) => relation != :partner)
+      :happened(:first_child) => people.push((:first_child, entry.day))
+      :happened(:second_child) => people.push((:second_child, entry.day))
+      :happened(:grandchild) => people.push((:grandchild, entry.day))
+      else => {}
+    }
+  }
+
+  people
+}
+
+test "at every homecoming, everyone in the letters is there at their age, until they'd be 96" {
+  set_time_limit(120s)
+  for seed in 0..40 {
+    var game = Game(seed)
+    while game.today() < 160 * 365 {
+      for stop in [Star.proxima, Star.sun] {
+        game.set_course(stop, 960 + seed)
+        while game.ship.port() is none { game.pass_day() }
+      }
+
+      home = Homecoming.of(game) else panic("the ship is home")
+      people = told_of(game)
+        .map(((relation, born)) => Relative { relation, age: (game.today() - born) / 365 })
+      expect home.family() == people.filter(it => it.age < 96)
+    }
+  }
+}
