@@ -40,10 +40,18 @@ pub fn Homecoming.has_time_to_advise(self, matter: Matter) -> Bool {
   @life.day + 2 < @life.dilemma(matter).closes
 }
 
+// A partner is as old as the twin is, or would have been.
+fn Homecoming.partner_age(self) -> Int { age_after(@life.day) }
+
+pub fn Homecoming.has_partner_died_since(self) -> Bool {
+  @twin.has_partner and @life.died_on is not none and @partner_age() >= oldest_relative
+}
+
+// They're in the order that they stand, from the twin or the headstone outward.
 pub fn Homecoming.family(self) -> List<Relative> {
   var family = List<Relative>()
-  if @twin.has_partner and @life.died_on is none {
-    family.push(Relative { relation: :partner, age: @twin_age() })
+  if @twin.has_partner {
+    family.push(Relative { relation: :partner, age: @partner_age() })
   }
 
   for entry in @life.journal {

@@ -62,6 +62,8 @@ test "at every homecoming, everyone in the letters is there at their age, until 
       people = told_of(game)
         .map(((relation, born)) => Relative { relation, age: (game.today() - born) / 365 })
       expect home.family() == people.filter(it => it.age < 96)
+      expect home.has_partner_died_since()
+        == people.any(it => it.relation == :partner and it.age >= 96)
     }
   }
 }

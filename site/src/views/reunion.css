@@ -7,7 +7,7 @@ h2 { outline: none; }
 .account section { flex: 3 1 30rem; min-width: 0; }
 .account :global(.paper) { flex: 1 1 20rem; }
 
-.welcome { font: 1.35rem/1.4 var(--font-heading); }
+.welcome, .outlived { font: 1.35rem/1.4 var(--font-heading); }
 .fate { color: var(--pilot); font: italic 1.2rem var(--font-heading); }
 
 .choices {

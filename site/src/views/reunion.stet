@@ -5,7 +5,7 @@ import ../rules/matters { Choice, Matter }
 import ../rules/ship { oldest_at_a_star }
 import ../session
 import ../words/matter_words { label, topic }
-import ../words/reunion_words { life_or_death, welcome, your_part }
+import ../words/reunion_words { life_or_death, missing_partner, welcome, your_part }
 import ../words/units { time_span }
 import ./chart { Chart }
 import ./mailbag { Mailbag, Tally }
@@ -57,6 +57,7 @@ view Welcome(home: Homecoming) {
     }
   </div>
   <p class="welcome">{welcome(home, session.game.pilot_age(), session.cast)}</p>
+  if missing_partner(home, session.cast) is some(text) { <p class="outlived">{text}</p> }
   <p class="summary muted">
     "You’ve lived {time_span(session.game.ship.days_aboard())} since the launch, and Earth has lived {time_span(session.game.today())}. "
     if session.game.survey.life_found_at() is some(star) {

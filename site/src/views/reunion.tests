@@ -211,10 +211,21 @@ test "a partner who outlives the twin stands nearest the headstone, on a phone t
   expect tab.texts(css(".kin")) == ["Yuki, 86", "Mira, 42", "Pip, 40"]
   expect not tab.screen().contains("outlived")
 
-  tab.resize(390, 800)
+  expect_in_line_at_the_grave(tab, 390)
+}
+
+fn expect_in_line_at_the_grave(tab: BrowserTab, width: Int) {
+  tab.resize(width, 800)
   expect_in_picture(tab, css(".scene :is(text, .face, .cane, .headstone)"))
   line = tab.bounding_boxes(css(".headstone")) + tab.bounding_boxes(css(".kin"))
   for i in 1..line.size { expect line[i - 1].x + line[i - 1].width < line[i].x }
+}
+
+test "the largest family, with the longest name, fits at the grave" {
+  set_time_limit(120s)
+  tab = open_caught_up(round_trips(88, [(:chara, 900)]))
+  expect tab.count(css(".kin")) == 4 and tab.texts(css(".kin"))[0] == "Marguerite, 86"
+  for width in [320, 390, 600, 1280] { expect_in_line_at_the_grave(tab, width) }
 }
 
 test "a partner who has died since is spoken of, and one who died first isn't" {

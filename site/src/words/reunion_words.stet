@@ -34,6 +34,12 @@ table first_words(years_away: Int, years_apart: Int) -> Str {
   _     | _       => "So that’s where I left my face."
 }
 
+// Says why a partner who outlived the twin isn't at the grave.
+pub fn missing_partner(home: Homecoming, cast: Cast) -> Text? {
+  if not home.has_partner_died_since() { return none }
+  "{cast.partner} outlived {cast.twin} and has since died."
+}
+
 // Says whether the letters changed how long the twin has lived.
 pub fn life_or_death(home: Homecoming, twin: Str) -> Text? {
   if home.life.died_on.map(year_of) == home.unadvised.died_on.map(year_of) { return none }
