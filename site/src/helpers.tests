@@ -51,11 +51,11 @@ pub fn finish_voyage(tab: BrowserTab) {
 }
 
 // This advice leaves on day 2,720 and arrives on day 4,896, over a year after the wedding.
-pub fn write_from_barnard() -> BrowserTab {
+pub fn write_from_barnard(advice: Str = "Stay single") -> BrowserTab {
   tab = launch_for_barnard()
   finish_voyage(tab)
   tab.click("Write home")
-  tab.click("Stay single")
+  tab.click(advice)
   tab.click("Send")
   tab
 }

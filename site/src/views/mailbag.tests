@@ -218,3 +218,20 @@ test "after a death, a quay letter's subject says what's in it" {
   tab.click("Next page")
   expect tab.texts(css("tr:has(.by-hand) .subject")) == ["A reply"]
 }
+
+test "late advice is already done if it agrees, and too late either way" {
+  (advice, reply) = each(
+    ("Get married", "It’s already done, and just that way. You do know me."),
+    ("Stay single", "Oh, my dear. That was already settled, and I won’t reopen it."),
+  )
+  tab = write_from_barnard(advice: advice)
+  tab.click("Fly home")
+  finish_voyage(tab)
+  expect tab.texts(css(".subject.pilot")) == ["“{advice}” · too late"]
+  expect tab.texts(css(".tally")) == ["12 letters delivered · 0 still traveling"]
+  expect tab.count(css(".wide-only .crossing")) == 7
+    and tab.is_visible("Your advice came too late.")
+  tab.click(css("tbody tr:last-child .subject"))
+  expect tab.has_text(css("dialog .postmark"), "Sent in 2214")
+  expect tab.texts(css("dialog .reply"))[0].ends_with("“{advice},” you say. {reply}")
+}
