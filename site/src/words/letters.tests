@@ -131,3 +131,23 @@ test "nothing is told twice, in a long life or after a short one" {
     }
   }
 }
+
+test "whatever was decided, the twin takes only late advice that's against it as an argument" {
+  for seed in 0..20 {
+    var twin = Twin(seed)
+    while twin.life.died_on is none {
+      twin.pass_day()
+      for entry in twin.tell_news().entries {
+        :settled(matter, outcome) = entry.event else continue
+        for is_yes in [true, false] {
+          var advised = copy twin
+          advised.receive(0, Note { advice: Choice { matter, is_yes } })
+          words = twins_letter(advised.tell_news(), none, people).paragraphs[0].text
+          expect words.contains("I won’t reopen it") == (is_yes != outcome.is_yes)
+          expect words.contains("already done") == (is_yes == outcome.is_yes)
+          expect advised.life == twin.life
+        }
+      }
+    }
+  }
+}
