@@ -128,7 +128,11 @@ pub fn send(advice: Choice?, own_words: Str) {
   if give_order(:write(advice, own_words)) { revise(Draft {}) }
 }
 
-pub fn reread(from_twin: LetterId? = none, from_pilot: LetterId? = none, by_hand: LetterId? = none) {
+pub fn reread(
+  from_twin: LetterId? = none,
+  from_pilot: LetterId? = none,
+  by_hand: LetterId? = none,
+) {
   @rereading = Rereading { from_twin, from_pilot, by_hand }
 }
 

@@ -292,9 +292,7 @@ pub fn Game.news(self) -> List<News> {
 }
 
 // A homecoming brings a letter by hand if anything has happened since the last one was posted.
-pub fn Game.quay_letters(self) -> List<News> {
-  @meetings.filter(news => not news.is_empty())
-}
+pub fn Game.quay_letters(self) -> List<News> { @meetings.filter(news => not news.is_empty()) }
 
 // Time passes in flight, and at a star for as long as the pilot can afford to wait for mail.
 pub fn Game.can_pass_time(self) -> Bool {

@@ -10,7 +10,7 @@ test "advice that the pilot expects to be in time is, and advice that looks too 
   while twin.life.day < arrival_day { twin.pass_day() }
   twin.receive(0, Note { advice: yes(:marriage) })
 
-  if twin.readings[0].verdict == :too_late {
+  if twin.readings[0].verdict is :too_late(_) {
     expect outlook_for(:marriage, heard, arrival_day) == :too_late(birthday(37))
     expect outlook_for(:marriage, [heard[0], twin.tell_news()], arrival_day) == :settled(true)
   } else {

@@ -14,8 +14,16 @@ pub data Postcard { star: Star, has_life: Bool }
 // What a letter from the pilot says.
 pub data Note { advice: Choice? = none, postcard: Postcard? = none, own_words: Text = "" }
 
-// What became of a note. One that comes after the twin's death is `unread`.
-pub type Verdict = greeting | welcomed | doubted | saved | too_early | too_late | unread
+// What became of a note. One that comes after the twin's death is `unread`. Late advice `agrees` if
+// it's what the twin chose.
+pub type Verdict =
+  | greeting
+  | welcomed
+  | doubted
+  | saved
+  | too_early
+  | too_late(agrees: Bool)
+  | unread
 
 pub data Reading { letter: LetterId, day: Int, note: Note, verdict: Verdict }
 
@@ -130,14 +138,21 @@ fn Twin.judge(self, note: Note) -> Verdict {
 
   // A letter is unread just if the twin has died, and too late just if its matter is settled.
   claim (result == :unread) == (@life.died_on is not none)
-  claim (result == :too_late)
+  claim (result is :too_late(_))
     == (@life.died_on is none
       and note.advice is some(given)
       and @life.dilemma(given.matter).outcome is not none)
 
+  // Late advice is taken for an argument just if the twin chose the other way.
+  claim if result is :too_late(agrees)
+      and note.advice is some(given)
+      and @life.dilemma(given.matter).outcome is some(outcome) {
+    agrees == (given.is_yes == outcome.is_yes)
+  }
+
   if @life.died_on is not none { return :unread }
   advice = note.advice else return :greeting
-  if @life.dilemma(advice.matter).outcome is not none { return :too_late }
+  if @life.dilemma(advice.matter).outcome is not none { return :too_late(@life.chose(advice)) }
   if @days_early(advice) >= memory_days { return :too_early }
   if @days_early(advice) > 0 { return :saved }
   if @resistance(advice) > 0 { :doubted } else { :welcomed }

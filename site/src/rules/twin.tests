@@ -18,7 +18,9 @@ test "advice counts until the day that its matter is settled" {
   closes = Life(1).dilemma(matter).closes
   expect advise(closes - 1, yes(matter)).1 > 0
   expect advise(closes - 1, no(matter)).1 < 0
-  expect advise(closes, yes(matter)) == (:too_late, 0)
+
+  // Of these three, this twin says no only to the boatyard.
+  expect advise(closes, yes(matter)) == (:too_late(matter != :workshop), 0)
 }
 
 test "early advice is saved, unless it's fifteen years early" {
@@ -88,7 +90,7 @@ test "a year costs 3 points of closeness, and a letter wins 6 for each year sinc
   // Advice that's too late still counts as keeping in touch.
   twin.live_until(birthday(38))
   twin.receive(2, Note { advice: yes(:workshop) })
-  expect (twin.readings[2].verdict, twin.closeness) == (:too_late, 89 - 30 + 24)
+  expect (twin.readings[2].verdict, twin.closeness) == (:too_late(false), 89 - 30 + 24)
 }
 
 test "a twin who gets a letter every month stays close" {

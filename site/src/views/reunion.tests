@@ -191,7 +191,7 @@ test "the reunion says that a letter could count just if the quickest one would"
   game.pass_day()
   twin = game.meet_twin() else panic("the ship is home")
   expect tab.has_text(css(".choices li", showing: topic(matter)), "A letter could still count.")
-    == (twin.readings[0].verdict != :too_late)
+    == (twin.readings[0].verdict is not :too_late(_))
 }
 
 test "what's handed over on the quay isn't in the next letter too" {

@@ -177,6 +177,7 @@ table reaction(verdict: Verdict) -> Str {
   :doubted             => "That’s hard to square with how things stand here now, but I’ll think about it."
   :saved               => "That hasn’t come up yet, but I’ve put it in the drawer for when it does."
   :too_early           => "How old do you think I am? I’ll have forgotten that long before I need it."
-  :too_late            => "Oh, my dear. That was already settled, and I won’t reopen it."
+  :too_late(true)      => "It’s already done, and just that way. You do know me."
+  :too_late(false)     => "Oh, my dear. That was already settled, and I won’t reopen it."
   :greeting or :unread => "I read it standing in the hall, with my coat on."
 }

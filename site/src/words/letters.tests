@@ -19,7 +19,7 @@ test "a letter tells a decision, and then the advice that came after it" {
         letter: 0,
         day: 4100,
         note: Note { advice: no(:marriage), own_words: "Run!" },
-        verdict: :too_late,
+        verdict: :too_late(false),
       },
     ],
     twin: healthy,
@@ -49,7 +49,8 @@ test "the twin says what became of the advice" {
     (Verdict.doubted, "hard to square"),
     (Verdict.saved, "put it in the drawer"),
     (Verdict.too_early, "I’ll have forgotten"),
-    (Verdict.too_late, "already settled"),
+    (Verdict.too_late(false), "already settled"),
+    (Verdict.too_late(true), "already done"),
   )
   reading = Reading { letter: 0, day: 4100, note: Note { advice: no(:marriage) }, verdict }
   news = News { entries: [], readings: [reading], twin: healthy }

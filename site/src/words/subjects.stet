@@ -37,11 +37,11 @@ pub fn pilots_subject(note: Note, verdict: Verdict?) -> Text {
 }
 
 table fate(verdict: Verdict) -> Text {
-  :greeting  => ""
-  :welcomed  => " · welcomed"
-  :doubted   => " · doubted"
-  :saved     => " · saved for later"
-  :too_early => " · too early"
-  :too_late  => " · too late"
-  :unread    => " · never read"
+  :greeting    => ""
+  :welcomed    => " · welcomed"
+  :doubted     => " · doubted"
+  :saved       => " · saved for later"
+  :too_early   => " · too early"
+  :too_late(_) => " · too late"
+  :unread      => " · never read"
 }
