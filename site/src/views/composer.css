@@ -6,7 +6,9 @@ hgroup { grid-column: 1 / -1; }
 
 .buttons { align-self: end; }
 
-.matters { grid-row: span 2; margin: 0; padding: 0; list-style: none; }
+.matters { grid-row: span 2; }
+ul { margin: 0; padding: 0; list-style: none; }
+#fold { margin-block: 0.4rem; color: var(--muted-foreground); }
 
 li {
   display: grid;

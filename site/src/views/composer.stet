@@ -45,9 +45,7 @@ view Form() {
 
   <form on.submit={send()}>
     <Heading/>
-    <ul class="matters" aria-label="Advice">
-      for matter in Matter.all { <MatterRow matter={matter}/> }
-    </ul>
+    <Matters/>
     <div class="draft">
       <Paper
         class="pilot"
@@ -88,10 +86,51 @@ view Heading() {
   </hgroup>
 }
 
-view MatterRow(matter: Matter) {
+view Matters() {
+  var is_unfolded = false
+  live far_off = Matter.all.filter(
+    matter => outlook_for(matter, session.news, @arrival_day) == :unmentioned(:far_off)
+  )
+
+  <div class="matters">
+    <ul aria-label="Advice">
+      for matter in Matter.all {
+        if not @far_off.has(matter) { <MatterRow matter={matter}/> }
+      }
+    </ul>
+    if not @far_off.is_empty() {
+      <button
+        id="fold"
+        type="button"
+        class="ghost small"
+        aria-expanded={@is_unfolded}
+        on.click={@is_unfolded = not @is_unfolded}
+      >
+        <Icon name={if @is_unfolded { icons.chevron_down } else { icons.chevron_right }}/>
+        {@far_off.size.with_noun("far-off matter")}
+      </button>
+      <ul aria-label="Far-off advice">
+        for matter in @far_off {
+          if @is_unfolded or session.draft.advice?.matter == matter {
+            // Taking the advice back folds its row away, and the focus mustn't go with it.
+            <MatterRow matter={matter} on.take_back={if not @is_unfolded { Window.focus("fold") }}/>
+          }
+        }
+      </ul>
+    }
+  </div>
+}
+
+view MatterRow(matter: Matter, on.take_back) {
   live prospect = outlook_for(matter, session.news, @arrival_day)
   live is_timely = not @is_twin_gone and @prospect is :in_time(_) | :unmentioned(:open | :coming)
   live last_advice = session.game.copies.last_where(note => note.advice?.matter == matter)?.advice
+
+  fn toggle(choice: Choice) {
+    advice = if session.draft.advice == choice { none } else { some(choice) }
+    session.revise(Draft { ..session.draft, advice })
+    if advice is none { on.take_back() }
+  }
 
   <li class.timely={@is_timely}>
     <div>
@@ -110,11 +149,6 @@ view MatterRow(matter: Matter) {
       </button>
     }
   </li>
-}
-
-fn toggle(choice: Choice) {
-  advice = if session.draft.advice == choice { none } else { some(choice) }
-  session.revise(Draft { ..session.draft, advice })
 }
 
 fn outlook_text(matter: Matter, prospect: Outlook) -> Text {

@@ -1,5 +1,6 @@
 import test_tabs { BrowserTab, css, open_tab, wait }
-import ../helpers { finish_voyage, launch_for_barnard }
+import ../helpers { finish_voyage, launch_for_barnard, open_caught_up }
+import ../rules/logbook { Logbook, Order }
 
 with test_tabs
 
@@ -50,6 +51,7 @@ test "from a star, the form goes by when the letter will arrive, and by the news
   expect tab.has_text(css(".paper.pilot"), "Here’s a picture of Barnard’s Star")
 
   // The twin asked about marriage in 2203, in a letter that's still on its way.
+  tab.click("3 far-off matters")
   expect tab.texts(css(".matters small"))[..7] == [
     "Asked · too late for 2209",
     "Likely to be settled by then",
@@ -136,4 +138,38 @@ test "a line that's only a wide space is left out" {
   tab = answer_first_letter()
   tab.type("A line of your own", "\u{3000}")
   expect tab.count(css(".draft .paragraph")) == 1
+}
+
+const first_topics: List<Text> = ["The boatyard", "Marriage", "Children", "The old house"]
+
+test "far-off matters are folded away, except one that's chosen" {
+  tab = answer_first_letter()
+  expect tab.texts(css(".matters strong")) == first_topics
+  tab.click("5 far-off matters")
+  expect tab.texts(css(".matters strong"))
+    == first_topics + ["Ambition", "The family heart", "Retirement", "Pride", "Old age"]
+  tab.click("Retire early")
+  clicks: List<Text> = each(["Not now", "Write back"], ["5 far-off matters"])
+  for label in clicks { tab.click(label) }
+  expect tab.texts(css(".matters strong")) == first_topics + ["Retirement"]
+  expect tab.texts(css("[aria-pressed=true]")) == ["Retire early"]
+
+  tab.click("Retire early")
+  expect tab.texts(css(".matters strong")) == first_topics and tab.is_focused("5 far-off matters")
+}
+
+test "what's folded away goes by the day that the letter will arrive, whoever the twin is" {
+  set_time_limit(120s)
+
+  // A letter from Barnard's Star takes 2,176 days. Retirement can be remembered once the twin is
+  // past 41, which is on day 5,840, and old age past 52, on day 9,855.
+  (arrival, shown) = each((5840, 6), (5841, 7), (9855, 8), (9856, 9))
+  orders: List<Order> = [Order { day: 0, deed: :set_course(:barnard, 999) }]
+  tab = open_caught_up(Logbook { seed: each(1, 4), orders, day: arrival - 2176 })
+  tab.click("Write home")
+  expect tab.count(css(".matters li")) == shown and not tab.screen().contains("Too far off")
+  expect tab.is_visible(css("#fold")) == (shown < 9)
+  if shown < 9 { tab.click(css("#fold")) }
+  expect tab.texts(css(".matters small"))[shown..]
+    == List.filled(9 - shown, "Too far off to be remembered")
 }
