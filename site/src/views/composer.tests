@@ -192,3 +192,35 @@ test "the question can be read while it's being answered" {
     expect is_inside(letter, tab.bounding_box(css("dialog")))
   }
 }
+
+test "at any width, a short or a long letter stays in view, and covers no control that's in use" {
+  set_time_limit(120s)
+
+  // The first letter has a reply to each of these.
+  var orders: List<Order> = [Order { day: 0, deed: :set_course(:barnard, 800) }]
+  for day in 1..=each(0, 10) {
+    orders.push(Order { day, deed: :write(none, "Feed my fern.") })
+  }
+
+  tab = open_saved(Logbook { seed: 1, orders, day: 105 })
+  tab.click("Write back")
+  expect tab.texts(css("dialog .twin .paragraph")) == tab.texts(css(".desk .paragraph"))
+  tab.click("5 far-off matters")
+  for (width, height) in [(320, 568), (390, 800), (800, 390), (1000, 700), (1280, 600)] {
+    tab.resize(width, height)
+    expect not tab.overflows_horizontally(css("dialog"))
+    for control in ["Keep your own front door", "Open the boatyard", "A line of your own", "Send"] {
+      tab.focus(control)
+      (letter, used) = (tab.bounding_box(css(".answering")), tab.bounding_box(control))
+      frame = tab.bounding_box(css("dialog"))
+      expect is_inside(letter, frame) and is_inside(used, frame) and not used.overlaps(letter)
+    }
+  }
+}
+
+test "with no letter on the desk, the form has only the pilot's own" {
+  tab = launch_for_barnard()
+  finish_voyage(tab)
+  tab.click("Write home")
+  expect (tab.count(css("dialog .paper.twin")), tab.count(css("dialog .paper.pilot"))) == (0, 1)
+}
