@@ -27,10 +27,27 @@ li:not(.timely) button { background: none; color: inherit; }
 .timely small { color: var(--twin); }
 .matters li button[aria-pressed="true"] { background: var(--pilot); color: var(--space); }
 
+/* The letter that's being answered stays put while the form scrolls. */
+.answering { position: sticky; top: 0; z-index: 1; overflow-y: auto; border-radius: 4px; }
+
+@media (width > 900px) {
+  .composer:has(.answering) { width: min(86rem, 100vw - 1rem); }
+  form:has(.answering) { grid-template-columns: minmax(0, 4fr) minmax(0, 6.5fr) minmax(0, 3.5fr); column-gap: 1.5rem; }
+  .answering { grid-row: span 2; max-height: calc(100dvh - 11rem); }
+}
+
 @media (max-width: 900px) {
   form { display: flex; flex-direction: column; align-items: stretch; }
   .draft { display: contents; }
-  hgroup, label { order: -1; }
+  hgroup, .answering, label { order: -1; }
+  .composer { scroll-padding-bottom: 5rem; }
+  .composer:has(.answering) { scroll-padding-top: calc(38dvh + 2.5rem); }
+  /* The shadow hides what has scrolled past the letter, apart from the heading. */
+  .answering { max-height: 38dvh; box-shadow: 0 -1rem 0 1.5rem var(--popover); }
+  hgroup { z-index: 2; }
+  .answering :global(.paper) { padding: 1rem 1rem 0.6rem; font-size: 0.95rem; line-height: 1.3; }
+  .answering :global(.signature) { display: inline; margin-left: 0.4rem; font-size: 1.2rem; }
+  .answering :global(.photo) { display: none; }
   .buttons {
     position: sticky;
     bottom: 0;

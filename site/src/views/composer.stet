@@ -9,7 +9,7 @@ import ../session { Draft }
 import ../words/letters { pilots_letter }
 import ../words/matter_words { label, topic }
 import ../words/units { time_span }
-import ./paper { Paper }
+import ./paper { Paper, TwinsLetter }
 
 live arrival_day = session.game.ship.now.seen_on_earth()
 live is_twin_gone = session.known_death is not none
@@ -45,6 +45,11 @@ view Form() {
 
   <form on.submit={send()}>
     <Heading/>
+    if session.unread_letter is some(id) {
+      <section class="answering" aria-label="The letter that you’re answering" tabindex="0">
+        <TwinsLetter id={id}/>
+      </section>
+    }
     <Matters/>
     <div class="draft">
       <Paper
