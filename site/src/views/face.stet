@@ -1,4 +1,5 @@
 // The face that the twins share, at any age.
+import colors { Color }
 import ../words/cast { Hairstyle, Looks }
 
 pub type Mood = joyful | calm | grave
@@ -10,13 +11,17 @@ pub fn aged(age: Int, from: Int, to: Int) -> F64 {
 
 fn grayed(level: Int, age: Int) -> F64 { F64(level) + F64(232 - level) * aged(age, 40, 76) }
 
+fn hair_color(looks: Looks, age: Int) -> Color {
+  (red, green, blue) = looks.hair
+  levels = [red, green, blue].map(level => u8(grayed(level, age).round().to_int_clamped(0, 255)))
+  colors.rgb(levels[0], levels[1], levels[2])
+}
+
 // The head is centered on the origin, and is about 60 wide and 76 high.
 pub view Face(looks: Looks, age: Int, mood: Mood) {
-  (red, green, blue) = looks.hair
-
   <g
     class="face"
-    style.color="rgb({grayed(red, age)} {grayed(green, age)} {grayed(blue, age)})"
+    style.color="{hair_color(looks, age)}"
     stroke-linecap="round"
     stroke-linejoin="round"
   >

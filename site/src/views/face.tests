@@ -26,3 +26,26 @@ test "at 54, Wren's hair is gray, and not the color of the face" with test_tabs 
     expect is_gray(hair)
   }
 }
+
+test "hair of any color stands out from every skin at every age, and is gray from 52" (
+  hair: (u8, u8, u8),
+) {
+  for skin in Skin.all {
+    looks = Looks { skin, hairstyle: :bob, hair: (hair.0, hair.1, hair.2) }
+    for age in 0..=100 {
+      expect_to_stand_out(hair_color(looks, age), skin)
+      if age >= 52 { expect is_gray(hair_color(looks, age)) }
+    }
+  }
+}
+
+test "the twins' hair keeps its color until 40, and never darkens with age" {
+  for seed in 0..100 {
+    looks = Cast(seed).looks
+    expect hair_color(looks, 40) == hair_color(looks, 0) and not is_gray(hair_color(looks, 40))
+    for age in 40..100 {
+      // This allows for rounding to whole levels of red, green and blue.
+      expect hair_color(looks, age + 1).to_oklab().0 > hair_color(looks, age).to_oklab().0 - 0.005
+    }
+  }
+}
