@@ -93,6 +93,9 @@ h3 { font-size: 1.2rem; }
 .portrait { display: block; background: var(--backdrop); }
 .shoulders { fill: var(--tone); }
 
+/* Graying hair can be just as light as what's behind it. */
+.face { filter: drop-shadow(0 0 0.8px #261a1c); }
+
 .clock { display: grid; grid-template-columns: 3.5rem auto; column-gap: 0.75rem; align-items: center; }
 .clock.pilot { min-width: 12rem; }
 .clock .portrait { grid-row: span 2; border-radius: 50%; }

@@ -1,6 +1,16 @@
 // The face that the twins share, at any age.
 import colors { Color }
+import palette
 import ../words/cast { Hairstyle, Looks }
+
+// Both grays are cool, since every skin is warm.
+const iron = colors.rgb(118, 122, 131)
+const silver = colors.rgb(230, 233, 238)
+const white = colors.rgb(255, 255, 255)
+const black = colors.rgb(0, 0, 0)
+
+// Hair has at least this contrast with the skin, where 1 is none.
+const least_contrast = 1.8
 
 pub type Mood = joyful | calm | grave
 
@@ -9,12 +19,30 @@ pub fn aged(age: Int, from: Int, to: Int) -> F64 {
   (F64(age - from) / F64(to - from)).clamp(0.0, 1.0)
 }
 
-fn grayed(level: Int, age: Int) -> F64 { F64(level) + F64(232 - level) * aged(age, 40, 76) }
+fn mix(from: Color, to: Color, share: F64) -> Color {
+  ((lightness, a, b), target) = (from.to_oklab(), to.to_oklab())
+  colors.oklab(
+    lightness + (target.0 - lightness) * share,
+    a + (target.1 - a) * share,
+    b + (target.2 - b) * share,
+  )
+}
 
+// Hair goes from its own color to iron, and then to silver. It skips the shades that are about as
+// light as the skin, and on a fair skin it stops short of them.
 fn hair_color(looks: Looks, age: Int) -> Color {
   (red, green, blue) = looks.hair
-  levels = [red, green, blue].map(level => u8(grayed(level, age).round().to_int_clamped(0, 255)))
-  colors.rgb(levels[0], levels[1], levels[2])
+  young = colors.rgb(u8(red), u8(green), u8(blue))
+  hair = mix(mix(young, iron, aged(age, 40, 52)), silver, aged(age, 52, 76))
+  skin = colors.parse(looks.skin.color) else panic("a skin has a color")
+  goes_lighter =
+    hair.to_oklab().0 > skin.to_oklab().0 and palette.contrast(white, skin) >= least_contrast
+  var share = 0.0
+  loop {
+    shade = mix(hair, if goes_lighter { white } else { black }, share)
+    if palette.contrast(shade, skin) >= least_contrast { return shade }
+    share += 0.005
+  }
 }
 
 // The head is centered on the origin, and is about 60 wide and 76 high.
