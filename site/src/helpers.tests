@@ -1,6 +1,6 @@
 // Steps that the page's tests share.
 import json
-import test_tabs { BrowserTab, open_tab }
+import test_tabs { BoundingBox, BrowserTab, open_tab }
 import ./rules/logbook { Logbook, Order }
 import ./rules/matters { Matter, yes }
 import ./rules/ship { Ship, Speed }
@@ -90,4 +90,11 @@ pub fn should_cross(twins_day: Int, pilots_day: Int) -> Bool {
 
 pub fn number(tab: BrowserTab, target: Str, name: Str) -> F64 {
   tab.attribute(target, name)?.to_float() else panic("{name} should be a number")
+}
+
+pub fn is_inside(inner: BoundingBox, outer: BoundingBox) -> Bool {
+  outer.x <= inner.x
+    and outer.y <= inner.y
+    and inner.x + inner.width <= outer.x + outer.width
+    and inner.y + inner.height <= outer.y + outer.height
 }

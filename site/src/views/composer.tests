@@ -1,5 +1,5 @@
-import test_tabs { BoundingBox, BrowserTab, css, open_tab, wait }
-import ../helpers { finish_voyage, launch_for_barnard, open_caught_up, open_saved }
+import test_tabs { BrowserTab, css, open_tab, wait }
+import ../helpers { finish_voyage, is_inside, launch_for_barnard, open_caught_up, open_saved }
 import ../rules/logbook { Logbook, Order }
 
 with test_tabs
@@ -172,13 +172,6 @@ test "what's folded away goes by the day that the letter will arrive, whoever th
   if shown < 9 { tab.click(css("#fold")) }
   expect tab.texts(css(".matters small"))[shown..]
     == List.filled(9 - shown, "Too far off to be remembered")
-}
-
-fn is_inside(inner: BoundingBox, outer: BoundingBox) -> Bool {
-  outer.x <= inner.x
-    and outer.y <= inner.y
-    and inner.x + inner.width <= outer.x + outer.width
-    and inner.y + inner.height <= outer.y + outer.height
 }
 
 test "the question can be read while it's being answered" {

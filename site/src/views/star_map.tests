@@ -1,5 +1,5 @@
-import test_tabs { css, wait }
-import ../helpers { finish_voyage, number, write_from_barnard }
+import test_tabs { BrowserTab, css, wait }
+import ../helpers { finish_voyage, is_inside, launch_for_barnard, number, write_from_barnard }
 
 with test_tabs
 
@@ -14,4 +14,27 @@ test "each letter's ring has grown by a light-year a year" {
   rings = [".twin .wave:first-of-type", ".twin .wave:last-of-type", ".pilot .wave"]
   expect rings.map(ring => (number(tab, css(ring), "r") / light_year).to_fixed(2))
     == ["4.96", "1.96", "0.51"]
+}
+
+// Every envelope is on the map, and nothing touches the ship or a label.
+fn expect_clear_map(tab: BrowserTab, traveling: Int) {
+  (map, ship) = (tab.bounding_box(css(".map")), tab.bounding_box(css(".ship")))
+  envelopes = tab.bounding_boxes(css(".envelope"))
+  expect envelopes.size == traveling and envelopes.all(it => is_inside(it, map))
+  expect envelopes.filter(it => it.overlaps(ship)) == []
+  texts = tab.bounding_boxes(css(".map text"))
+  for i, text in texts {
+    expect (envelopes + [ship] + texts[..i]).filter(it => it.overlaps(text)) == []
+  }
+}
+
+test "at Barnard's Star, four envelopes keep off the ship and the word Earth" {
+  set_time_limit(120s)
+  tab = launch_for_barnard()
+  finish_voyage(tab)
+  wait(1s)
+  for screen_width in [1280, 390] {
+    tab.resize(screen_width, 800)
+    expect_clear_map(tab, 4)
+  }
 }
