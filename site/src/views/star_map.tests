@@ -1,5 +1,10 @@
+import json
 import test_tabs { BrowserTab, css, wait }
-import ../helpers { finish_voyage, is_inside, launch_for_barnard, number, write_from_barnard }
+import ../helpers {
+  finish_voyage, is_inside, launch_for_barnard, number, open_game, write_from_barnard,
+}
+import ../rules/logbook { Logbook, Order }
+import ../rules/ship { Ship }
 
 with test_tabs
 
@@ -36,5 +41,35 @@ test "at Barnard's Star, four envelopes keep off the ship and the word Earth" {
   for screen_width in [1280, 390] {
     tab.resize(screen_width, 800)
     expect_clear_map(tab, 4)
+  }
+}
+
+test "the map is clear on the way to every star, at it and on the way back" {
+  set_time_limit(240s)
+  tab = open_game()
+  tab.set_reduced_motion(true)
+  tab.resize(each(1280, 390), 800)
+  for star in Star.all[1..] {
+    days = Ship().plan(star, 800).days
+    orders: List<Order> = [
+      Order { day: 0, deed: :set_course(star, 800) },
+      Order { day: days * 2 / 3, deed: :write(none, "") },
+      Order { day: days, deed: :write(none, "") },
+      Order { day: days + 1, deed: :set_course(:sun, 800) },
+    ]
+    for day in [days / 10, days * 2 / 3, days * 19 / 10, days] {
+      logbook = Logbook { seed: 1, orders: orders.filter(it => it.day <= day), day }
+      game = logbook.replay().game
+      traveling = game.from_twin.traveling_count() + game.from_pilot.traveling_count()
+      tab.store(:local, "logbook", json.encode(logbook))
+      expect_clear_map(tab, traveling)
+
+      // A docked ship moves around its star, to point at the next.
+      if day != days { continue }
+      for next in [Star.altair, Star.gliese, Star.sun] {
+        tab.click(css("[data-star={next.name}] text"))
+        expect_clear_map(tab, traveling)
+      }
+    }
   }
 }
