@@ -1,15 +1,15 @@
 .map { display: block; width: 100%; user-select: none; }
 
-text { text-anchor: middle; }
+text { text-anchor: middle; dominant-baseline: central; }
 
 .range { fill: none; stroke: var(--grid); }
-.range-name { fill: #7683ad; font-size: 13px; }
+.range-name { fill: #7683ad; }
 
 .track, .course { fill: none; stroke: #fff; stroke-width: 1.5; stroke-linejoin: round; }
 .track { opacity: 0.4; }
 .course { opacity: 0.7; stroke-dasharray: 2 7; stroke-linecap: round; }
 
-.star text { fill: #b9c3e2; font-size: 16px; paint-order: stroke; stroke: var(--space); stroke-width: 4; }
+.star text { fill: #b9c3e2; paint-order: stroke; stroke: var(--space); stroke-width: 4; }
 .star.chosen text { fill: #fff; font-weight: 700; }
 .halo { opacity: 0.16; transition: opacity 0.2s; }
 .choosing .star { cursor: pointer; }
@@ -25,9 +25,3 @@ text { text-anchor: middle; }
 
 .ship { fill: #fff; pointer-events: none; }
 .flame { fill: var(--pilot); }
-
-@media (max-width: 600px) {
-  .star text { font-size: 26px; }
-  .range-name { display: none; }
-  .envelope, .ship path { scale: 1.7; }
-}

@@ -41,6 +41,10 @@ test "at Barnard's Star, four envelopes keep off the ship and the word Earth" {
   for screen_width in [1280, 390] {
     tab.resize(screen_width, 800)
     expect_clear_map(tab, 4)
+
+    // None hides another, though on a phone their edges meet.
+    boxes = tab.bounding_boxes(css(".envelope"))
+    for i in 1..4 { expect boxes[i - 1].y - boxes[i].y > 0.8 * boxes[i].height }
   }
 }
 
