@@ -51,6 +51,8 @@ pub type Game {
   // doesn't run ahead of light either.
   claim every letter in @from_twin.letters { letter.sent == origin(letter.says()) }
   claim every news in @meetings { in_light_cone(origin(news), @ship.now) }
+  // No homecoming is recorded twice.
+  claim are_on_separate_days(@meetings)
 
 // Time stands still at home, so a letter that was still traveling then would miss the reunion.
 pub proof fn all_mail_is_in_at_home(game: Game) {
@@ -81,6 +83,10 @@ spec fn none_arrived_after(letters: [Letter<News>], day: Int) -> Bool {
   every letter in letters {
     if letter.arrived is some(arrival) { arrival.day <= day }
   }
+}
+
+spec fn are_on_separate_days(meetings: [News]) -> Bool {
+  every news in meetings { meetings.count(it => it.twin.day == news.twin.day) == 1 }
 }
 
 spec fn are_copies(copies: [Note], letters: [Letter<Note>]) -> Bool {
@@ -139,8 +145,10 @@ pub fn Game.draft(self, advice: Choice?, own_words: Str) -> Note {
 pub data CannotWrite {}
 
 pub fn Game.write(edit self, advice: Choice?, own_words: Str) {
-  // Writing does nothing to the twin, and the letter starts from where the ship is.
+  // Writing does nothing to the twin or the letters from home, and this one starts from where the
+  // ship is.
   claim identical(@twin, old @twin)
+  claim identical(@from_twin, old @from_twin) and identical(@meetings, old @meetings)
   claim if succeeds { @from_pilot.letters.last()?.sent == @ship.now }
 
   // The letter says what the pilot chose, and is refused only on Earth or as the day's second.
@@ -199,6 +207,15 @@ pub fn Game.pass_day(edit self) {
     letter.sent == Mark { day: @ship.now.day, place: earth }
       and (letter.arrived is none or letter.arrived == @ship.now)
   }
+
+  // A letter that the pilot has been given is kept as it was, and each homecoming adds a meeting.
+  claim every id, was in old @from_twin.letters {
+    was.arrived is none or identical(@from_twin.letters[id], was)
+  }
+
+  claim every id, was in old @meetings { identical(@meetings[id], was) }
+  claim @meetings.size
+    == old @meetings.size + if @is_home() and not (old self).is_home() { 1 } else { 0 }
 
   was_away = not @is_home()
   @ship.pass_day()
@@ -292,7 +309,16 @@ pub fn Game.news(self) -> List<News> {
 }
 
 // A homecoming brings a letter by hand if anything has happened since the last one was posted.
-pub fn Game.quay_letters(self) -> List<News> { @meetings.filter(news => not news.is_empty()) }
+pub fn Game.quay_letters(self) -> List<News> {
+  // Each homecoming that had news has just one letter, with that news, and there are no others.
+  claim every news in result { @meetings.has(news) }
+  claim every news in @meetings {
+    result.count(it => it.twin.day == news.twin.day)
+      == if news.entries.size + news.readings.size > 0 { 1 } else { 0 }
+  }
+
+  @meetings.filter(news => not news.is_empty())
+}
 
 // Time passes in flight, and at a star for as long as the pilot can afford to wait for mail.
 pub fn Game.can_pass_time(self) -> Bool {

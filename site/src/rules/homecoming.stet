@@ -49,12 +49,29 @@ pub fn Homecoming.has_partner_died_since(self) -> Bool {
 
 // They're in the order that they stand, from the twin or the headstone outward.
 pub fn Homecoming.family(self) -> List<Relative> {
+  // A partner stands first, at the age that the twin is or would be, until that's 96.
+  spec age = 25 + @life.day / 365
+  claim if @twin.has_partner and age < 96 {
+    result.first() is some(first) and first.relation == :partner and first.age == age
+  } else {
+    every relative in result { relative.relation != :partner }
+  }
+
+  // One who outlived the twin is either there or spoken of, and nobody else is spoken of.
+  claim @has_partner_died_since()
+    == (@twin.has_partner and @life.died_on is not none and result.first()?.relation != :partner)
+
   var family = List<Relative>()
   if @twin.has_partner {
     family.push(Relative { relation: :partner, age: @partner_age() })
   }
 
   for entry in @life.journal {
+    invariant if @twin.has_partner { family.first()?.relation == :partner }
+    invariant every it in family {
+      it.relation != :partner or (@twin.has_partner and it.age == age)
+    }
+
     if entry.event is :happened(happening) and newborn(happening) is some(relation) {
       family.push(Relative { relation, age: (@life.day - entry.day) / days_per_year })
     }
