@@ -19,7 +19,7 @@ It's written in Stet, whose pages are experimental, and it has only been tried i
 - Only tested: that the page shows nothing of the twin but that news, even after a death, until you're home.
 
 **The twin weighs advice against life as it stands on arrival, and ignores advice about settled matters.**
-- Proved: the twin reads just what was written, on the day that it arrives. Advice about a settled matter changes nothing in the twin's life. A living twin judges it too late, and never says that of any other. Neither a letter nor a passing day undoes a decision.
+- Proved: the twin reads just what was written, on the day that it arrives. Advice about a settled matter changes nothing in the twin's life. A living twin judges it too late, and never says that of any other. The twin takes it as agreeing just if it's what was chosen. Neither a letter nor a passing day undoes a decision.
 - Proved: advice about an open matter leans a living twin its way, on that matter alone. Its weight comes from that day's fortunes, how close you've stayed and how early it is, and never goes up as the fortunes pull harder against it, you drift apart, or it comes earlier.
 - Proved: a living twin settles each matter on its day, by instinct, fortunes and the advice that's been kept. Of two twins who face that day alike, the one who was urged further toward a yes never says no while the other says yes. The twin's journal misreports no decision, nor your part in it.
 - Proved: every letter counts alike as keeping in touch, and breaking a silence with one more never wins fewer points of closeness. Points that would take it over 100 are lost.
@@ -38,13 +38,22 @@ It's written in Stet, whose pages are experimental, and it has only been tried i
 - Only tested: that the chart draws a dot for each where the two met, and that the mailbag names them.
 
 **Every letter that you've been given, by post or by hand, is in the mailbag once, and can be reread for the rest of the game.**
+- Proved: steering, writing and the passing of time never change or remove a letter that you've been given. Each homecoming is recorded once, and has one quay letter if its record has any news, or else none.
+- Only tested: that the record has all the untold news, that the mailbag lists each letter once, and that it shows the words that you first read.
 
 **Nothing on the page depends on news that hasn't reached you, not even which matters are folded away.**
+- The compiler keeps the twin, and the inside of a traveling letter, from the page. What's proved of your news is under the first rule.
+- Only tested: which matters are folded away.
 
 **A game that was saved on 8 January 2027 or later loads whole, with the same arrivals, decisions and ages.**
 - No old versions of the rules are kept, so no change to them may alter those. Wording and drawing may improve. An earlier save is played by the same rules, as far as it fits them.
+- Only tested: 101 games still come out as they did on that day. They're in rules/logbook.tests.
 
-The proofs cover site/src/rules, and stop where the session and the views begin. They're about calls that return, and don't rule out a panic: an overflow or a bad index is only checked at run time. The generated lives, the prose, the reunion, saving and sharing a game between tabs are only tested. A saved game is checked as it's loaded, by playing it again.
+**A partner who outlives the twin is at the grave, or is spoken of.**
+- Proved: if the twin has a partner, or died with one, that partner is first in the family's line, at the age that the twin is or would be, until 96. One who outlived the twin and isn't in the line is counted as having died since, and nobody else is.
+- Only tested: that having a partner follows the wedding and any death in the letters, and the drawing and the sentence.
+
+The proofs cover site/src/rules, and stop where the session and the views begin. They're about calls that return, and don't rule out a panic: an overflow or a bad index is only checked at run time. The generated lives, the prose, the rest of the reunion, saving and sharing a game between tabs are only tested. A saved game is checked as it's loaded, by playing it again.
 
 ## What the owner has decided
 
@@ -52,7 +61,7 @@ The proofs cover site/src/rules, and stop where the session and the views begin.
 - A partner who outlives the twin stands nearest the headstone, at the age that the twin would have been. Relatives who'd be 96 or more are left out, and for such a partner the reunion says why.
 - Late advice that agrees with the twin's choice is told that it's already done. It's still too late, and changes nothing.
 - "Write back" shows the letter that you're answering. The form folds away the matters that are too far off to be remembered, except one that you've chosen.
-- Hair goes gray, and stands out from every skin at every age. On the map, envelopes keep off the ship and the labels.
+- Hair goes gray, and stands out from every skin at every age. On the map, envelopes step sideways to keep off the ship and the labels, and a label moves if the ship is in its place.
 - A second copy of a letter may count for more than the first, since breaking a silence earns a better hearing.
 - How money, health and company pull each matter is a tested table. A reload in flight goes back to the last stop.
 

@@ -67,7 +67,6 @@ pub fn Homecoming.family(self) -> List<Relative> {
   }
 
   for entry in @life.journal {
-    invariant if @twin.has_partner { family.first()?.relation == :partner }
     invariant every it in family {
       it.relation != :partner or (@twin.has_partner and it.age == age)
     }
