@@ -5,6 +5,7 @@ import ../helpers {
 }
 import ../rules/logbook { Logbook, Order }
 import ../rules/ship { Ship }
+import ../rules/survey { Survey }
 
 with test_tabs
 
@@ -31,6 +32,11 @@ fn expect_clear_map(tab: BrowserTab, traveling: Int) {
   for i, text in texts {
     expect (envelopes + [ship] + texts[..i]).filter(it => it.overlaps(text)) == []
   }
+}
+
+fn expect_whole_labels(tab: BrowserTab) {
+  map = tab.bounding_box(css(".map"))
+  expect tab.bounding_boxes(css(".map text")).filter(it => not is_inside(it, map)) == []
 }
 
 test "at Barnard's Star, four envelopes keep off the ship and the word Earth" {
@@ -73,7 +79,36 @@ test "the map is clear on the way to every star, at it and on the way back" {
       for next in [Star.altair, Star.gliese, Star.sun] {
         tab.click(css("[data-star={next.name}] text"))
         expect_clear_map(tab, traveling)
+        expect_whole_labels(tab)
       }
+    }
+  }
+}
+
+fn has_life(seed: Int, star: Star) -> Bool {
+  var findings = Survey(seed)
+  findings.visit(star, 0)
+  findings.life_found_at() == star
+}
+
+test "wherever life is found, a phone shows the whole of that star's label" {
+  set_time_limit(120s)
+  tab = open_game()
+  tab.resize(390, 800)
+  for star in [Star.fomalhaut, :chara, :ross, :tau_ceti, :altair, :eridani, :gliese] {
+    var seed = 0
+    while not has_life(seed, star) { seed += 1 }
+    orders: List<Order> = [Order { day: 0, deed: :set_course(star, 999) }]
+    tab.store(:local, "logbook", json.encode(Logbook {
+      seed,
+      orders,
+      day: Ship().plan(star, 999).days,
+    }))
+
+    expect tab.texts(css(".living text")) == ["{star.title} · life!"]
+    for next in [Star.altair, Star.gliese, Star.sun] {
+      tab.click(css("[data-star={next.name}] text"))
+      expect_whole_labels(tab)
     }
   }
 }
