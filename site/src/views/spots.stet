@@ -1,4 +1,5 @@
 // Finds room for things on the map.
+import ./camera
 
 // A rectangle, whose middle is at x and y.
 pub data Spot { x: F64, y: F64, width: F64, height: F64 }
@@ -40,12 +41,15 @@ pub data Label { text: Text, size: F64, spot: Spot, drop: F64 }
 // Text can't be measured before it's drawn, so this allows for wide, bold letters.
 pub fn Label.new(text: Str, size: F64, named: (F64, F64), drop: F64) -> Label {
   width = (0.55 * F64(text.char_count()) + 0.7) * size
-  Label {
-    text,
-    size,
-    spot: Spot { x: named.0, y: named.1 + drop, width, height: 1.2 * size },
-    drop,
+
+  // The name of something that's near a side of the map is pulled in, so that it isn't cut off.
+  x = if 0.0 <= named.0 <= camera.width {
+    named.0.clamp(width / 2.0, camera.width - width / 2.0)
+  } else {
+    named.0
   }
+
+  Label { text, size, spot: Spot { x, y: named.1 + drop, width, height: 1.2 * size }, drop }
 }
 
 // A label that's in the way goes to the other side of what it names, or else slides clear.
