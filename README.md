@@ -2,7 +2,7 @@
 
 You fly to the stars to look for life, and your twin stays on Earth and gets on with living. The two of you keep in touch at the speed of light, which isn't very fast.
 
-Pick a star and a speed, and fly. The ship stops for each letter that catches up with it. Write back with a piece of advice and a line of your own, and think about how old your twin will be when it lands. You can wait at a star, fly on, or turn back halfway. When you come home, the page draws the two of you at your two ages, says what your letters changed, and charts every pair that crossed. The game is saved in your browser.
+Pick a star and a speed, and fly. The ship stops for each letter that catches up with it. Write back with a piece of advice, a card and a line of your own, and think about how old your twin will be when it lands. You can wait at a star, fly on, or turn back halfway. When you come home, the page draws the two of you at your two ages, says what your letters changed, and charts every pair that crossed. The game is saved in your browser.
 
 It's written in Stet, whose pages are experimental, and it has only been tried in Chromium. It needs Node 22.15 or later.
 
@@ -10,6 +10,28 @@ It's written in Stet, whose pages are experimental, and it has only been tried i
     stet test           # runs the tests
     stet prove          # proves the claims
     stet release        # writes the site to site/dist
+
+## Cards
+
+Any letter may enclose one card, with or without advice. Your own line then goes inside the card, and the twin quotes it only once the card is opened. The card counts even if the advice is too late. Cards are for big news, which is of four kinds.
+
+| Kind | News | A card adds to |
+|-|-|-|
+| Illness | pneumonia, the heart diagnosis, the broken hip | health |
+| Loss | the death of Mom, the dog or the partner, the three funerals | company |
+| Hard times | the flood, the bank's failure | money |
+| Joy | the wedding, each of the three births, the first boat, becoming harbor master | company |
+
+**A sealed card** names a kind, and goes into the twin's drawer. When news of that kind next happens, the twin opens the oldest such card, and it adds 8 points at once. One that arrives on the day itself has missed that news. The drawer holds three, so when a fourth arrives the oldest is opened for nothing. Cards that arrive together go in the order written. They wait through homecomings, and any that are left at the twin's death stay sealed.
+
+**An answer** names one piece of big news that you've been told and haven't answered, and is opened on arrival. It adds 4 points if the news is under ten years old that day, and otherwise 2. It adds nothing if a sealed card was opened for that news.
+
+Fortunes stop at 100. The points work like any others, so they can tip a later decision or lengthen a life. A card that arrives after the death is never opened.
+
+These must always hold:
+- Every card is in exactly one state: traveling, in the drawer, opened once, or left sealed by the death. It does nothing before it's opened, and is never opened before it arrives.
+- No piece of news is helped by more than one card.
+- A game without cards has the same arrivals, decisions and ages as before there were any.
 
 ## The rules that it keeps
 
@@ -72,7 +94,10 @@ The proofs cover site/src/rules, and stop where the session and the views begin.
 - The twin writes on days that were agreed before the launch, and the family keeps to them after a death, until 2280. That's how the page can list letters on their way without telling you anything faster than light.
 - You can send one letter a day, and only from space, so advice can't be given in person. Advice that comes before its matter does is saved, unless it's 15 years early. If you repeat it, only the weightiest copy counts. A letter whose advice is too late still counts as keeping in touch.
 - You have to reach any star by the age of 85, and be home by 90. If the twin has died by then, the reunion is with a memory, at the age that the twin reached.
-- Tabs share one game, and one unsent letter, which is kept until it's sent or you start over. A tab that has missed another's play catches up when it would have saved, and drops what it was doing.
+- A letter's advice is weighed before its card is opened, so an answer's points don't sway the hearing of the advice that it came with.
+- A card's fate gives the points that it really added, which are fewer if the fortune reached 100. A sealed card that added none for that reason still counts as opened for its news.
+- The family's count of sealed cards is of those in the drawer. One that comes after the death is inside a letter that they don't open.
+- Tabs share one game, and one unsent letter, which is kept with its card until it's sent or you start over. If the game is cut back to before the news that it answers, the form leaves the card out. A tab that has missed another's play catches up when it would have saved, and drops what it was doing.
 - A saved game that stops fitting the rules picks up from the last point that did. The page says so, and keeps the whole of it under the key `logbook.original`.
 
 ## The code
