@@ -117,19 +117,21 @@ test "at a far star, most of the mail is still traveling, and no verdict has com
   expect tab.texts(css(".subject.pilot"))[..2] == ["“Open the boatyard”", "“Get married”"]
 }
 
+const quay_subject = "The pneumonia · Ned’s birth · Asks about ambition"
+
 test "the quay letter is in the mailbag, and can be read again after setting out" {
   tab = open_caught_up(round_trips(1, [(:barnard, 600)]))
   on_the_quay = tab.texts(css(".paper"))
   expect tab.texts(css(".tally")) == ["14 letters delivered · 0 still traveling"]
   expect tab.texts(css("tbody tr:last-child :is(.subject, .sent, .arrived, .by-hand)"))
-    == ["Asks about ambition", "Handed over", "2219", "2219"]
+    == [quay_subject, "Handed over", "2219", "2219"]
 
   tab.click("Set out again")
   tab.click("Fly to Proxima")
   tab.reload()
   expect tab.count(css(".envelope")) == 0
   tab.click("Mailbag")
-  tab.click("Asks about ambition")
+  tab.click(quay_subject)
   expect tab.texts(css("dialog .paper")) == on_the_quay
   for words in ["a sea wall", "I had pneumonia", "This is Ned."] {
     expect tab.has_text(css("dialog .paper"), words)
@@ -138,8 +140,8 @@ test "the quay letter is in the mailbag, and can be read again after setting out
 
 test "a second homecoming adds a quay letter only if there is one, and the chart has neither" {
   (speed, by_post, by_hand): (Speed, Int, List<Text>) = each(
-    (900, 18, ["Asks about ambition", "2219", "I’ve taken to swimming in the…", "2229"]),
-    (800, 19, ["Asks about ambition", "2219"]),
+    (900, 18, [quay_subject, "2219", "I’ve taken to swimming in the…", "2229"]),
+    (800, 19, [quay_subject, "2219"]),
   )
   tab = open_caught_up(round_trips(1, [(:barnard, 600), (:proxima, speed)]))
   expect tab.texts(css(".tally")) == ["20 letters delivered · 0 still traveling"]

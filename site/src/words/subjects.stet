@@ -1,15 +1,22 @@
 // A few words that say what a letter is about.
+import ../rules/big_news { big_news_in }
 import ../rules/life { Event }
 import ../rules/twin { News, Note, Verdict }
+import ./card_words { news_title }
 import ./cast { Cast }
 import ./letters { twins_letter }
 import ./matter_words { label, topic }
 
 // `number` is none for a letter that's handed over, which has only the news, and so no memory.
 pub fn twins_subject(news: News, number: Int?, cast: Cast) -> Text {
-  if news.entries.any(entry => entry.event == :died) { return "Sad news" }
+  big_news =
+    news.entries.filter_map(entry => big_news_in(entry.event)).map(it => news_title(it, cast))
+  if news.entries.any(entry => entry.event == :died) {
+    return (["Sad news"] + big_news).join(" · ")
+  }
+
   if news.twin.died_on is not none and number is not none { return "A memory" }
-  headlines = news.entries.filter_map(entry => headline(entry.event))
+  headlines = big_news + news.entries.filter_map(entry => headline(entry.event))
   if not headlines.is_empty() { return headlines.join(" · ") }
   if not news.readings.is_empty() { return "A reply" }
   opening_words(twins_letter(news, number, cast).paragraphs[0].text)

@@ -1,0 +1,44 @@
+// The days in the twin's life that a card can be sent for.
+import ./life { Event }
+
+pub type NewsKind = illness | loss | hard_times | joy
+
+pub table BigNews | kind: NewsKind {
+  pneumonia       | :illness
+  heart           | :illness
+  broken_hip      | :illness
+  mom_dies        | :loss
+  dog_dies        | :loss
+  widowed         | :loss
+  funerals        | :loss
+  flood           | :hard_times
+  bank_fails      | :hard_times
+  wedding         | :joy
+  first_child     | :joy
+  second_child    | :joy
+  grandchild      | :joy
+  first_boat      | :joy
+  harbor_master   | :joy
+}
+
+// The diagnosis and Mom's death are told as part of the questions that they raise.
+pub fn big_news_in(event: Event) -> BigNews? {
+  match event {
+    :asked(:operation, _) => :heart
+    :asked(:house, _) => :mom_dies
+    :settled(:marriage, outcome) if outcome.is_yes => :wedding
+    :happened(:pneumonia) => :pneumonia
+    :happened(:broken_hip) => :broken_hip
+    :happened(:dog_dies) => :dog_dies
+    :happened(:widowed) => :widowed
+    :happened(:funerals) => :funerals
+    :happened(:flooded_flat) => :flood
+    :happened(:bank_fails) => :bank_fails
+    :happened(:first_child) => :first_child
+    :happened(:second_child) => :second_child
+    :happened(:grandchild) => :grandchild
+    :happened(:first_boat) => :first_boat
+    :happened(:harbor_master) => :harbor_master
+    else => none
+  }
+}
