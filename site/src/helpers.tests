@@ -1,8 +1,9 @@
 // Steps that the page's tests share.
 import json
 import test_tabs { BoundingBox, BrowserTab, open_tab }
+import ./rules/cards { Card }
 import ./rules/logbook { Logbook, Order }
-import ./rules/matters { Matter, yes }
+import ./rules/matters { Choice, Matter, yes }
 import ./rules/ship { Ship, Speed }
 import ./rules/stars { Star }
 
@@ -31,6 +32,33 @@ pub fn round_trips(seed: Size, trips: [(Star, Speed)]) -> Logbook {
   }
 
   logbook
+}
+
+// The day on which this letter from home, counting from 1, reaches a ship that goes there and back.
+pub fn day_of_letter(star: Star, speed: Speed, number: Int) -> Size {
+  game = round_trips(0, [(star, speed)]).replay().game
+  game.from_twin.letters[number - 1].arrived?.day else panic("all the mail is in at home")
+}
+
+pub fn card_on(day: Size, card: Card, line: Str = "", advice: Choice? = none) -> Order {
+  Order { day, deed: :write_with_card(advice, line, card) }
+}
+
+// A trip to a star and straight back, on which these letters are written.
+pub fn trip_with(seed: Size, star: Star, speed: Speed, letters: [Order]) -> Logbook {
+  trip = round_trips(seed, [(star, speed)])
+  Logbook { ..trip, orders: (trip.orders + letters).sorted_by(order => order.day) }
+}
+
+// The same trip, with a card sent at each of the first letters from home.
+pub fn trip_with_cards(seed: Size, star: Star, speed: Speed, cards: [Card]) -> Logbook {
+  letters = List.filled_by(cards.size, i => card_on(day_of_letter(star, speed, i + 1), cards[i]))
+  trip_with(seed, star, speed, letters)
+}
+
+// The game as it stood on this day, before the day's orders.
+pub fn as_of(logbook: Logbook, day: Size) -> Logbook {
+  Logbook { ..logbook, orders: logbook.orders.filter(order => order.day < day), day }
 }
 
 pub fn open_game() -> BrowserTab { open_saved(Logbook { seed: 1 }) }

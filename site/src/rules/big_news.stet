@@ -1,4 +1,5 @@
 // The days in the twin's life that a card can be sent for.
+import json { Json }
 import ./life { Event }
 
 pub type NewsKind = illness | loss | hard_times | joy
@@ -20,6 +21,8 @@ pub table BigNews | kind: NewsKind {
   first_boat      | :joy
   harbor_master   | :joy
 }
+
+pub NewsKind is Json
 
 // The diagnosis and Mom's death are told as part of the questions that they raise.
 pub fn big_news_in(event: Event) -> BigNews? {

@@ -1,5 +1,6 @@
 // A whole game: the ship, the twin, and the post that's the only link between them.
 import ./calendar { age_after }
+import ./cards { Card }
 import ./crossings { Crossing, are_distinct_pairs, cross, find_crossings, have_met, have_passed }
 import ./life { left_alone }
 import ./matters { Choice }
@@ -137,14 +138,14 @@ pub fn Game.can_write(self) -> Bool { @ship.now.place != earth and not @has_writ
 pub fn Game.has_written_today(self) -> Bool { @from_pilot.letters.last()?.sent.day == @today() }
 
 // A letter that's written at a star has a picture of it.
-pub fn Game.draft(self, advice: Choice?, own_words: Str) -> Note {
+pub fn Game.draft(self, advice: Choice?, own_words: Str, card: Card? = none) -> Note {
   postcard = @ship.port().map(star => Postcard { star, has_life: @survey.life_found_at() == star })
-  Note { advice, postcard, own_words }
+  Note { advice, postcard, own_words, card }
 }
 
 pub data CannotWrite {}
 
-pub fn Game.write(edit self, advice: Choice?, own_words: Str) {
+pub fn Game.write(edit self, advice: Choice?, own_words: Str, card: Card? = none) {
   // Writing does nothing to the twin or the letters from home, and this one starts from where the
   // ship is.
   claim identical(@twin, old @twin)
@@ -162,10 +163,11 @@ pub fn Game.write(edit self, advice: Choice?, own_words: Str) {
       and @copies == old @copies + [sent]
       and sent.advice == advice
       and sent.own_words == own_words
+      and sent.card == card
   }
 
   if not @can_write() { fail CannotWrite {} }
-  note = @draft(advice, own_words)
+  note = @draft(advice, own_words, card)
   @copies.push(note)
   @from_pilot.send(@ship.now, note)
 }

@@ -1,7 +1,9 @@
 // The twin's life on Earth. All its luck is drawn from the seed at the start, so two lives with the
-// same seed differ only by the advice that they were given.
+// same seed differ only by the advice and the cards that they were given.
 import random
+import ./big_news { big_news_in }
 import ./calendar { age_after, birthday, days_per_year, launch_age }
+import ./cards { Cards, Enclosure }
 import ./happenings { Happening, effect }
 import ./matters { Choice, Fortunes, Matter, consequence, no, yes }
 
@@ -28,6 +30,7 @@ pub type Life {
   pub readonly dilemmas: List<Dilemma>,
   pub readonly journal: List<Entry> = [],
   pub readonly died_on: Int? = none,
+  pub readonly cards: Cards = Cards(),
   luck: List<(Int, Happening)>,
   // The age that the twin would reach with no health left. Four points of health add a year.
   stamina: Int,
@@ -109,6 +112,8 @@ pub fn Life.take_advice(edit self, advice: Choice, weight: Int) {
     min(dilemma.advice, -weight)
   }
 }
+
+pub fn Life.take_card(edit self, enclosure: Enclosure) { @cards.put_away(enclosure) }
 
 pub spec fn is_same_but_for_dilemmas(a: Life, b: Life) -> Bool {
   identical(a, Life { ..b, dilemmas: a.dilemmas })
@@ -238,4 +243,5 @@ fn Life.record(edit self, event: Event) {
   proved require is_true_to(Entry { day: @day, event }, @dilemmas)
 
   @journal.push(Entry { day: @day, event })
+  if big_news_in(event) is some(news) { @cards.open_for(news, @day, edit @fortunes) }
 }

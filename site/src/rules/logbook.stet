@@ -1,12 +1,17 @@
 // What's saved of a game: its seed, and what the pilot did. Loading plays it again by the rules, so
 // no saved text can make a game that breaks them.
 import json { Json }
+import ./cards { Card }
 import ./game { Game }
 import ./matters { Choice }
 import ./ship { Speed }
 import ./stars { Star }
 
-pub type Deed = set_course(Star, Speed) | write(Choice?, Text)
+pub type Deed =
+  | set_course(Star, Speed)
+  | write(Choice?, Text)
+  | write_with_card(Choice?, Text, Card)
+
 pub data Order { day: Size, deed: Deed }
 
 pub data Logbook { seed: Size, orders: List<Order> = [], day: Size = 0, letters_read: Size = 0 }
@@ -20,6 +25,9 @@ pub fn carry_out(edit game: Game, deed: Deed) -> Bool {
   match deed {
     :set_course(to, speed) => game.set_course(to, speed) catch _ { return false }
     :write(advice, own_words) => game.write(advice, own_words) catch _ { return false }
+    :write_with_card(advice, own_words, card) => game.write(advice, own_words, card) catch _ {
+      return false
+    }
   }
 
   true

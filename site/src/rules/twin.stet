@@ -1,5 +1,6 @@
 // The twin as a correspondent, who reads the pilot's notes and writes back with the news.
 import ./calendar { days_per_year }
+import ./cards { Card, Enclosure, Opening }
 import ./happenings { Happening }
 import ./life { Dilemma, Entry, Life, is_same_but_for_dilemmas, keeps_decisions }
 import ./matters { Choice, Fortunes, Matter, yes }
@@ -11,8 +12,13 @@ pub const memory_days = 15 * days_per_year
 
 pub data Postcard { star: Star, has_life: Bool }
 
-// What a letter from the pilot says.
-pub data Note { advice: Choice? = none, postcard: Postcard? = none, own_words: Text = "" }
+// What a letter from the pilot says. If it has a card, the pilot's own words are inside that.
+pub data Note {
+  advice: Choice? = none,
+  postcard: Postcard? = none,
+  own_words: Text = "",
+  card: Card? = none,
+}
 
 // What became of a note. One that comes after the twin's death is `unread`. Late advice `agrees` if
 // it's what the twin chose.
@@ -38,10 +44,16 @@ pub data Snapshot {
   children: Int,
   has_grandchild: Bool,
   has_dog: Bool,
+  drawer: List<Enclosure>,
 }
 
 // What a letter from the twin says, which is all that's happened since the one before.
-pub data News { entries: List<Entry>, readings: List<Reading>, twin: Snapshot }
+pub data News {
+  entries: List<Entry>,
+  readings: List<Reading>,
+  openings: List<Opening> = [],
+  twin: Snapshot,
+}
 
 pub fn News.is_empty(self) -> Bool { @entries.is_empty() and @readings.is_empty() }
 
@@ -53,6 +65,7 @@ pub type Twin {
   closeness: Closeness = 80,
   entries_told: Size = 0,
   readings_told: Size = 0,
+  openings_told: Size = 0,
 }
 
 pub fn Twin.new(seed: Int) -> Twin { Twin { life: Life(seed) } }
@@ -101,6 +114,10 @@ pub fn Twin.receive(edit self, letter: LetterId, note: Note) {
   verdict = @judge(note)
   if note.advice is some(advice) and verdict is :welcomed | :doubted | :saved {
     @life.take_advice(advice, weigh(@closeness, @resistance(advice), @days_early(advice)))
+  }
+
+  if note.card is some(card) and verdict != :unread {
+    @life.take_card(Enclosure { letter, card, line: note.own_words, arrived: @life.day })
   }
 
   @closeness = (@closeness + warmth(@last_heard(), @life.day)).clamp(0, 100)
@@ -225,6 +242,7 @@ fn Twin.snapshot(self) -> Snapshot {
     children: [Happening.first_child, Happening.second_child].count(birth => @has_had(birth)),
     has_grandchild: @has_had(:grandchild),
     has_dog: @has_had(:dog) and not @has_had(:dog_dies),
+    drawer: @life.cards.drawer,
   }
 }
 
@@ -232,6 +250,7 @@ pub fn Twin.untold_news(self) -> News {
   News {
     entries: @life.journal[@entries_told..],
     readings: @readings[@readings_told..],
+    openings: @life.cards.openings[@openings_told..],
     twin: @snapshot(),
   }
 }
@@ -247,5 +266,6 @@ pub fn Twin.tell_news(edit self) -> News {
   news = @untold_news()
   @entries_told = @life.journal.size
   @readings_told = @readings.size
+  @openings_told = @life.cards.openings.size
   news
 }
