@@ -1,6 +1,6 @@
 // The days in the twin's life that a card can be sent for.
 import json { Json }
-import ./life { Event }
+import ./life { Entry, Event }
 
 pub type NewsKind = illness | loss | hard_times | joy
 
@@ -23,6 +23,9 @@ pub table BigNews | kind: NewsKind {
 }
 
 pub NewsKind is Json
+pub BigNews is Json
+
+pub data BigDay { key news: BigNews, day: Int }
 
 // The diagnosis and Mom's death are told as part of the questions that they raise.
 pub fn big_news_in(event: Event) -> BigNews? {
@@ -44,4 +47,8 @@ pub fn big_news_in(event: Event) -> BigNews? {
     :happened(:harbor_master) => :harbor_master
     else => none
   }
+}
+
+pub fn big_days(entries: [Entry]) -> List<BigDay> {
+  entries.filter_map(entry => BigDay { news: try big_news_in(entry.event), day: entry.day })
 }

@@ -1,7 +1,10 @@
-import ../helpers { card_on, day_of_letter, round_trips, trip_with, trip_with_cards }
+import ../helpers { as_of, card_on, day_of_letter, round_trips, trip_with, trip_with_cards }
 import ./calendar { year_of }
+import ./game { CannotWrite, Game }
 import ./life { Life }
 import ./logbook { Logbook, Order }
+import ./matters { yes }
+import ./twin { Note, Twin }
 
 fn life_at_home(logbook: Logbook) -> Life {
   replay = logbook.replay()
@@ -77,4 +80,55 @@ test "cards that arrive together go in the order written, and wait through a hom
   orders.push(Order { day: first.day + 2500, deed: :set_course(:sun, 500) })
   life = life_at_home(Logbook { seed: 1, orders, day: first.day + 5000 })
   expect openings(life) == [(0, 151, :making_room(3), 0), (2, 4172, :on_the_day(:mom_dies), 8)]
+}
+
+// A twin who has been left alone until this day.
+fn twin_on(day: Int) -> Twin {
+  var twin = Twin(1)
+  while twin.life.day < day { twin.pass_day() }
+  twin
+}
+
+test "an answer adds 4 points until the news is ten years old, and then 2" {
+  // The flood is on day 1,733.
+  (day, points) = each((1734, 4), (1733 + 3649, 4), (1733 + 3650, 2))
+  var twin = twin_on(day)
+  before = copy twin.life.fortunes
+  twin.receive(0, Note { card: :answer(:flood) })
+  expect twin.life.fortunes == Fortunes { ..before, money: before.money + points }
+  expect twin.life.cards.drawer.is_empty()
+}
+
+test "an answer adds nothing if a sealed card was opened for that news" {
+  letters = [
+    card_on(105, :sealed(:loss)),
+    card_on(day_of_letter(:tau_ceti, 800, 10), :answer(:mom_dies)),
+  ]
+  life = life_at_home(trip_with(1, :tau_ceti, 800, letters))
+  answer = life.cards.openings[1]
+  expect (year_of(letters[1].day), year_of(answer.day), answer.added) == (2219, 2227, 0)
+  expect answer.occasion is :answered(late) and late.was_helped and late.days_since / 365 == 16
+}
+
+test "an answer counts even if its letter's advice is too late" {
+  told = day_of_letter(:tau_ceti, 800, 13)
+  trip = trip_with(1, :tau_ceti, 800, [card_on(told, :answer(:first_child), advice: yes(:child))])
+  expect not as_of(trip, told - 1).replay().game.can_enclose(:answer(:first_child))
+  twin = trip.replay().game.meet_twin() else panic("the ship is home")
+  expect year_of(told) == 2223 and twin.readings[0].verdict == :too_late(true)
+  expect twin.life.cards.openings.map(it => (it.day, it.added)) == [(10_387, 2)]
+}
+
+test "news can be answered only once it's been told, and only once" {
+  // By now Mom has died, but only word of the flood has reached the ship.
+  var game = as_of(round_trips(1, [(:tau_ceti, 800)]), 6200).replay().game
+  expect game.unanswered() == [BigDay { news: :flood, day: 1733 }]
+  for news in BigNews.all.filter(it => it != :flood) {
+    expect game.write(none, "", :answer(news)) fails CannotWrite {}
+  }
+
+  game.write(none, "", :answer(:flood))
+  game.pass_day()
+  expect game.write(none, "", :answer(:flood)) fails CannotWrite {}
+  expect game.unanswered().is_empty() and game.copies.size == 1
 }

@@ -1,4 +1,5 @@
 // A whole game: the ship, the twin, and the post that's the only link between them.
+import ./big_news { BigDay, big_days }
 import ./calendar { age_after }
 import ./cards { Card }
 import ./crossings { Crossing, are_distinct_pairs, cross, find_crossings, have_met, have_passed }
@@ -137,6 +138,17 @@ pub fn Game.can_write(self) -> Bool { @ship.now.place != earth and not @has_writ
 
 pub fn Game.has_written_today(self) -> Bool { @from_pilot.letters.last()?.sent.day == @today() }
 
+// The big news that the pilot has been told and hasn't answered, oldest first.
+pub fn Game.unanswered(self) -> List<BigDay> {
+  big_days(@news().flat_map(news => news.entries))
+    .filter(it => not @copies.any(note => note.card == :answer(it.news)))
+}
+
+pub fn Game.can_enclose(self, card: Card?) -> Bool {
+  some(:answer(news)) = card else return true
+  @unanswered().any(it => it.news == news)
+}
+
 // A letter that's written at a star has a picture of it.
 pub fn Game.draft(self, advice: Choice?, own_words: Str, card: Card? = none) -> Note {
   postcard = @ship.port().map(star => Postcard { star, has_life: @survey.life_found_at() == star })
@@ -152,10 +164,12 @@ pub fn Game.write(edit self, advice: Choice?, own_words: Str, card: Card? = none
   claim identical(@from_twin, old @from_twin) and identical(@meetings, old @meetings)
   claim if succeeds { @from_pilot.letters.last()?.sent == @ship.now }
 
-  // The letter says what the pilot chose, and is refused only on Earth or as the day's second.
+  // The letter says what the pilot chose, and is refused only on Earth, as the day's second, or for
+  // its card.
   claim succeeds
     == (old @ship.now.place != earth
-      and (old @from_pilot.letters).last()?.sent.day != old @ship.now.day)
+      and (old @from_pilot.letters).last()?.sent.day != old @ship.now.day
+      and (old self).can_enclose(card))
   claim if fails {
     identical(self, old self)
   } else {
@@ -166,7 +180,7 @@ pub fn Game.write(edit self, advice: Choice?, own_words: Str, card: Card? = none
       and sent.card == card
   }
 
-  if not @can_write() { fail CannotWrite {} }
+  if not @can_write() or not @can_enclose(card) { fail CannotWrite {} }
   note = @draft(advice, own_words, card)
   @copies.push(note)
   @from_pilot.send(@ship.now, note)

@@ -1,7 +1,7 @@
 // The twin's life on Earth. All its luck is drawn from the seed at the start, so two lives with the
 // same seed differ only by the advice and the cards that they were given.
 import random
-import ./big_news { big_news_in }
+import ./big_news { big_days, big_news_in }
 import ./calendar { age_after, birthday, days_per_year, launch_age }
 import ./cards { Cards, Enclosure }
 import ./happenings { Happening, effect }
@@ -99,6 +99,10 @@ pub fn Life.chose(self, choice: Choice) -> Bool {
   @dilemma(choice.matter).outcome?.is_yes == choice.is_yes
 }
 
+pub fn Life.has_had(self, happening: Happening) -> Bool {
+  @journal.any(entry => entry.event == :happened(happening))
+}
+
 // Saying the same thing twice doesn't add up, and a change of mind replaces what was said before.
 pub fn Life.take_advice(edit self, advice: Choice, weight: Int) {
   proved require @dilemma(advice.matter).outcome is none
@@ -113,7 +117,16 @@ pub fn Life.take_advice(edit self, advice: Choice, weight: Int) {
   }
 }
 
-pub fn Life.take_card(edit self, enclosure: Enclosure) { @cards.put_away(enclosure) }
+pub fn Life.take_card(edit self, enclosure: Enclosure) {
+  match enclosure.card {
+    :sealed(_) => @cards.put_away(enclosure)
+    :answer(news) => {
+      big_day = big_days(@journal).first_where(it => it.news == news)
+        else panic("the pilot can answer only what the twin has told")
+      @cards.open_answer(enclosure, big_day, @has_had(:widowed), edit @fortunes)
+    }
+  }
+}
 
 pub spec fn is_same_but_for_dilemmas(a: Life, b: Life) -> Bool {
   identical(a, Life { ..b, dilemmas: a.dilemmas })

@@ -227,10 +227,6 @@ pub proof fn another_letter_never_costs(last: Int, extra: Int, next: Int) {
 
 fn Twin.last_heard(self) -> Int { @readings.last()?.day else 0 }
 
-fn Twin.has_had(self, happening: Happening) -> Bool {
-  @life.journal.any(entry => entry.event == :happened(happening))
-}
-
 fn Twin.snapshot(self) -> Snapshot {
   Snapshot {
     day: @life.day,
@@ -238,10 +234,10 @@ fn Twin.snapshot(self) -> Snapshot {
     fortunes: @life.fortunes,
     closeness: @closeness,
     days_since_letter: @life.day - @last_heard(),
-    has_partner: @life.chose(yes(:marriage)) and not @has_had(:widowed),
-    children: [Happening.first_child, Happening.second_child].count(birth => @has_had(birth)),
-    has_grandchild: @has_had(:grandchild),
-    has_dog: @has_had(:dog) and not @has_had(:dog_dies),
+    has_partner: @life.chose(yes(:marriage)) and not @life.has_had(:widowed),
+    children: [Happening.first_child, Happening.second_child].count(birth => @life.has_had(birth)),
+    has_grandchild: @life.has_had(:grandchild),
+    has_dog: @life.has_had(:dog) and not @life.has_had(:dog_dies),
     drawer: @life.cards.drawer,
   }
 }

@@ -1,5 +1,5 @@
 // A few words that say what a letter is about.
-import ../rules/big_news { big_news_in }
+import ../rules/big_news { big_days }
 import ../rules/life { Event }
 import ../rules/twin { News, Note, Verdict }
 import ./card_words { news_title }
@@ -9,8 +9,7 @@ import ./matter_words { label, topic }
 
 // `number` is none for a letter that's handed over, which has only the news, and so no memory.
 pub fn twins_subject(news: News, number: Int?, cast: Cast) -> Text {
-  big_news =
-    news.entries.filter_map(entry => big_news_in(entry.event)).map(it => news_title(it, cast))
+  big_news = big_days(news.entries).map(it => news_title(it.news, cast))
   if news.entries.any(entry => entry.event == :died) {
     return (["Sad news"] + big_news).join(" · ")
   }
