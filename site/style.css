@@ -130,6 +130,7 @@ h3 { font-size: 1.2rem; }
 .paper .question { padding: 0.4rem 0.6rem; margin-inline: -0.6rem; border-radius: 4px; background: #f3dca8; }
 .paper .decision { font-weight: 600; }
 .paper .reply { color: #14536e; }
+.paper .enclosure { padding-left: 0.6rem; border-left: 3px solid #a23b62; color: #6d2340; }
 .postmark { color: var(--ink); font: 600 0.72rem/1.4 var(--font-sans); letter-spacing: 0.04em; text-transform: uppercase; }
 .greeting { font-size: 1.2rem; font-style: italic; }
 .signature { display: block; color: var(--ink); font-size: 1.5rem; font-style: italic; }

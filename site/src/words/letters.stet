@@ -1,14 +1,17 @@
 // Turns the contents of a letter into the words on its page.
+import ../rules/big_news { big_news_in }
 import ../rules/calendar { days_per_year, year_of, age_after }
+import ../rules/cards { Opening }
 import ../rules/life { Entry, Influence }
 import ../rules/matters { Choice }
 import ../rules/pact { last_letter_day }
 import ../rules/twin { News, Note, Postcard, Reading, Snapshot, Verdict }
+import ./card_words { enclosed_text, opening_text, put_away_text }
 import ./cast { Cast }
 import ./happening_words { happening_text, memory, small_talk }
 import ./matter_words { advice_text, decision, label, question }
 
-pub type Kind = story | question | decision | reply
+pub type Kind = story | question | decision | reply | enclosure
 pub data Paragraph { kind: Kind = :story, text: Text }
 pub data Prose { greeting: Text, paragraphs: List<Paragraph>, closing: Text, signature: Text }
 
@@ -18,10 +21,16 @@ pub fn pilots_letter(note: Note, cast: Cast) -> Prose {
   texts.push(
     note.advice.map(advice_text) else "I have no advice today. I only wanted you to hear from me."
   )
-  if not note.own_words.is_empty() { texts.push(note.own_words) }
+  var paragraphs = texts.map(text => Paragraph { text })
+  if note.card is some(card) {
+    paragraphs.push(Paragraph { kind: :enclosure, text: enclosed_text(card, note.own_words, cast) })
+  } else if not note.own_words.is_empty() {
+    paragraphs.push(Paragraph { text: note.own_words })
+  }
+
   Prose {
     greeting: "Dear {cast.twin},",
-    paragraphs: texts.map(text => Paragraph { text }),
+    paragraphs,
     closing: "From a long way off,",
     signature: "Your slower twin",
   }
@@ -77,6 +86,10 @@ fn survivors_letter(news: News, number: Int?, died_on: Int, cast: Cast) -> Prose
       kind: :decision,
       text: "I’m so sorry. {cast.twin} died in {year_of(died_on)}, aged {age_after(died_on)}, in a chair by the window, with the curtains open. We’ll keep up the letters.",
     })
+
+    if not news.twin.drawer.is_empty() {
+      paragraphs.push(Paragraph { kind: :enclosure, text: left_sealed_text(news.twin.drawer.size) })
+    }
   } else if number is some(sent) {
     paragraphs.push(Paragraph { text: memory(sent, cast.twin) })
   }
@@ -105,6 +118,12 @@ fn survivors_letter(news: News, number: Int?, died_on: Int, cast: Cast) -> Prose
   }
 }
 
+table left_sealed_text(cards: Int) -> Str {
+  1    => "One card of yours is still sealed, in the drawer. We’ll leave it that way."
+  2    => "Two cards of yours are still sealed, in the drawer. We’ll leave them that way."
+  else => "Three cards of yours are still sealed, in the drawer. We’ll leave them that way."
+}
+
 fn unread_text(unread: [Reading], twin: Str) -> Text {
   year = year_of(unread[0].day)
   if unread.size == 1 {
@@ -114,17 +133,25 @@ fn unread_text(unread: [Reading], twin: Str) -> Text {
   "{unread.size} letters from you have come since {year}, too late for {twin}. We’ve left them sealed."
 }
 
-// Events and replies are told in the order that they happened.
+// Events and replies are told in the order that they happened, each with the card that it opened.
 fn twins_paragraphs(news: News, cast: Cast) -> List<Paragraph> {
   var dated = List<(Int, Paragraph)>()
   for entry in news.entries {
     if tell(entry, cast, cast.companion(news.twin.children)) is some(told) {
       dated.push((entry.day, told))
     }
+
+    big_news = big_news_in(entry.event) else continue
+    for opening in news.openings.filter(it => it.occasion == :on_the_day(big_news)) {
+      dated.push((opening.day, Paragraph { kind: :enclosure, text: opening_text(opening, cast) }))
+    }
   }
 
   for reading in news.readings.filter(it => it.verdict != :unread) {
     dated.push((reading.day, Paragraph { kind: :reply, text: reply(reading) }))
+    if card_reply(reading, news.openings, cast) is some(text) {
+      dated.push((reading.day, Paragraph { kind: :enclosure, text }))
+    }
   }
 
   dated.sorted_by(((day, _)) => day).map(((_, paragraph)) => paragraph)
@@ -165,11 +192,23 @@ fn reply(reading: Reading) -> Text {
 
   if reading.note.advice is some(advice) { text += " “{label(advice)},” you say." }
   text += " {reaction(reading.verdict)}"
-  if not reading.note.own_words.is_empty() {
+  if reading.note.card is none and not reading.note.own_words.is_empty() {
     text += " I keep going back to where you wrote, “{reading.note.own_words}”"
   }
 
   text
+}
+
+// What the twin did with a letter's card when it came.
+fn card_reply(reading: Reading, openings: [Opening], cast: Cast) -> Text? {
+  match try reading.note.card {
+    :sealed(kind) => {
+      ousted = openings.first_where(it => it.occasion == :making_room(reading.letter))
+      put_away_text(kind) + (ousted.map(it => " {opening_text(it, cast)}") else "")
+    }
+    :answer(_) =>
+      opening_text(try openings.first_where(it => it.enclosure.letter == reading.letter), cast)
+  }
 }
 
 table reaction(verdict: Verdict) -> Str {
