@@ -2,10 +2,11 @@
 
 @palette { color: #f4b860; gray: cool }
 
-/* Amber always stands for the twin, and blue for the pilot. */
+/* Amber always stands for the twin, blue for the pilot, and pink for a card. */
 :root {
   --twin: #f4b860;
   --pilot: #7fd4f2;
+  --greeting-card: #f2a6c4;
   --life: #86e3a4;
   --space: #0c1229;
   --grid: #232d52;
@@ -159,6 +160,8 @@ h3 { font-size: 1.2rem; }
 .mailbag { padding: 0.5rem 1rem 1rem; }
 .mailbag .about { display: inline-flex; flex-wrap: wrap; align-items: center; gap: 0.2rem 0.6rem; }
 .mailbag .subject { color: var(--tone); text-align: left; white-space: normal; }
+.mailbag .enclosed { display: grid; flex-basis: 100%; padding-left: 0.5rem; border-left: 2px solid var(--greeting-card); text-align: left; white-space: normal; }
+.mailbag .cover { color: var(--greeting-card); }
 .crossed { display: flex; flex-wrap: wrap; gap: 0 0.5rem; max-width: 26rem; }
 .crossed .link { color: var(--muted-foreground); }
 

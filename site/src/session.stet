@@ -1,6 +1,7 @@
 // The game that's being played, the clock that runs it, and its saving.
 import json { Json }
 import storage
+import ./rules/card_fates { card_fates }
 import ./rules/game { Game }
 import ./rules/logbook { Deed, Logbook, Order, carry_out }
 import ./rules/matters { Choice }
@@ -44,6 +45,7 @@ pub live draft = @saved_draft.value
 pub live has_begun = not @orders.is_empty()
 pub live news = @game.news()
 pub live quay_letters = @game.quay_letters()
+pub live cards = card_fates(@game.copies, @news)
 pub live crossings = @game.crossings()
 
 // The day of the twin's death, once word of it has reached the pilot.

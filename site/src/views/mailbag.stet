@@ -4,6 +4,7 @@ import extra/data_table
 import ../rules/calendar { year_of }
 import ../rules/post { Letter, LetterId }
 import ../session
+import ../words/card_words { cover, fate_text }
 import ../words/subjects { pilots_subject, twins_subject }
 
 // A letter that's still traveling sorts after all those that have arrived.
@@ -111,6 +112,15 @@ view Subject(line: Line) {
   <span class="about">
     <button class="link subject {line.source.tone}" on.click={reread()}>{line.subject}</button>
     if line.source == :by_hand { <span class="by-hand badge">"Handed over"</span> }
+    if line.source == :from_pilot
+        and session.cards.first_where(it => it.letter == line.id) is some(sent) {
+      <small class="enclosed">
+        <span class="cover">"Card: {cover(sent.card, session.cast)}"</span>
+        if fate_text(sent.fate, session.cast) is some(text) {
+          <span class="card-fate">{text}</span>
+        }
+      </small>
+    }
   </span>
 }
 

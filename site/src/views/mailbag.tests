@@ -2,8 +2,9 @@ import json
 import random
 import test_tabs { BrowserTab, css }
 import ../helpers {
-  correspond_to_eridani, days_to_eridani, finish_voyage, light_days_from_home, open_caught_up,
-  open_game, pilots_days, round_trips, should_cross, twins_days, write_from_barnard,
+  as_of, card_on, day_of_letter, trip_with, trip_with_cards, correspond_to_eridani, days_to_eridani,
+  finish_voyage, light_days_from_home, open_caught_up, open_game, pilots_days, round_trips,
+  should_cross, twins_days, write_from_barnard,
 }
 import ../rules/logbook { Logbook, Order }
 import ../rules/ship { Speed }
@@ -236,4 +237,36 @@ test "late advice is already done if it agrees, and too late either way" {
   tab.click(css("tbody tr:last-child .subject"))
   expect tab.has_text(css("dialog .postmark"), "Sent in 2214")
   expect tab.texts(css("dialog .reply"))[0].ends_with("“{advice},” you say. {reply}")
+}
+
+fn cards_in_mailbag(logbook: Logbook, day: Size) -> List<Text> {
+  tab = open_caught_up(as_of(logbook, day))
+  tab.click("Mailbag")
+  cards = tab.texts(css("tr:has(.pilot) :is(.cover, .card-fate)"))
+  tab.close()
+  cards
+}
+
+test "a card shares its letter's row, which gives its fate only as far as the pilot has heard" {
+  set_time_limit(120s)
+  (put_away, opened) = (day_of_letter(:tau_ceti, 800, 3), day_of_letter(:tau_ceti, 800, 10))
+  expect (year(put_away), year(opened)) == ("2205", "2219")
+  trip = trip_with(1, :tau_ceti, 800, [card_on(105, :sealed(:loss), line: "I’m here")])
+  cover: Text = "Card: Open when you’ve lost someone"
+  expect cards_in_mailbag(trip, put_away - 1) == [cover]
+  expect cards_in_mailbag(trip, put_away) == [cover, "In the drawer"]
+  expect cards_in_mailbag(trip, opened - 1) == [cover, "In the drawer"]
+  expect cards_in_mailbag(trip, opened)
+    == [cover, "Opened for Mom’s death in 2211, and added 8 points of company"]
+}
+
+test "a card is in the drawer until the letter about the death comes" {
+  set_time_limit(120s)
+
+  // This is the letter of 2256.
+  told = day_of_letter(:chara, 900, 32)
+  trip = trip_with_cards(4, :chara, 900, [:sealed(:hard_times)])
+  expect year(told) == "2258"
+  expect cards_in_mailbag(trip, told - 1)[1] == "In the drawer"
+  expect cards_in_mailbag(trip, told)[1] == "Left sealed in the drawer"
 }

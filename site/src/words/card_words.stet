@@ -1,6 +1,7 @@
 // What's said about big news, and about the cards that are sent for it.
 import ../rules/big_news { BigNews, NewsKind }
-import ../rules/calendar { days_per_year }
+import ../rules/calendar { days_per_year, year_of }
+import ../rules/card_fates { Fate }
 import ../rules/cards { Card, Hindsight, Opening }
 import ./cast { Cast }
 
@@ -139,4 +140,36 @@ fn looking_back(late: Hindsight, age: Str, cast: Cast) -> Text {
     :first_boat => "It’s good to have her blessed by the original."
     :harbor_master => "I got out the hat to read it."
   }
+}
+
+// Returns none until word of the card has come back.
+pub fn fate_text(fate: Fate, cast: Cast) -> Text? {
+  match fate {
+    :unheard => none
+    :in_drawer => "In the drawer"
+    :left_in_drawer => "Left sealed in the drawer"
+    :came_after_death => "Left sealed, as it came after the death"
+    :opened(opening) => {
+      year = year_of(opening.day)
+      match opening.occasion {
+        :on_the_day(news) =>
+          "Opened for {news_name(news, cast)} in {year}, and {gain_text(opening, news.kind)}"
+        :making_room(_) => "Opened early in {year} to make room, and added nothing"
+        :answered(late) if late.was_helped =>
+          "Opened in {year}, and added nothing, as a sealed card had been opened for it"
+        :answered(late) => "Opened in {year}, and {gain_text(opening, late.news.kind)}"
+      }
+    }
+  }
+}
+
+fn gain_text(opening: Opening, kind: NewsKind) -> Text {
+  text = "added {opening.added.with_noun("point")} of {fortune_name(kind)}"
+  if opening.added < opening.occasion.worth() { "{text}, which stops at 100" } else { text }
+}
+
+pub table fortune_name(kind: NewsKind) -> Str {
+  :illness      => "health"
+  :hard_times   => "money"
+  :loss or :joy => "company"
 }
