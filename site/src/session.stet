@@ -2,6 +2,7 @@
 import json { Json }
 import storage
 import ./rules/card_fates { card_fates }
+import ./rules/cards { Card }
 import ./rules/game { Game }
 import ./rules/logbook { Deed, Logbook, Order, carry_out }
 import ./rules/matters { Choice }
@@ -13,7 +14,7 @@ import ./words/cast { Cast }
 const days_per_second = 500.0
 
 // The letter that the pilot has begun, and not yet sent.
-pub data Draft { advice: Choice? = none, own_words: Text = "" }
+pub data Draft { advice: Choice? = none, own_words: Text = "", card: Card? = none }
 
 pub Draft is Json
 
@@ -125,9 +126,15 @@ pub fn stop_writing() { @is_writing = false }
 
 pub fn revise(revised: Draft) { @saved_draft.set(revised) }
 
-pub fn send(advice: Choice?, own_words: Str) {
+pub fn send(advice: Choice?, own_words: Str, card: Card?) {
   @is_writing = false
-  if give_order(:write(advice, own_words)) { revise(Draft {}) }
+  deed: Deed = if card is some(enclosed) {
+    :write_with_card(advice, own_words, enclosed)
+  } else {
+    :write(advice, own_words)
+  }
+
+  if give_order(deed) { revise(Draft {}) }
 }
 
 pub fn reread(

@@ -6,7 +6,9 @@ hgroup { grid-column: 1 / -1; }
 
 .buttons { align-self: end; }
 
-.matters { grid-row: span 2; }
+.contents { grid-row: span 2; }
+.contents :global([role="tablist"]) { margin: 0; }
+.contents :global([role="tabpanel"]) { margin: 0; padding: 0; }
 ul { margin: 0; padding: 0; list-style: none; }
 #fold { margin-block: 0.4rem; color: var(--muted-foreground); }
 

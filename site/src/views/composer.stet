@@ -2,13 +2,16 @@
 import icons { Icon }
 import unicode
 import widgets/dialog
+import widgets/tabs
 import ../rules/calendar { age_after, year_of }
 import ../rules/matters { Choice, Matter, no, yes }
 import ../rules/outlook { Outlook, outlook_for }
+import ../rules/twin { Note }
 import ../session { Draft }
 import ../words/letters { pilots_letter }
 import ../words/matter_words { label, topic }
 import ../words/units { time_span }
+import ./card_picker { CardPicker }
 import ./paper { Paper, TwinsLetter }
 
 live arrival_day = session.game.ship.now.seen_on_earth()
@@ -34,10 +37,12 @@ pub view Composer() {
 }
 
 view Form() {
-  live note = session.game.draft(session.draft.advice, unicode.trim(session.draft.own_words))
+  // The draft can outlast the news that it answers, if the saved game is cut back.
+  live card = if session.game.can_enclose(session.draft.card) { session.draft.card } else { none }
+  live note = session.game.draft(session.draft.advice, unicode.trim(session.draft.own_words), @card)
 
   fn send() {
-    session.send(@note.advice, @note.own_words)
+    session.send(@note.advice, @note.own_words, @note.card)
 
     // The button that opened the dialog is disabled now, so it can't take the focus back.
     Window.focus("desk")
@@ -50,7 +55,7 @@ view Form() {
         <TwinsLetter id={id}/>
       </section>
     }
-    <Matters/>
+    <Contents note={@note}/>
     <div class="draft">
       <Paper
         class="pilot"
@@ -85,10 +90,42 @@ view Heading() {
       if @is_twin_gone {
         ". {@twin} has died, but you can still write."
       } else {
-        ", when {@twin} is {age_after(@arrival_day)}. It has room for one piece of advice."
+        ", when {@twin} is {age_after(@arrival_day)}. It has room for one piece of advice and one card."
       }
     </p>
   </hgroup>
+}
+
+table Part | title: Str {
+  advice   | "Advice"
+  card     | "A card"
+}
+
+view Contents(note: Note) {
+  var part = if note.card is none { Part.advice } else { Part.card }
+
+  <div class="contents">
+    <tabs.Tabs
+      id="contents"
+      aria-label="What to send"
+      items={Part.all}
+      selected={@part}
+      on.select={@part = value}
+    >
+      view label(item) {
+        is_chosen = if item == :advice { note.advice is not none } else { note.card is not none }
+
+        {item.title}
+        if is_chosen { <Icon name={icons.check}/> }
+      }
+    </tabs.Tabs>
+    <tabs.Panel id="contents">
+      match @part {
+        :advice => <Matters/>
+        :card => <CardPicker/>
+      }
+    </tabs.Panel>
+  </div>
 }
 
 view Matters() {
