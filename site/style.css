@@ -158,9 +158,9 @@ h3 { font-size: 1.2rem; }
 /* The mailbag */
 
 .mailbag { padding: 0.5rem 1rem 1rem; }
-.mailbag .about { display: inline-flex; flex-wrap: wrap; align-items: center; gap: 0.2rem 0.6rem; }
-.mailbag .subject { color: var(--tone); text-align: left; white-space: normal; }
-.mailbag .enclosed { display: grid; flex-basis: 100%; padding-left: 0.5rem; border-left: 2px solid var(--greeting-card); text-align: left; white-space: normal; }
+.mailbag .about { display: inline-flex; flex-wrap: wrap; align-items: center; gap: 0.2rem 0.6rem; max-width: 100%; }
+.mailbag .subject { max-width: 100%; color: var(--tone); text-align: left; white-space: normal; }
+.mailbag .enclosed { display: grid; flex-basis: 100%; padding-left: 0.5rem; border-left: 2px solid var(--greeting-card); font-weight: 400; text-align: left; white-space: normal; }
 .mailbag .cover { color: var(--greeting-card); }
 .crossed { display: flex; flex-wrap: wrap; gap: 0 0.5rem; max-width: 26rem; }
 .crossed .link { color: var(--muted-foreground); }

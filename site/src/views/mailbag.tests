@@ -3,8 +3,8 @@ import random
 import test_tabs { BrowserTab, css }
 import ../helpers {
   as_of, card_on, day_of_letter, trip_with, trip_with_cards, correspond_to_eridani, days_to_eridani,
-  finish_voyage, light_days_from_home, open_caught_up, open_game, pilots_days, round_trips,
-  should_cross, twins_days, write_from_barnard,
+  finish_voyage, is_inside, light_days_from_home, open_caught_up, open_game, pilots_days,
+  round_trips, should_cross, twins_days, write_from_barnard,
 }
 import ../rules/logbook { Logbook, Order }
 import ../rules/ship { Speed }
@@ -269,4 +269,17 @@ test "a card is in the drawer until the letter about the death comes" {
   expect year(told) == "2258"
   expect cards_in_mailbag(trip, told - 1)[1] == "In the drawer"
   expect cards_in_mailbag(trip, told)[1] == "Left sealed in the drawer"
+}
+
+test "a subject with a lot of big news isn't cut off" {
+  set_time_limit(120s)
+  tab = open_caught_up(as_of(round_trips(1, [(:tau_ceti, 800)]), day_of_letter(:tau_ceti, 800, 10)))
+  tab.click("Mailbag")
+  for width in [390, 1000, 1280] {
+    tab.resize(width, 800)
+    expect is_inside(
+      tab.bounding_box(css(".subject", showing: "Mom’s death")),
+      tab.bounding_box(css("tbody tr > :first-child", showing: "Mom’s death")),
+    )
+  }
 }
