@@ -29,10 +29,24 @@ pub fn Homecoming.of(game: Game) -> Homecoming? {
 // A twin who has died stays the same age.
 pub fn Homecoming.twin_age(self) -> Int { age_after(@life.died_on else @life.day) }
 
-// A matter can be changed without any advice about it, by what came of an earlier one.
+// A matter can be changed without any advice about it, by a card or by what came of an earlier one.
 pub fn Homecoming.was_changed(self, matter: Matter) -> Bool {
   actual = @life.dilemma(matter).outcome else return false
   @unadvised.dilemma(matter).outcome?.is_yes == (not actual.is_yes)
+}
+
+pub type Cause = advice | cards | both
+
+// What had altered the twin's life by the time of a decision, if that was changed.
+pub fn Homecoming.cause_of_change(self, matter: Matter) -> Cause? {
+  if not @was_changed(matter) { return none }
+  day = @life.dilemma(matter).closes
+  if not @life.cards.openings.any(it => it.added > 0 and it.day < day) { return :advice }
+  if @life.dilemmas.any(it => it.closes < day and it.outcome?.influence == :decisive) {
+    :both
+  } else {
+    :cards
+  }
 }
 
 // The quickest letter is written a day out, and takes a day to come back.

@@ -10,7 +10,7 @@ h2 { outline: none; }
 .welcome, .outlived { font: 1.35rem/1.4 var(--font-heading); }
 .fate { color: var(--pilot); font: italic 1.2rem var(--font-heading); }
 
-.choices {
+.choices, .cards {
   display: grid;
   grid-template-columns: repeat(auto-fill, minmax(14rem, 1fr));
   gap: 0.6rem;
@@ -18,8 +18,9 @@ h2 { outline: none; }
   padding: 0;
   list-style: none;
 }
-.choices li { display: grid; margin: 0; padding: 0.6rem 0.8rem; border: 1px solid var(--border); border-radius: 10px; background: var(--card); }
-.choices :is(small, span) { color: var(--muted-foreground); font-size: 0.85rem; }
-.choices strong { font: 1.15rem/1.4 var(--font-heading); }
+:is(.choices, .cards) li { display: grid; align-content: start; margin: 0; padding: 0.6rem 0.8rem; border: 1px solid var(--border); border-radius: 10px; background: var(--card); }
+:is(.choices, .cards) :is(small, span) { color: var(--muted-foreground); font-size: 0.85rem; }
+:is(.choices, .cards) strong { font: 1.15rem/1.4 var(--font-heading); }
 .choices .changed { border-color: var(--pilot); }
 .choices .changed span { color: var(--pilot); }
+.cards strong { color: var(--greeting-card); }

@@ -4,6 +4,7 @@ import ../rules/homecoming { Homecoming }
 import ../rules/matters { Choice, Matter }
 import ../rules/ship { oldest_at_a_star }
 import ../session
+import ../words/card_words { cover, fate_text }
 import ../words/matter_words { label, topic }
 import ../words/reunion_words { life_or_death, missing_partner, welcome, your_part }
 import ../words/units { time_span }
@@ -28,6 +29,7 @@ pub view Reunion(home: Homecoming) {
         <ul class="choices">
           for matter in Matter.all { <Decision home={home} matter={matter}/> }
         </ul>
+        if not session.cards.is_empty() { <Cards/> }
       </section>
       if session.quay_letters.last() is some(news) and news.twin.day == home.life.day {
         <QuayLetter news={news}/>
@@ -69,6 +71,19 @@ view Welcome(home: Homecoming) {
   if life_or_death(home, session.cast.twin) is some(text) { <p class="fate">{text}</p> }
 }
 
+view Cards() {
+  <h3>"Your cards"</h3>
+  <ul class="cards">
+    for sent in session.cards {
+      <li>
+        <small>"Sent in {year_of(session.game.from_pilot.letters[sent.letter].sent.day)}"</small>
+        <strong>{cover(sent.card, session.cast)}</strong>
+        if fate_text(sent.fate, session.cast) is some(text) { <span>{text}</span> }
+      </li>
+    }
+  </ul>
+}
+
 view Decision(home: Homecoming, matter: Matter) {
   live verdict = session.news
     .flat_map(news => news.readings)
@@ -80,7 +95,7 @@ view Decision(home: Homecoming, matter: Matter) {
     <li class.changed={outcome.influence == :decisive or home.was_changed(matter)}>
       <small>"{year_of(dilemma.closes)} · {topic(matter)}"</small>
       <strong>{label(Choice { matter, is_yes: outcome.is_yes })}</strong>
-      <span>{your_part(home.was_changed(matter), outcome.influence, @verdict)}</span>
+      <span>{your_part(home.cause_of_change(matter), outcome.influence, @verdict)}</span>
     </li>
   } else if home.life.died_on is none and dilemma.opens <= home.life.day {
     <li>

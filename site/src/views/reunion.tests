@@ -1,8 +1,11 @@
 import test_tabs { BrowserTab, css, wait }
-import ../helpers { finish_voyage, open_caught_up, round_trips, write_from_barnard }
+import ../helpers {
+  card_on, day_of_letter, trip_with, trip_with_cards, finish_voyage, open_caught_up, round_trips,
+  write_from_barnard,
+}
 import ../rules/life { Life }
 import ../rules/logbook { Logbook, Order }
-import ../rules/matters { no }
+import ../rules/matters { no, yes }
 import ../rules/ship { Ship }
 import ../rules/stars { Star }
 
@@ -233,4 +236,69 @@ test "a partner who has died since is spoken of, and one who died first isn't" {
   tab = open_caught_up(round_trips(seed, [(:chara, 700)]))
   expect tab.is_visible("Home, in 2278") and tab.count(css(".kin"), showing: "Yuki") == 0
   expect tab.texts(css(".outlived")) == said
+}
+
+test "the reunion lists every card and its fate" {
+  tab = open_caught_up(trip_with_cards(1, :tau_ceti, 500, [
+    :sealed(:illness), :sealed(:loss), :sealed(:joy), :sealed(:loss),
+  ]))
+  expect tab.texts(css(".cards strong")) == [
+    "Open when you’re ill",
+    "Open when you’ve lost someone",
+    "Open when there’s joy",
+    "Open when you’ve lost someone",
+  ]
+  expect tab.texts(css(".cards span")) == [
+    "Opened early in 2206 to make room, and added nothing",
+    "Opened for Mom’s death in 2211, and added 8 points of company",
+    "Opened for the wedding in 2212, and added 8 points of company",
+    "Opened for Lorentz’s death in 2221, and added 0 points of company, which stops at 100",
+  ]
+}
+
+test "the reunion has answers too, and the cards that were never opened" {
+  letters = [
+    card_on(210, :sealed(:loss)),
+    card_on(day_of_letter(:chara, 900, 10), :answer(:mom_dies)),
+    card_on(day_of_letter(:chara, 900, 11), :answer(:flood)),
+    card_on(22_000, :sealed(:joy)),
+  ]
+  tab = open_caught_up(trip_with(1, :chara, 900, letters))
+  expect tab.texts(css(".cards li > *"))[3..] == [
+    "Sent in 2235",
+    "About Mom’s death",
+    "Opened in 2258, and added nothing, as a sealed card had been opened for it",
+    "Sent in 2236",
+    "About the flood",
+    "Opened in 2258, and added 2 points of money",
+    "Sent in 2260",
+    "Open when there’s joy",
+    "Left sealed, as it came after the death",
+  ]
+}
+
+test "the reunion credits a longer life to letters that had only cards" {
+  tab = open_caught_up(trip_with_cards(1, :chara, 900, [:sealed(:illness), :sealed(:illness)]))
+  expect tab.is_visible("Home, in 2261") and tab.texts(css(".scene .name"))[0] == "Wren, 86"
+  expect tab.texts(css(".fate")) == ["Without your letters, Wren would have died in 2259."]
+}
+
+test "a decision that a card changed isn't put down to advice" {
+  set_time_limit(120s)
+  (seed, letter, credit): (Size, Order, Text) = each(
+    (8, card_on(210, :sealed(:loss)), "It followed from your cards."),
+    (
+      1,
+      card_on(210, :sealed(:loss), advice: yes(:workshop)),
+      "It followed from your earlier letters.",
+    ),
+    (
+      13,
+      Order { day: 210, deed: :write(yes(:workshop), "") },
+      "It followed from your earlier advice.",
+    ),
+  )
+  tab = open_caught_up(trip_with(seed, :chara, 900, [letter]))
+  credits = tab.texts(css(".changed span")).filter(it => it != "Your letter decided it.")
+  expect not credits.is_empty() and credits.all(it => it == credit)
 }

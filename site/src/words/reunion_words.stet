@@ -1,6 +1,6 @@
 // What's said at a homecoming.
 import ../rules/calendar { year_of }
-import ../rules/homecoming { Homecoming }
+import ../rules/homecoming { Cause, Homecoming }
 import ../rules/life { Influence }
 import ../rules/twin { Verdict }
 import ./cast { Cast }
@@ -48,12 +48,14 @@ pub fn life_or_death(home: Homecoming, twin: Str) -> Text? {
 }
 
 // `verdict` is what became of the pilot's last advice about the matter.
-pub table your_part(was_changed: Bool, influence: Influence, verdict: Verdict?) -> Str {
-  _    | :decisive  | _                => "Your letter decided it."
-  true | _          | _                => "It followed from your earlier advice."
-  _    | :agreed    | _                => "You agreed."
-  _    | :overruled | _                => "You argued, and lost."
-  _    | _          | some(:too_early) => "You wrote too early."
-  _    | _          | some(_)          => "Your advice came too late."
-  _    | _          | _                => "You never said."
+pub table your_part(cause: Cause?, influence: Influence, verdict: Verdict?) -> Str {
+  _             | :decisive  | _                => "Your letter decided it."
+  some(:advice) | _          | _                => "It followed from your earlier advice."
+  some(:cards)  | _          | _                => "It followed from your cards."
+  some(:both)   | _          | _                => "It followed from your earlier letters."
+  _             | :agreed    | _                => "You agreed."
+  _             | :overruled | _                => "You argued, and lost."
+  _             | _          | some(:too_early) => "You wrote too early."
+  _             | _          | some(_)          => "Your advice came too late."
+  _             | _          | _                => "You never said."
 }
