@@ -54,4 +54,16 @@ view Explanation(twin: Str) {
     <strong>"Write to who your twin will be. "</strong>
     "Advice is weighed on the day that it arrives. It counts for more if you’ve kept in touch, and for less if it’s early or doesn’t suit how life is going. Once a matter is settled, it counts for nothing. From far away, you’ll have to answer questions before they’re asked."
   </p>
+  <p>
+    <strong>"Be there with a card. "</strong>
+    "Any letter can enclose one, with your own line inside, and it counts even if your advice is too late. A card for an illness adds to {twin}’s health, one for hard times to money, and one for a loss or a joy to company. Those stop at 100, and can tip a decision or lengthen a life."
+  </p>
+  <p>
+    <strong>"A sealed card waits for its day. "</strong>
+    "It goes in a drawer, and when news of its kind next happens, {twin} opens the oldest such card for 8 points. The drawer holds three, so a fourth has the oldest opened early, for nothing."
+  </p>
+  <p>
+    <strong>"An answer is opened on arrival. "</strong>
+    "You can answer each piece of big news once, after you’ve been told it. That adds 4 points if the news is under ten years old by then, and otherwise 2, or nothing if a sealed card was opened for it. No card is opened after a death."
+  </p>
 }
