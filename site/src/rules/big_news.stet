@@ -50,5 +50,13 @@ pub fn big_news_in(event: Event) -> BigNews? {
 }
 
 pub fn big_days(entries: [Entry]) -> List<BigDay> {
+  claim every it in result {
+    any entry in entries { big_news_in(entry.event) == it.news and entry.day == it.day }
+  }
+
+  claim every entry in entries {
+    if big_news_in(entry.event) is some(news) { result.has(BigDay { news, day: entry.day }) }
+  }
+
   entries.filter_map(entry => BigDay { news: try big_news_in(entry.event), day: entry.day })
 }

@@ -1,7 +1,7 @@
 // A whole game: the ship, the twin, and the post that's the only link between them.
-import ./big_news { BigDay, big_days }
+import ./big_news { BigDay, BigNews, big_days, big_news_in }
 import ./calendar { age_after }
-import ./cards { Card }
+import ./cards { Card, Enclosure }
 import ./crossings { Crossing, are_distinct_pairs, cross, find_crossings, have_met, have_passed }
 import ./life { left_alone }
 import ./matters { Choice }
@@ -55,6 +55,22 @@ pub type Game {
   claim every news in @meetings { in_light_cone(origin(news), @ship.now) }
   // No homecoming is recorded twice.
   claim are_on_separate_days(@meetings)
+  // No news is answered twice.
+  claim every news: BigNews { @copies.count(note => note.card == :answer(news)) <= 1 }
+
+// A card that's traveling, or that came after the death, is neither in the drawer nor opened. Any
+// other is in the drawer or has been opened, once, just as it was written and when it arrived.
+pub proof fn every_card_is_in_one_state(game: Game, card: Enclosure) {
+  spec is_delivered = game.from_pilot.letters.get(card.letter) is some(letter)
+    and letter.arrived?.day == card.arrived
+    and letter.says().card == card.card
+    and letter.says().own_words == card.line
+  spec is_unread = any reading in game.twin.readings {
+    reading.letter == card.letter and reading.verdict == :unread
+  }
+
+  claim game.twin.life.cards.times_held(card) == if is_delivered and not is_unread { 1 } else { 0 }
+}
 
 // Time stands still at home, so a letter that was still traveling then would miss the reunion.
 pub proof fn all_mail_is_in_at_home(game: Game) {
@@ -140,13 +156,71 @@ pub fn Game.has_written_today(self) -> Bool { @from_pilot.letters.last()?.sent.d
 
 // The big news that the pilot has been told and hasn't answered, oldest first.
 pub fn Game.unanswered(self) -> List<BigDay> {
-  big_days(@news().flat_map(news => news.entries))
-    .filter(it => not @copies.any(note => note.card == :answer(it.news)))
+  claim every it in result { @has_been_told(it.news) }
+  claim every news: BigNews {
+    if @has_been_told(news) and @can_still_answer(news) {
+      any it in result { it.news == news }
+    }
+  }
+
+  claim every it in result { @can_still_answer(it.news) }
+
+  heard = @news()
+  entries = heard.flat_map(news => news.entries)
+  told = big_days(entries)
+  prove every entry in entries {
+    any report in heard { report.entries.has(entry) }
+  }
+
+  prove every report in heard {
+    every entry in report.entries { entries.has(entry) }
+  }
+
+  prove every it in told {
+    any report in heard { tells_of(report, it.news) }
+  }
+
+  prove every report in heard {
+    every news: BigNews {
+      if tells_of(report, news) { @has_been_told(news) }
+    }
+  }
+
+  prove every report in heard {
+    every news: BigNews {
+      if tells_of(report, news) {
+        any it in told { it.news == news }
+      }
+    }
+  }
+
+  told.filter(it => not @copies.any(note => note.card == :answer(it.news)))
 }
 
 pub fn Game.can_enclose(self, card: Card?) -> Bool {
+  // Any sealed card will do, and an answer just if its news has been told and not yet answered.
+  claim if card is some(:answer(news)) {
+    result == (@has_been_told(news) and @can_still_answer(news))
+  } else {
+    result
+  }
+
   some(:answer(news)) = card else return true
   @unanswered().any(it => it.news == news)
+}
+
+spec fn Game.has_been_told(self, news: BigNews) -> Bool {
+  (any letter in @from_twin.letters {
+    letter.arrived is not none and tells_of(letter.says(), news)
+  }) or any meeting in @meetings { tells_of(meeting, news) }
+}
+
+spec fn Game.can_still_answer(self, news: BigNews) -> Bool {
+  every note in @copies { note.card != :answer(news) }
+}
+
+spec fn tells_of(report: News, news: BigNews) -> Bool {
+  any entry in report.entries { big_news_in(entry.event) == news }
 }
 
 // A letter that's written at a star has a picture of it.
@@ -315,6 +389,9 @@ pub fn Game.news(self) -> List<News> {
   claim every letter in @from_twin.letters { letter.arrived is none or result.has(letter.says()) }
   claim every news in @meetings { result.has(news) }
 
+  // Nothing else is in it.
+  claim every news in result { @has_been_handed(news) }
+
   // Nothing is listed twice, and the last of it is the latest.
   claim result.size
     == @from_twin.letters.count(letter => letter.arrived is not none) + @meetings.size
@@ -322,6 +399,11 @@ pub fn Game.news(self) -> List<News> {
 
   by_post = @from_twin.letters.filter_map(letter => copy letter.open())
   (by_post + @meetings).sorted_by(news => news.twin.day)
+}
+
+spec fn Game.has_been_handed(self, news: News) -> Bool {
+  @meetings.has(news)
+    or any letter in @from_twin.letters { letter.arrived is not none and letter.says() == news }
 }
 
 // A homecoming brings a letter by hand if anything has happened since the last one was posted.

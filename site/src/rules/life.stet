@@ -3,7 +3,7 @@
 import random
 import ./big_news { big_days, big_news_in }
 import ./calendar { age_after, birthday, days_per_year, launch_age }
-import ./cards { Cards, Enclosure }
+import ./cards { Cards, Enclosure, are_in_range }
 import ./happenings { Happening, effect }
 import ./matters { Choice, Fortunes, Matter, consequence, no, yes }
 
@@ -40,6 +40,7 @@ pub type Life {
   claim every matter: Matter { closes_on_time(@dilemmas[Int(matter)], matter) }
   // The journal, which the letters are written from, tells of no question or decision falsely.
   claim every entry in @journal { is_true_to(entry, @dilemmas) }
+  claim are_in_range(@fortunes) and @cards.all_came_by(@day)
 
 spec fn is_true_to(entry: Entry, dilemmas: [Dilemma]) -> Bool {
   match entry.event {
@@ -57,10 +58,11 @@ spec fn closes_on_time(dilemma: Dilemma, matter: Matter) -> Bool {
   years = matter.age + matter.years_open - launch_age
   leeway = if matter == :workshop { 0 } else { 2 }
   years * days_per_year <= dilemma.closes <= (years + leeway) * days_per_year
+    and dilemma.opens < dilemma.closes
 }
 
 pub fn Life.new(seed: Int) -> Life {
-  claim result.day == 0
+  claim result.day == 0 and result.cards == Cards()
 
   var rng = random.new(seed)
   dilemmas = Matter.all.map(matter => draw_dilemma(edit rng, matter))
@@ -118,6 +120,12 @@ pub fn Life.take_advice(edit self, advice: Choice, weight: Int) {
 }
 
 pub fn Life.take_card(edit self, enclosure: Enclosure) {
+  proved require enclosure.arrived == @day
+  claim is_same_but_for_cards(self, old self)
+  claim every card: Enclosure {
+    @cards.times_held(card) == (old @cards).times_held(card) + if card == enclosure { 1 } else { 0 }
+  }
+
   match enclosure.card {
     :sealed(_) => @cards.put_away(enclosure)
     :answer(news) => {
@@ -128,7 +136,16 @@ pub fn Life.take_card(edit self, enclosure: Enclosure) {
   }
 }
 
-pub spec fn is_same_but_for_dilemmas(a: Life, b: Life) -> Bool {
+// A card changes only the twin's cards and fortunes.
+pub spec fn is_same_but_for_cards(a: Life, b: Life) -> Bool {
+  identical(a, Life { ..b, cards: a.cards, fortunes: a.fortunes })
+}
+
+pub spec fn is_same_but_for_mail(a: Life, b: Life) -> Bool {
+  identical(a, Life { ..b, dilemmas: a.dilemmas, cards: a.cards, fortunes: a.fortunes })
+}
+
+spec fn is_same_but_for_dilemmas(a: Life, b: Life) -> Bool {
   identical(a, Life { ..b, dilemmas: a.dilemmas })
 }
 
@@ -145,9 +162,14 @@ pub fn Life.pass_day(edit self) {
   // then, the advice stays as it was.
   claim every matter: Matter { is_considered(old self, matter, @dilemma(matter)) }
 
+  // No card is lost, doubled or sealed again, and none is opened after the death.
+  claim keeps_cards(old @cards, @cards)
+  claim if old @died_on is not none { identical(@cards, old @cards) }
+
   @day += 1
   if @died_on is not none { return }
   for at, matter in Matter.all {
+    invariant keeps_cards(old @cards, @cards) and @cards.all_came_by(@day - 1)
     invariant every other: Matter {
       if Int(other) < at {
         is_considered(old self, other, @dilemma(other))
@@ -165,6 +187,13 @@ pub fn Life.pass_day(edit self) {
 
   @meet_luck()
   @grow_older()
+}
+
+pub spec fn keeps_cards(before: Cards, after: Cards) -> Bool {
+  opaque
+  after.openings.size >= before.openings.size
+    and (every at, opening in before.openings { after.openings[at] == opening })
+    and every card: Enclosure { after.times_held(card) == before.times_held(card) }
 }
 
 // Whether the twin has to settle this matter tomorrow.
@@ -208,10 +237,14 @@ pub proof fn advice_never_backfires(urged: Life, other: Life, matter: Matter) {
   require urged.dilemma(matter).instinct == other.dilemma(matter).instinct
   require urged.dilemma(matter).outcome is none and other.dilemma(matter).outcome is none
   require urged.dilemma(matter).advice >= other.dilemma(matter).advice
-  claim not (left_alone(urged).chose(no(matter)) and left_alone(other).chose(yes(matter)))
+  claim if left_alone(urged) returns first and left_alone(other) returns second {
+    not (first.chose(no(matter)) and second.chose(yes(matter)))
+  }
 }
 
 fn Life.consider(edit self, matter: Matter) {
+  proved require @cards.all_came_by(@day - 1)
+
   dilemma = @dilemma(matter)
   if dilemma.outcome is not none { return }
   if @day == dilemma.opens { @record(:asked(matter, dilemma.closes)) }
@@ -235,7 +268,11 @@ fn decide(leaning: Int, advice: Int) -> Outcome {
 }
 
 fn Life.meet_luck(edit self) {
+  proved require @cards.all_came_by(@day - 1)
+
   for i in 0..@luck.size {
+    invariant keeps_cards(old @cards, @cards) and @cards.all_came_by(@day - 1)
+
     (day, happening) = @luck[i]
     if day != @day { continue }
     if happening.follows is some(choice) and not @chose(choice) { continue }
@@ -245,6 +282,8 @@ fn Life.meet_luck(edit self) {
 }
 
 fn Life.grow_older(edit self) {
+  proved require @cards.all_came_by(@day - 1)
+
   if @day % days_per_year == 0 and age_after(@day) > 50 { @fortunes.add(Fortunes { health: -1 }) }
   if @day > birthday(@stamina) + @fortunes.health * days_per_year / 4 {
     @died_on = @day
@@ -254,6 +293,12 @@ fn Life.grow_older(edit self) {
 
 fn Life.record(edit self, event: Event) {
   proved require is_true_to(Entry { day: @day, event }, @dilemmas)
+  proved require @cards.all_came_by(@day - 1)
+
+  // Only big news opens a card, and a card that stays sealed adds nothing.
+  claim keeps_cards(old @cards, @cards) and @cards.all_came_by(@day - 1)
+  claim if big_news_in(event) is none { identical(@cards, old @cards) }
+  claim if @cards.openings.size == old @cards.openings.size { @fortunes == old @fortunes }
 
   @journal.push(Entry { day: @day, event })
   if big_news_in(event) is some(news) { @cards.open_for(news, @day, edit @fortunes) }

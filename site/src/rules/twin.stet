@@ -1,8 +1,8 @@
 // The twin as a correspondent, who reads the pilot's notes and writes back with the news.
 import ./calendar { days_per_year }
-import ./cards { Card, Enclosure, Opening }
+import ./cards { Card, Cards, Enclosure, Opening }
 import ./happenings { Happening }
-import ./life { Dilemma, Entry, Life, is_same_but_for_dilemmas, keeps_decisions }
+import ./life { Dilemma, Entry, Life, is_same_but_for_cards, is_same_but_for_mail, keeps_decisions }
 import ./matters { Choice, Fortunes, Matter, yes }
 import ./post { LetterId }
 import ./stars { Star }
@@ -67,6 +67,22 @@ pub type Twin {
   readings_told: Size = 0,
   openings_told: Size = 0,
 }
+  // The cards that are in the drawer or opened are just those that came while the twin was alive.
+  claim holds_what_came(@life.cards, @readings)
+
+pub spec fn holds_what_came(cards: Cards, readings: [Reading]) -> Bool {
+  opaque
+  every card: Enclosure {
+    cards.times_held(card) == readings.count(it => brought(it, card))
+  }
+}
+
+pub spec fn brought(reading: Reading, card: Enclosure) -> Bool {
+  reading.verdict != :unread
+    and (reading.letter, reading.day) == (card.letter, card.arrived)
+    and reading.note.card == card.card
+    and reading.note.own_words == card.line
+}
 
 pub fn Twin.new(seed: Int) -> Twin { Twin { life: Life(seed) } }
 
@@ -85,9 +101,10 @@ pub spec fn has_only_drifted(yesterday: Twin, today: Twin) -> Bool {
 }
 
 pub fn Twin.receive(edit self, letter: LetterId, note: Note) {
-  // Advice about a matter that's settled changes nothing in the twin's life.
+  // Advice about a matter that's settled changes nothing in the twin's life, beyond what any card
+  // does.
   claim if note.advice is some(advice) and (old @life).dilemma(advice.matter).outcome is not none {
-    identical(@life, old @life)
+    is_same_but_for_cards(@life, old @life)
   }
 
   // Advice about a matter that's open leans a living twin its way.
@@ -96,8 +113,18 @@ pub fn Twin.receive(edit self, letter: LetterId, note: Note) {
     if advice.is_yes { lean > 0 } else { lean < 0 }
   }
 
-  // All that a letter can change in the twin's life is the advice on the matter that it names.
-  claim is_same_but_for_dilemmas(@life, old @life)
+  // A letter with no card, or one that comes after the death, leaves the cards as they were. Only
+  // an answer changes the fortunes as it arrives.
+  claim if note.card is none or old @life.died_on is not none {
+    identical(@life.cards, old @life.cards)
+  }
+
+  claim if note.card is not some(:answer(_)) or old @life.died_on is not none {
+    @life.fortunes == old @life.fortunes
+  }
+
+  // All else that a letter can change in the twin's life is the advice on the matter that it names.
+  claim is_same_but_for_mail(@life, old @life)
   claim every matter: Matter {
     (was, now) = ((old @life).dilemma(matter), @life.dilemma(matter))
     now == Dilemma { ..was, advice: now.advice }
@@ -116,11 +143,11 @@ pub fn Twin.receive(edit self, letter: LetterId, note: Note) {
     @life.take_advice(advice, weigh(@closeness, @resistance(advice), @days_early(advice)))
   }
 
+  @closeness = (@closeness + warmth(@last_heard(), @life.day)).clamp(0, 100)
   if note.card is some(card) and verdict != :unread {
     @life.take_card(Enclosure { letter, card, line: note.own_words, arrived: @life.day })
   }
 
-  @closeness = (@closeness + warmth(@last_heard(), @life.day)).clamp(0, 100)
   @readings.push(Reading { letter, day: @life.day, note, verdict })
 }
 
@@ -258,6 +285,9 @@ pub fn Twin.tell_news(edit self) -> News {
   // The news starts where the last left off, and goes up to today.
   claim result.entries == @life.journal[old @entries_told..] and @entries_told == @life.journal.size
   claim result.readings == @readings[old @readings_told..] and @readings_told == @readings.size
+  claim result.openings == @life.cards.openings[old @openings_told..]
+    and @openings_told == @life.cards.openings.size
+  claim result.twin.drawer == @life.cards.drawer
 
   news = @untold_news()
   @entries_told = @life.journal.size
