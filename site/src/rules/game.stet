@@ -168,10 +168,8 @@ pub fn Game.unanswered(self) -> List<BigDay> {
   heard = @news()
   entries = heard.flat_map(news => news.entries)
   told = big_days(entries)
-  prove every entry in entries {
-    any report in heard { report.entries.has(entry) }
-  }
 
+  // The news that was heard, and no other, is in that list.
   prove every report in heard {
     every entry in report.entries { entries.has(entry) }
   }

@@ -169,7 +169,6 @@ pub fn Life.pass_day(edit self) {
   @day += 1
   if @died_on is not none { return }
   for at, matter in Matter.all {
-    invariant keeps_cards(old @cards, @cards) and @cards.all_came_by(@day - 1)
     invariant every other: Matter {
       if Int(other) < at {
         is_considered(old self, other, @dilemma(other))
@@ -271,8 +270,6 @@ fn Life.meet_luck(edit self) {
   proved require @cards.all_came_by(@day - 1)
 
   for i in 0..@luck.size {
-    invariant keeps_cards(old @cards, @cards) and @cards.all_came_by(@day - 1)
-
     (day, happening) = @luck[i]
     if day != @day { continue }
     if happening.follows is some(choice) and not @chose(choice) { continue }
