@@ -28,24 +28,29 @@ Any letter may enclose one card, with or without advice. Your own line then goes
 
 Fortunes stop at 100. The points work like any others, so they can tip a later decision or lengthen a life. A card that arrives after the death is never opened.
 
-These must always hold:
-- Every card is in exactly one state: traveling, in the drawer, opened once, or left sealed by the death. It does nothing before it's opened, and is never opened before it arrives.
-- No piece of news is helped by more than one card.
-- A game without cards has the same arrivals, decisions and ages as before there were any.
-
 ## The rules that it keeps
 
 **Nobody reacts to a letter before light could have carried it to them.**
-- Proved: a letter can't be opened until it has arrived, and doesn't arrive until light has had time to reach its reader. Writing a letter does nothing to the twin. On a day when no letter reaches Earth, the twin's life goes on just as it would have by itself, and closeness changes only by its yearly fall. Home writes on the agreed days, whatever has happened there.
+- Proved: a letter can't be opened until it has arrived, and doesn't arrive until light has had time to reach its reader. Writing a letter does nothing to the twin. On a day when no letter reaches Earth, the twin's life goes on just as it would have by itself, with any cards that are already in the drawer, and closeness changes only by its yearly fall. Home writes on the agreed days, whatever has happened there.
 - Proved: the ship is where its course says, and never outruns light. The pilot's news has every letter that has arrived, in order, and no report from a day whose light hasn't reached the ship.
 - Only tested: that the page shows nothing of the twin but that news, even after a death, until you're home.
 
 **The twin weighs advice against life as it stands on arrival, and ignores advice about settled matters.**
-- Proved: the twin reads just what was written, on the day that it arrives. Advice about a settled matter changes nothing in the twin's life. A living twin judges it too late, and never says that of any other. The twin takes it as agreeing just if it's what was chosen. Neither a letter nor a passing day undoes a decision.
+- Proved: the twin reads just what was written, on the day that it arrives. Advice about a settled matter changes nothing in the twin's life, though a card that comes with it may. A living twin judges it too late, and never says that of any other. The twin takes it as agreeing just if it's what was chosen. Neither a letter nor a passing day undoes a decision.
 - Proved: advice about an open matter leans a living twin its way, on that matter alone. Its weight comes from that day's fortunes, how close you've stayed and how early it is, and never goes up as the fortunes pull harder against it, you drift apart, or it comes earlier.
 - Proved: a living twin settles each matter on its day, by instinct, fortunes and the advice that's been kept. Of two twins who face that day alike, the one who was urged further toward a yes never says no while the other says yes. The twin's journal misreports no decision, nor your part in it.
 - Proved: every letter counts alike as keeping in touch, and breaking a silence with one more never wins fewer points of closeness. Points that would take it over 100 are lost.
 - Only tested: which way and how hard money, health and company pull each matter, the exact weights, and how many points of closeness a letter wins. So are that advice has no other effect in the years before its decision, that letters which arrive together are read in order, that the journal leaves nothing out, and that the letters' words follow the journal.
+
+**Every card is in exactly one state: traveling, in the drawer, opened once, or left sealed by the death. It does nothing before it's opened, and is never opened before it arrives.**
+- Proved: a card that's traveling, or that came after the death, is neither in the drawer nor opened. Any other is in the drawer or has been opened, just once, with the line that you wrote. No card is opened before it arrives or once the twin has died, nor for news on the day that it arrives.
+- Proved: the drawer holds at most three, and never an answer. A fourth has the oldest opened for nothing. Putting a card away changes no fortune, and looking in the drawer changes one only if a card is opened.
+- Only tested: which events are big news and of what kind, that each has the twin look in the drawer that day, that a waiting card has no other effect, and that cards which arrive together go in order. Forty whole games are compared with a plain model, in rules/card_fates.tests.
+
+**No piece of news is helped by more than one card.**
+- Proved: only the first card that's opened for a piece of news adds anything. When the twin looks in the drawer, the oldest card of the right kind adds 8 points, and an answer adds 4, 2 or nothing, to the right fortune and as far as 100.
+- Proved: a letter may enclose an answer just if a letter that has reached you, or a homecoming, told its news and you haven't answered it.
+- Only tested: that an answer's ten years are counted from the right day, what the letters say of cards, and the fates in the form, the mailbag and the reunion.
 
 **Every letter is delivered once, or listed as still traveling.**
 - Proved: a letter that has arrived has been handed to its reader exactly once, and one that hasn't has never been. Sending and delivering lose no letter, and one that's on its way arrives on the first day that its light has reached its reader. Whenever you're home, all the mail is in, both ways.
@@ -65,10 +70,11 @@ These must always hold:
 
 **Nothing on the page depends on news that hasn't reached you, not even which matters are folded away.**
 - The compiler keeps the twin, and the inside of a traveling letter, from the page. What's proved of your news is under the first rule.
-- Only tested: which matters are folded away.
+- Only tested: which matters are folded away, and that a card's fate is shown only once you've heard it.
 
 **A game that was saved on 8 January 2027 or later loads whole, with the same arrivals, decisions and ages.**
 - No old versions of the rules are kept, so no change to them may alter those. Wording and drawing may improve. An earlier save is played by the same rules, as far as it fits them.
+- So a game without cards has the same arrivals, decisions and ages as before there were any.
 - Only tested: 101 games still come out as they did on that day. They're in rules/logbook.tests.
 
 **A partner who outlives the twin is at the grave, or is spoken of.**
@@ -96,6 +102,7 @@ The proofs cover site/src/rules, and stop where the session and the views begin.
 - You have to reach any star by the age of 85, and be home by 90. If the twin has died by then, the reunion is with a memory, at the age that the twin reached.
 - A letter's advice is weighed before its card is opened, so an answer's points don't sway the hearing of the advice that it came with.
 - A card's fate gives the points that it really added, which are fewer if the fortune reached 100. A sealed card that added none for that reason still counts as opened for its news.
+- The reunion puts a changed decision down to "your cards" if only they had altered the twin's life by then, and to "your earlier letters" if both cards and advice had.
 - The family's count of sealed cards is of those in the drawer. One that comes after the death is inside a letter that they don't open.
 - Tabs share one game, and one unsent letter, which is kept with its card until it's sent or you start over. If the game is cut back to before the news that it answers, the form leaves the card out. A tab that has missed another's play catches up when it would have saved, and drops what it was doing.
 - A saved game that stops fitting the rules picks up from the last point that did. The page says so, and keeps the whole of it under the key `logbook.original`.
