@@ -28,6 +28,24 @@ Any letter may enclose one card, with or without advice. Your own line then goes
 
 Fortunes stop at 100. The points work like any others, so they can tip a later decision or lengthen a life. A card that arrives after the death is never opened.
 
+## Your name
+
+You can give a name on launch day, and change or clear it at any time by clicking your portrait. It has up to 20 characters, counted as you see them, so an accented letter or an emoji is one. Spaces at its ends are dropped, and an empty one is no name. It's saved with the game, and starting over keeps it.
+
+It takes the place of "You" beside your portrait and in the reunion's drawing, and you sign your letters "Sam, your slower twin". Letters from home greet you by it.
+
+| With no name | As Sam |
+|-|-|
+| My dearest Slowpoke | My dearest Sam |
+| Dear Slowpoke | Dear Sam |
+| Dear twin | Sam |
+| To the pilot | To the pilot |
+| Dear pilot, from the family | Dear Sam |
+
+**A name travels no faster than any other news.** Home knows the one that you left with. If you change or clear it while you're away, the twin finds out from the signature of your next letter, when that arrives, or else when you come home. The family doesn't open your letters, so after a death they find out only in person.
+
+**A letter keeps the name that it was written with,** whichever of you wrote it. The one that's handed over on the quay was written before you landed.
+
 ## The rules that it keeps
 
 **Nobody reacts to a letter before light could have carried it to them.**
