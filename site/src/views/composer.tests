@@ -217,3 +217,17 @@ test "with no letter on the desk, the form has only the pilot's own" {
   tab.click("Write home")
   expect (tab.count(css("dialog .paper.twin")), tab.count(css("dialog .paper.pilot"))) == (0, 1)
 }
+
+test "early advice is pinned over the desk" {
+  tab = launch_for_barnard()
+  for button in ["Skip ahead", "Write back", "Get married", "Send"] { tab.click(button) }
+  for _ in 0..2 {
+    tab.click("Put it away")
+    tab.click("Skip ahead")
+  }
+
+  expect tab.has_text(css(".postmark"), "Sent in 2201")
+  expect tab.texts(css(".reply")) == [
+    "A letter from you came in 2200. “Get married,” you say. That hasn’t come up yet, but I’ve pinned it over the desk for when it does.",
+  ]
+}

@@ -214,7 +214,7 @@ fn card_reply(reading: Reading, openings: [Opening], cast: Cast) -> Text? {
 table reaction(verdict: Verdict) -> Str {
   :welcomed            => "With things as they are here, that makes a lot of sense."
   :doubted             => "That’s hard to square with how things stand here now, but I’ll think about it."
-  :saved               => "That hasn’t come up yet, but I’ve put it in the drawer for when it does."
+  :saved               => "That hasn’t come up yet, but I’ve pinned it over the desk for when it does."
   :too_early           => "How old do you think I am? I’ll have forgotten that long before I need it."
   :too_late(true)      => "It’s already done, and just that way. You do know me."
   :too_late(false)     => "Oh, my dear. That was already settled, and I won’t reopen it."

@@ -47,7 +47,7 @@ test "the twin says what became of the advice" {
   (verdict, phrase) = each(
     (Verdict.welcomed, "makes a lot of sense"),
     (Verdict.doubted, "hard to square"),
-    (Verdict.saved, "put it in the drawer"),
+    (Verdict.saved, "pinned it over the desk"),
     (Verdict.too_early, "I’ll have forgotten"),
     (Verdict.too_late(false), "already settled"),
     (Verdict.too_late(true), "already done"),
