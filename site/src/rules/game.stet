@@ -5,6 +5,7 @@ import ./cards { Card, Enclosure }
 import ./crossings { Crossing, are_distinct_pairs, cross, find_crossings, have_met, have_passed }
 import ./life { left_alone }
 import ./matters { Choice }
+import ./names { Name }
 import ./pact { is_letter_day, last_letter_day }
 import ./post { Letter, LetterId, Post }
 import ./ship { Ship, Speed, oldest_at_a_star }
@@ -15,6 +16,7 @@ import ./twin { News, Note, Postcard, Reading, Twin, has_only_drifted }
 
 pub type Game {
   pub readonly seed: Int,
+  pub readonly pilots_name: Name? = none,
   pub readonly ship: Ship = Ship(),
   pub readonly survey: Survey,
   pub readonly from_twin: Post<News> = Post<News>(),
@@ -149,6 +151,12 @@ pub fn Game.set_course(edit self, to: Star, speed: Speed) {
   @ship.set_course(to, speed)
 }
 
+// A name that's taken in space has to get home in a letter, or with the pilot.
+pub fn Game.rename(edit self, name: Name?) {
+  @pilots_name = name
+  if @is_home() { @twin.hear_name(name) }
+}
+
 // The transmitter sends one letter a day, and only from space.
 pub fn Game.can_write(self) -> Bool { @ship.now.place != earth and not @has_written_today() }
 
@@ -224,7 +232,7 @@ spec fn tells_of(report: News, news: BigNews) -> Bool {
 // A letter that's written at a star has a picture of it.
 pub fn Game.draft(self, advice: Choice?, own_words: Str, card: Card? = none) -> Note {
   postcard = @ship.port().map(star => Postcard { star, has_life: @survey.life_found_at() == star })
-  Note { advice, postcard, own_words, card }
+  Note { advice, postcard, own_words, card, signed: @pilots_name }
 }
 
 pub data CannotWrite {}
@@ -327,7 +335,11 @@ pub fn Game.pass_day(edit self) {
 
   if is_letter_day(home.day) { @from_twin.send(home, @twin.tell_news()) }
   deliver_to_pilot(edit @from_twin, edit @inbox, @ship.now)
-  if was_away and @is_home() { @meetings.push(@twin.tell_news()) }
+  if was_away and @is_home() {
+    // The letter on the quay was written before the pilot could say anything.
+    @meetings.push(@twin.tell_news())
+    @twin.hear_name(@pilots_name)
+  }
 }
 
 // Someone who's no faster than light can't get back ahead of a letter that has passed them.

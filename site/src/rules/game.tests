@@ -121,3 +121,57 @@ test "what's told at a homecoming is remembered, and isn't told again by post" {
   expect game.meetings.size == 2
   expect game.news().flat_map(news => news.entries) == game.twin.life.journal
 }
+
+fn names_in(letters: [News]) -> List<Text> { letters.map(news => news.twin.pilots_name else "-") }
+
+test "a new name gets home with the first letter that's signed with it" {
+  (name, known): (Name?, Text) = each((some("Kit"), "Kit"), (none, "-"))
+  var game = Game(1)
+  game.rename("Sam")
+  game.set_course(:barnard, 800)
+
+  // A letter of day 203 arrives on day 366, and misses the twin's third letter by a day.
+  game.run_to(each(202, 203))
+  is_in_time = game.today() == 202
+  game.rename(name)
+  game.write(none, "")
+  game.rename("Max")
+  game.run_to(2720)
+  game.fly(:sun, 800)
+  expect game.copies.map(note => note.signed) == [name]
+  expect names_in(game.news())[..5]
+    == ["Sam", "Sam", if is_in_time { known } else { "Sam" }, known, known]
+  expect not names_in(game.news()).has("Max")
+}
+
+test "a name that's in no letter is learned at the homecoming, after the letter on the quay" {
+  var game = Game(1)
+  game.fly(:proxima, 900)
+  game.rename("Sam")
+  game.fly(:sun, 900)
+  told = game.news()
+  expect game.quay_letters().size == 1 and names_in(told).all(it => it == "-")
+
+  is_renamed_at_home = each(false, true)
+  if is_renamed_at_home { game.rename("Kit") }
+  game.fly(:proxima, 500)
+  expect game.news()[..told.size] == told
+  expect names_in(game.news())[told.size] == if is_renamed_at_home { "Kit" } else { "Sam" }
+}
+
+test "the family doesn't learn a name from a letter that they leave sealed" {
+  var game = Game(1)
+  game.rename("Sam")
+  game.fly(:chara, 900)
+  game.set_course(:sun, 900)
+
+  // This twin dies on day 21,718.
+  game.run_to(22_000)
+  game.rename("Kit")
+  game.write(none, "")
+  game.fly(:sun, 900)
+  expect game.twin.readings.map(it => it.verdict) == [twin.Verdict.unread]
+  expect names_in(game.news()).all(it => it == "Sam")
+  game.fly(:proxima, 500)
+  expect names_in(game.news()).last() == "Kit"
+}

@@ -4,6 +4,7 @@ import json { Json }
 import ./cards { Card }
 import ./game { Game }
 import ./matters { Choice }
+import ./names { name_in }
 import ./ship { Speed }
 import ./stars { Star }
 
@@ -11,6 +12,7 @@ pub type Deed =
   | set_course(Star, Speed)
   | write(Choice?, Text)
   | write_with_card(Choice?, Text, Card)
+  | rename(Text)
 
 pub data Order { day: Size, deed: Deed }
 
@@ -28,6 +30,7 @@ pub fn carry_out(edit game: Game, deed: Deed) -> Bool {
     :write_with_card(advice, own_words, card) => game.write(advice, own_words, card) catch _ {
       return false
     }
+    :rename(typed) => game.rename(name_in(typed))
   }
 
   true

@@ -122,3 +122,23 @@ test "a hundred wandering games come out as they did in January 2027" {
   expect codec.hex(sha256.sha256(accounts.join("\n")))
     == "6ed7b775113d7bdb925e8496788f93b693bcb2bebd0739788fb836f03e31d975"
 }
+
+test "a name changes no arrival, decision or age, however often it's changed" {
+  set_time_limit(120s)
+  for seed in 0..20 {
+    plain = wander(seed)
+    var named = Logbook { ..plain, orders: [] }
+    for i, order in plain.orders {
+      named.orders.push(Order { day: order.day, deed: :rename(["Sam", "", "Kit"][i % 3]) })
+      named.orders.push(order)
+    }
+
+    replay = json.decode<Logbook>(json.encode(named)).replay()
+    expect replay.logbook == named and account(replay.game) == account(plain.replay().game)
+  }
+}
+
+test "a name in a logbook that's been edited is still a name" {
+  orders: List<Order> = [Order { day: 0, deed: :rename(" " + "W".repeat(500)) }]
+  expect Logbook { seed: 1, orders }.replay().game.pilots_name == "W".repeat(20)
+}

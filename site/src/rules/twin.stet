@@ -4,6 +4,7 @@ import ./cards { Card, Cards, Enclosure, Opening }
 import ./happenings { Happening }
 import ./life { Dilemma, Entry, Life, is_same_but_for_cards, is_same_but_for_mail, keeps_decisions }
 import ./matters { Choice, Fortunes, Matter, yes }
+import ./names { Name }
 import ./post { LetterId }
 import ./stars { Star }
 
@@ -18,6 +19,7 @@ pub data Note {
   postcard: Postcard? = none,
   own_words: Text = "",
   card: Card? = none,
+  signed: Name? = none,
 }
 
 // What became of a note. One that comes after the twin's death is `unread`. Late advice `agrees` if
@@ -45,6 +47,7 @@ pub data Snapshot {
   has_grandchild: Bool,
   has_dog: Bool,
   drawer: List<Enclosure>,
+  pilots_name: Name?,
 }
 
 // What a letter from the twin says, which is all that's happened since the one before.
@@ -62,6 +65,8 @@ pub type Closeness = Int where 0 <= it <= 100
 pub type Twin {
   pub readonly life: Life,
   pub readonly readings: List<Reading> = [],
+  // What the pilot is called at home, which may be out of date.
+  pub readonly pilots_name: Name? = none,
   closeness: Closeness = 80,
   entries_told: Size = 0,
   readings_told: Size = 0,
@@ -148,8 +153,12 @@ pub fn Twin.receive(edit self, letter: LetterId, note: Note) {
     @life.take_card(Enclosure { letter, card, line: note.own_words, arrived: @life.day })
   }
 
+  if verdict != :unread { @pilots_name = note.signed }
   @readings.push(Reading { letter, day: @life.day, note, verdict })
 }
+
+// The pilot says it in person, to the twin or to whoever is left.
+pub fn Twin.hear_name(edit self, name: Name?) { @pilots_name = name }
 
 spec fn is_deciding(life: Life, matter: Matter) -> Bool {
   dilemma = life.dilemma(matter)
@@ -266,6 +275,7 @@ fn Twin.snapshot(self) -> Snapshot {
     has_grandchild: @life.has_had(:grandchild),
     has_dog: @life.has_had(:dog) and not @life.has_had(:dog_dies),
     drawer: @life.cards.drawer,
+    pilots_name: @pilots_name,
   }
 }
 
