@@ -4,6 +4,7 @@ import ../rules/calendar { days_per_year, year_of, age_after }
 import ../rules/cards { Opening }
 import ../rules/life { Entry, Influence }
 import ../rules/matters { Choice }
+import ../rules/names { Name }
 import ../rules/pact { last_letter_day }
 import ../rules/twin { News, Note, Postcard, Reading, Snapshot, Verdict }
 import ./card_words { enclosed_text, opening_text, put_away_text }
@@ -32,7 +33,7 @@ pub fn pilots_letter(note: Note, cast: Cast) -> Prose {
     greeting: "Dear {cast.twin},",
     paragraphs,
     closing: "From a long way off,",
-    signature: "Your slower twin",
+    signature: note.signed.map(name => "{name}, your slower twin") else "Your slower twin",
   }
 }
 
@@ -57,15 +58,15 @@ pub fn twins_letter(news: News, number: Int?, cast: Cast) -> Prose {
     if silence(news.twin, sent) is some(text) { paragraphs.push(Paragraph { text }) }
   }
 
-  (greeting, closing) = manners(news.twin.closeness)
+  (greeting, closing) = manners(news.twin.closeness, news.twin.pilots_name)
   Prose { greeting, paragraphs, closing, signature: cast.twin }
 }
 
-table manners(closeness: Int) -> (Str, Str) {
-  0..=24  => ("To the pilot,", "As promised,")
-  25..=54 => ("Dear twin,", "Yours,")
-  55..=84 => ("Dear Slowpoke,", "With love,")
-  else    => ("My dearest Slowpoke,", "With all my love, at the speed of light,")
+table manners(closeness: Int, name: Name?) -> (Text, Str) {
+  0..=24  | _ => ("To the pilot,", "As promised,")
+  25..=54 | _ => ("{name else "Dear twin"},", "Yours,")
+  55..=84 | _ => ("Dear {name else "Slowpoke"},", "With love,")
+  _       | _ => ("My dearest {name else "Slowpoke"},", "With all my love, at the speed of light,")
 }
 
 // The twin doesn't bring up a silence in every letter.
@@ -107,7 +108,7 @@ fn survivors_letter(news: News, number: Int?, died_on: Int, cast: Cast) -> Prose
   }
 
   Prose {
-    greeting: "Dear pilot,",
+    greeting: "Dear {news.twin.pilots_name else "pilot"},",
     paragraphs,
     closing: "For {cast.twin},",
     signature: if news.twin.day > last_letter_day {

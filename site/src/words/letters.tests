@@ -152,3 +152,30 @@ test "whatever was decided, the twin takes only late advice that's against it as
     }
   }
 }
+
+fn greeting_from(twin: Snapshot) -> Text {
+  twins_letter(News { entries: [], readings: [], twin }, 1, people).greeting
+}
+
+test "the twin greets the pilot as warmly by name as without one" {
+  (coolest, warmest, nameless, named) = each(
+    (0, 24, "To the pilot,", "To the pilot,"),
+    (25, 54, "Dear twin,", "Sam,"),
+    (55, 84, "Dear Slowpoke,", "Dear Sam,"),
+    (85, 100, "My dearest Slowpoke,", "My dearest Sam,"),
+  )
+  twin = Snapshot { ..healthy, closeness: each(coolest, warmest) }
+  expect greeting_from(twin) == nameless
+  expect greeting_from(Snapshot { ..twin, pilots_name: "Sam" }) == named
+}
+
+test "the family greets the pilot by name, however far the twins had drifted" {
+  twin = Snapshot { ..healthy, closeness: each(0, 100), died_on: 50 * 365 }
+  expect greeting_from(twin) == "Dear pilot,"
+  expect greeting_from(Snapshot { ..twin, pilots_name: "Sam" }) == "Dear Sam,"
+}
+
+test "the pilot signs with a name, if there is one" {
+  expect pilots_letter(Note {}, people).signature == "Your slower twin"
+  expect pilots_letter(Note { signed: "Sam" }, people).signature == "Sam, your slower twin"
+}
