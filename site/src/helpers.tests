@@ -71,6 +71,16 @@ pub fn launch_for_barnard() -> BrowserTab {
   tab
 }
 
+// The notches from 0 are 50%, 60%, 70%, 80% and 90% of light's speed.
+pub fn launch_as(name: Str, star: Star, notch: Int = 3) -> BrowserTab {
+  tab = open_game()
+  tab.type("Your name", name)
+  tab.type("Destination", star.name)
+  tab.type("Speed", "{notch}")
+  tab.click("Fly to {star.title}")
+  tab
+}
+
 pub fn finish_voyage(tab: BrowserTab) {
   loop {
     button = ["Skip ahead", "Put it away"].first_where(label => tab.is_visible(label)) else return

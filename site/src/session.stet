@@ -6,6 +6,7 @@ import ./rules/cards { Card }
 import ./rules/game { Game }
 import ./rules/logbook { Deed, Logbook, Order, carry_out }
 import ./rules/matters { Choice }
+import ./rules/names { name_in }
 import ./rules/post { LetterId }
 import ./rules/ship { Speed }
 import ./rules/stars { Star }
@@ -43,7 +44,8 @@ live seed = @game.seed
 pub live cast = Cast(@seed)
 
 pub live draft = @saved_draft.value
-pub live has_begun = not @orders.is_empty()
+pub live name = @game.pilots_name
+pub live has_begun = @orders.any(order => order.deed is not :rename(_))
 pub live news = @game.news()
 pub live quay_letters = @game.quay_letters()
 pub live cards = card_fates(@game.copies, @news)
@@ -103,14 +105,29 @@ fn save() -> ignorable Bool {
 }
 
 pub fn start_over(is_same_twin: Bool) {
+  kept = copy @name
   reset(if is_same_twin { @seed } else { new_seed() })
+  if kept is some(text) { _ = log_order(:rename(text)) }
   if save() { revise(Draft {}) }
 }
 
-fn give_order(deed: Deed) -> Bool {
+fn give_order(deed: Deed) -> Bool { log_order(deed) and save() }
+
+fn log_order(deed: Deed) -> Bool {
   if not carry_out(edit @game, deed) { return false }
   @orders.push(Order { day: @game.today(), deed })
-  save()
+  true
+}
+
+pub fn rename(typed: Str) {
+  if name_in(typed) == @name { return }
+
+  // Launch day's field saves at every key, and the logbook needs only the last.
+  if @orders.last() is some(last) and last.day == @game.today() and last.deed is :rename(_) {
+    _ = @orders.pop()
+  }
+
+  _ = give_order(:rename(name_in(typed) else ""))
 }
 
 pub fn set_course(to: Star, speed: Speed) {

@@ -6,7 +6,12 @@ pub const longest_name = 20
 
 pub type Name = Text where not it.is_empty()
 
-// The name in what was typed, if there is one. A name that's too long is cut short.
-pub fn name_in(typed: Str) -> Name? {
-  Name.of(unicode.trim(unicode.first_graphemes(unicode.trim(typed), longest_name)))
+// The name in what was typed, if there is one.
+pub fn name_in(typed: Str) -> Name? { Name.of(unicode.trim(cut_to_fit(typed))) }
+
+// Spaces at the ends don't count, and are left for whoever is still typing.
+pub fn cut_to_fit(typed: Str) -> Str {
+  name = unicode.trim(typed)
+  kept = unicode.first_graphemes(name, longest_name)
+  if kept == name { typed } else { kept }
 }

@@ -19,7 +19,7 @@ pub view Clocks() {
 
   <div class="clock pilot">
     <Portrait looks={session.cast.looks} age={@pilot_age} label="You at {@pilot_age}"/>
-    <p class="figure">"You, {@pilot_age}"</p>
+    <p class="figure"><bdi>{session.name else "You"}</bdi>", {@pilot_age}"</p>
     <small>"{time_span(session.game.ship.days_aboard())} aboard"</small>
   </div>
   <div class="clock twin">

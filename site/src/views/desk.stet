@@ -8,6 +8,7 @@ import ../session
 import ../words/star_words { finding_text, sight }
 import ../words/units { speed_text }
 import ./composer { WriteButton }
+import ./naming { LaunchDayName }
 import ./paper { TwinsLetter }
 import ./planner { Planner }
 
@@ -46,6 +47,7 @@ view OnEarth() {
     <p>
       "The faster you fly, the less you’ll age. {@twin} will live every one of the years, and has promised to write."
     </p>
+    <LaunchDayName/>
   } else {
     <div class="row">
       <h2>"Leaving again"</h2>

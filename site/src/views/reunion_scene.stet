@@ -64,7 +64,7 @@ pub view ReunionScene(home: Homecoming) {
           outfit={:flight_suit}
           reaches_out={true}
         />
-        <text class="name pilot" x="-8" y="35">"You, {@age}"</text>
+        <text class="name pilot" x="-8" y="35">"{session.name else "You"}, {@age}"</text>
       </g>
       if home.life.died_on is some(day) { <Headstone day={day}/> }
       if home.twin.has_dog { <Dog/> }
