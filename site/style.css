@@ -99,9 +99,16 @@ h3 { font-size: 1.2rem; }
 
 .clock { display: grid; grid-template-columns: 3.5rem auto; column-gap: 0.75rem; align-items: center; }
 .clock.pilot { min-width: 12rem; }
-.clock .portrait { grid-row: span 2; border-radius: 50%; }
+.clock > :first-child { grid-row: span 2; }
+.clock .portrait, .rename { border-radius: 50%; }
 .clock .figure { align-self: end; }
 .clock small { align-self: start; color: var(--muted-foreground); font-variant-numeric: tabular-nums; }
+
+.rename { position: relative; display: block; }
+.rename .portrait { width: 100%; height: auto; }
+.pencil { position: absolute; right: -0.2rem; bottom: -0.1rem; display: flex; padding: 0.2rem; border-radius: 50%; background: var(--accent); color: var(--pilot); font-size: 0.7rem; }
+.rename:hover .pencil { background: var(--pilot); color: var(--space); }
+.renamer { width: min(26rem, 100vw - 1rem); }
 
 @media (max-width: 900px) {
   .masthead { column-gap: 0.5rem; }

@@ -5,6 +5,7 @@ import ./views/clocks { Clocks }
 import ./views/composer { Composer }
 import ./views/desk { Desk }
 import ./views/footer { Footer }
+import ./views/naming { Renamer }
 import ./views/reader { Reader }
 import ./views/reunion { Reunion }
 import ./views/stage { Stage }
@@ -33,5 +34,6 @@ view Page() {
     <Footer/>
     <Composer/>
     <Reader/>
+    <Renamer/>
   </div>
 }

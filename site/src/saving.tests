@@ -79,6 +79,7 @@ test "a tab that was frozen doesn't undo what another has played since" {
 // The last click of each is a different way to save.
 const ways_to_save: List<List<Text>> = [
   ["New twin"],
+  ["Change your name"],
   ["Fly to Proxima"],
   ["Fly to Proxima", "Pause"],
   ["Fly to Proxima", "Write home"],
@@ -96,6 +97,14 @@ test "whatever is done in a tab that's behind, it catches up, and saves nothing"
   tab.click(clicks[clicks.size - 1])
   expect tab.stored(:local, "logbook") == json.encode(further_on)
   expect tab.texts(css("h2")) == ["At Barnard’s Star"] and tab.is_enabled("Wait for a letter")
+}
+
+test "a name that's typed in a tab that's behind doesn't undo another's play" {
+  tab = open_game()
+  tab.store(:local, "logbook", json.encode(further_on), is_heard: false)
+  tab.type("Your name", "S")
+  expect tab.stored(:local, "logbook") == json.encode(further_on)
+  expect tab.texts(css("h2")) == ["At Barnard’s Star"] and tab.is_visible("You, 29")
 }
 
 test "the game goes on while it can't be saved, and is saved once it can be" {
@@ -133,7 +142,9 @@ test "a letter that's being read again closes when another tab starts over" {
 test "whatever was open, a tab that takes up another game shows what a new tab would" {
   tab = open_saved(Logbook { ..further_on, orders: trip[..4], day: 2721 })
   tab.click("Mailbag")
-  tab.click(each("Write home", "Change course", "Fly on", "A picture of Barnard’s Star"))
+  tab.click(
+    each("Write home", "Change course", "Change your name", "Fly on", "A picture of Barnard’s Star")
+  )
   tab.store(:local, "logbook", json.encode(Logbook { seed: 2, orders: trip[..1], day: 50 }))
   fresh = open_tab("/")
   fresh.click("Mailbag")

@@ -32,6 +32,7 @@ var letters_read: Size = 0
 pub var game = Game(@saved.value.seed)
 pub var is_running = false
 pub var is_writing = false
+pub var is_renaming = false
 pub var rereading: Rereading? = none
 
 // Whether the pilot has asked to choose a new course, in flight or after a reunion.
@@ -79,6 +80,7 @@ fn reset(seed: Int) {
   @letters_read = 0
   @is_running = false
   @is_writing = false
+  @is_renaming = false
   @rereading = none
   @is_replanning = false
 }
@@ -118,6 +120,13 @@ fn log_order(deed: Deed) -> Bool {
   @orders.push(Order { day: @game.today(), deed })
   true
 }
+
+pub fn start_renaming() {
+  @is_renaming = true
+  pause()
+}
+
+pub fn stop_renaming() { @is_renaming = false }
 
 pub fn rename(typed: Str) {
   if name_in(typed) == @name { return }

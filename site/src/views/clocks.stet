@@ -1,4 +1,5 @@
 // The two twins' ages, side by side.
+import icons { Icon }
 import ../rules/calendar { age_after, launch_age, year_of }
 import ../session
 import ../words/units { time_span }
@@ -18,7 +19,10 @@ pub view Clocks() {
   live today = session.game.today()
 
   <div class="clock pilot">
-    <Portrait looks={session.cast.looks} age={@pilot_age} label="You at {@pilot_age}"/>
+    <button class="plain rename" aria-label="Change your name" on.click={session.start_renaming()}>
+      <Portrait looks={session.cast.looks} age={@pilot_age} label="You at {@pilot_age}"/>
+      <span class="pencil"><Icon name={icons.pencil}/></span>
+    </button>
     <p class="figure"><bdi>{session.name else "You"}</bdi>", {@pilot_age}"</p>
     <small>"{time_span(session.game.ship.days_aboard())} aboard"</small>
   </div>

@@ -1,6 +1,6 @@
 import json
-import test_tabs { BrowserTab, css, open_tab }
-import ../helpers { finish_voyage, launch_as, open_game }
+import test_tabs { BrowserTab, css, open_tab, wait }
+import ../helpers { as_of, finish_voyage, launch_as, open_caught_up, open_game, round_trips }
 import ../rules/logbook { Logbook, Order }
 
 with test_tabs
@@ -111,4 +111,80 @@ test "starting over keeps the name, and the twin knows it" {
   expect tab.value("Your name") == "Sam"
   for button in ["Fly to Proxima", "Skip ahead"] { tab.click(button) }
   expect tab.texts(css(".greeting")) == ["Dear Sam,"]
+}
+
+fn rename_to(tab: BrowserTab, name: Str) {
+  tab.click("Change your name")
+  tab.type(css("dialog input"), name)
+  tab.press("enter")
+}
+
+test "the portrait stops the ship, and a name changes only if it's saved" {
+  tab = launch_as("Sam", :barnard)
+  other = open_tab("/")
+  tab.click("Change your name")
+  wait(5s)
+  expect tab.is_focused("Your name") and tab.value("Your name") == "Sam"
+  expect tab.has_text(css(".who-hears"), "Wren won’t know until your next letter arrives")
+  tab.type("Your name", "Kit")
+  tab.click("Cancel")
+  expect top(tab) == "Sam, 25" and tab.is_focused("Fly on")
+  rename_to(tab, "Kit")
+  expect top(tab) == "Kit, 25" and top(other) == "Kit, 25" and tab.count(css("dialog")) == 0
+  rename_to(other, "")
+  tab.reload()
+  expect top(tab) == "You, 25"
+}
+
+test "on launch day, the field follows a name that's changed from the portrait" {
+  tab = open_game()
+  tab.type("Your name", "Sam")
+  rename_to(tab, "Kit")
+  expect tab.value("Your name") == "Kit"
+}
+
+test "a new name isn't in the letters from home until a letter has taken it there" {
+  tab = launch_as("Sam", :barnard)
+  tab.click("Skip ahead")
+  rename_to(tab, "Kit")
+  expect tab.texts(css(".greeting")) == ["Dear Sam,"]
+  for button in ["Write back", "Send"] { tab.click(button) }
+  rename_to(tab, "Max")
+  tab.reload()
+
+  // The letter that's signed Kit arrives on day 189, after the twin has written on day 120.
+  for greeting in ["Dear Sam,", "Dear Kit,"] {
+    for button in ["Put it away", "Skip ahead"] { tab.click(button) }
+    expect tab.texts(css(".greeting")) == ["{greeting}"]
+  }
+
+  tab.click("Mailbag")
+  tab.click("A greeting")
+  expect tab.texts(css("dialog .signature")) == ["Kit, your slower twin"]
+  tab.press("escape")
+  tab.click("Asks about the boatyard")
+  expect tab.texts(css("dialog .greeting")) == ["Dear Sam,"]
+}
+
+test "a name that's taken at home is in the drawing and the next letter, but not the one on the quay" {
+  tab = open_caught_up(round_trips(1, [(:proxima, 900)]))
+  tab.click("Change your name")
+  expect tab.has_text(css(".who-hears"), "Wren will know at once.")
+  tab.type("Your name", "Sam")
+  tab.click("Save")
+  expect tab.texts(css(".scene .name")) == ["Wren, 34", "Sam, 29"]
+  expect tab.texts(css(".greeting")) == ["Dear twin,"]
+  for button in ["Set out again", "Fly to Proxima", "Skip ahead"] { tab.click(button) }
+  expect tab.texts(css(".greeting")) == ["Sam,"]
+}
+
+test "who will hear of a new name gives no sign of a death until the news has come" {
+  // This twin dies on day 21,718, and word of it meets the ship on day 22,094.
+  (day, said): (Size, Text) = each(
+    (22_000, "Wren won’t know until your next letter arrives, or you do."),
+    (22_200, "The family won’t know until you’re home."),
+  )
+  tab = open_caught_up(as_of(round_trips(1, [(:chara, 900)]), day))
+  tab.click("Change your name")
+  expect tab.has_text(css(".who-hears"), said)
 }
