@@ -99,6 +99,7 @@ h3 { font-size: 1.2rem; }
 
 .clock { display: grid; grid-template-columns: 3.5rem auto; column-gap: 0.75rem; align-items: center; }
 .clock.pilot { min-width: 12rem; }
+.clock.pilot .figure { max-width: calc(100vw - 9rem); overflow-wrap: anywhere; }
 .clock > :first-child { grid-row: span 2; }
 .clock .portrait, .rename { border-radius: 50%; }
 .clock .figure { align-self: end; }
@@ -113,8 +114,11 @@ h3 { font-size: 1.2rem; }
 @media (max-width: 900px) {
   .masthead { column-gap: 0.5rem; }
   .masthead h1 { width: 100%; }
-  .clock, .clock.pilot { flex: 1; min-width: 0; grid-template-columns: 2.6rem auto; column-gap: 0.5rem; }
-  .clock.twin { flex: 1.36; }
+  .clock { flex: 1; grid-template-columns: 2.6rem auto; column-gap: 0.5rem; }
+  /* A name that's too long to go beside the twin's takes a row of its own. */
+  .clock.pilot { min-width: fit-content; }
+  .clock.pilot small { contain: inline-size; }
+  .clock.twin { flex: 1.36; min-width: 10rem; }
   .clock .figure { font-size: 1.2rem; }
   .clock small { font-size: 0.72rem; line-height: 1.2; }
 }
@@ -123,6 +127,7 @@ h3 { font-size: 1.2rem; }
 
 .paper {
   display: flow-root;
+  min-width: 0;
   padding: 1.6rem 1.4rem 1.1rem;
   border-radius: 4px;
   background:
@@ -142,6 +147,9 @@ h3 { font-size: 1.2rem; }
 .postmark { color: var(--ink); font: 600 0.72rem/1.4 var(--font-sans); letter-spacing: 0.04em; text-transform: uppercase; }
 .greeting { font-size: 1.2rem; font-style: italic; }
 .signature { display: block; color: var(--ink); font-size: 1.5rem; font-style: italic; }
+
+/* A name can have any number of accents piled on it. */
+.clock.pilot .figure, .greeting, .signature { overflow: clip; overflow-clip-margin: 0.3em; }
 
 .photo {
   float: right;

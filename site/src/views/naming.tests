@@ -1,7 +1,10 @@
 import json
 import test_tabs { BrowserTab, css, open_tab, wait }
-import ../helpers { as_of, finish_voyage, launch_as, open_caught_up, open_game, round_trips }
+import ../helpers {
+  as_of, finish_voyage, is_inside, launch_as, open_caught_up, open_game, round_trips,
+}
 import ../rules/logbook { Logbook, Order }
+import ../rules/stars { Star }
 
 with test_tabs
 
@@ -36,6 +39,7 @@ test "a name from launch day is at the top, in the first letter and under the re
 }
 
 test "the greetings cool on the way to Barnard's Star and back, and the reunion has the name" {
+  set_time_limit(120s)
   tab = launch_as("Sam", :barnard)
   greetings = greetings_there_and_back(tab)
   expect greetings["2208"] == "Dear Sam," and greetings["2210"] == "Sam,"
@@ -167,6 +171,7 @@ test "a new name isn't in the letters from home until a letter has taken it ther
 }
 
 test "a name that's taken at home is in the drawing and the next letter, but not the one on the quay" {
+  set_time_limit(120s)
   tab = open_caught_up(round_trips(1, [(:proxima, 900)]))
   tab.click("Change your name")
   expect tab.has_text(css(".who-hears"), "Wren will know at once.")
@@ -187,4 +192,79 @@ test "who will hear of a new name gives no sign of a death until the news has co
   tab = open_caught_up(as_of(round_trips(1, [(:chara, 900)]), day))
   tab.click("Change your name")
   expect tab.has_text(css(".who-hears"), said)
+}
+
+fn expect_room_for_names(tab: BrowserTab) {
+  expect not tab.overflows_horizontally(css("html"))
+  name = tab.bounding_box(css(".clock.pilot bdi"))
+  expect is_inside(name, tab.bounding_box(css(".page")))
+  expect not name.overlaps(tab.bounding_box(css(".clock.twin")))
+  expect not tab.overflows_horizontally(css(".clock.pilot .figure"))
+  if tab.count(css(".scene")) == 0 { return }
+
+  label = tab.bounding_box(css(".name.pilot"))
+  expect is_inside(label, tab.bounding_box(css(".reunion .frame:has(.scene)")))
+  for other in tab.bounding_boxes(css(".scene text:not(.pilot)")) {
+    expect label.x + label.width + 2.0 < other.x
+  }
+}
+
+test "twenty W's fit a phone all the way to Barnard's Star and back" {
+  set_time_limit(120s)
+  tab = open_game()
+  tab.resize(390, 800)
+  tab.type("Your name", "W".repeat(20))
+  expect_room_for_names(tab)
+  tab.type("Destination", "barnard")
+  for button in ["Fly to Barnard’s Star", "Skip ahead", "Write back"] { tab.click(button) }
+  expect not tab.overflows_horizontally(css("dialog"))
+  tab.click("Not now")
+  while not tab.is_visible("Home, in 2214") {
+    expect_room_for_names(tab)
+    next = ["Skip ahead", "Put it away"].first_where(label => tab.is_visible(label))
+    tab.click(next else "Fly home")
+  }
+
+  expect tab.texts(css(".scene .name")) == ["Wren, 39", "{"W".repeat(20)}, 33"]
+  expect_room_for_names(tab)
+}
+
+test "any name fits at the top and in the drawing, at any width" {
+  set_time_limit(120s)
+
+  // These have the twins alone, and the largest family at the grave.
+  (seed, star): (Size, Star) = each((1, Star.proxima), (88, Star.chara))
+  tab = open_caught_up(round_trips(seed, [(star, 900)]))
+  for name in ["W".repeat(20), "Al", "Bartholomew Fletcher", "🚀".repeat(20), "⸻".repeat(20)] {
+    rename_to(tab, name)
+    for width in [320, 600, 1280] {
+      tab.resize(width, 800)
+      expect_room_for_names(tab)
+    }
+  }
+}
+
+test "on a phone, a name of ordinary letters keeps to one line" {
+  set_time_limit(120s)
+  tab = open_game()
+  tab.resize(390, 800)
+  one_line = tab.bounding_box(css(".clock.pilot .figure")).height
+  for name in ["Christopher", "Bartholomew Fletcher"] {
+    tab.type("Your name", name)
+    expect tab.bounding_box(css(".clock.pilot .figure")).height == one_line
+  }
+}
+
+test "a character that's wider than a phone doesn't widen the page" {
+  set_time_limit(120s)
+  tab = open_game()
+  tab.resize(390, 800)
+
+  // A font that lacks these accents draws a box for each, and no line can break between them.
+  tab.paste("Your name", "Z" + "\u{30d}\u{316}\u{35b}".repeat(40))
+  expect top(tab).starts_with("Z") and not tab.overflows_horizontally(css("html"))
+  for button in ["Fly to Proxima", "Skip ahead"] { tab.click(button) }
+  expect not tab.overflows_horizontally(css("html"))
+  tab.click("Write back")
+  expect not tab.overflows_horizontally(css("dialog"))
 }

@@ -3,6 +3,8 @@
 
 text { font-family: var(--font-heading); text-anchor: middle; }
 .name { fill: var(--tone); font-size: 26px; }
+/* A name that runs right to left mustn't take the age with it. */
+.name tspan { unicode-bidi: isolate; }
 .kin { fill: #c9c4e0; font-size: 15px; }
 .headstone text { fill: #2a2748; }
 

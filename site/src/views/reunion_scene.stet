@@ -1,4 +1,5 @@
 // The drawing of the twins on the quay, at their two ages.
+import browser
 import ../rules/calendar { launch_age, launch_year, year_of }
 import ../rules/homecoming { Homecoming, Relation, Relative }
 import ../session
@@ -9,23 +10,30 @@ import ./person { Outfit, Person }
 
 const ground = 430
 
+// The pilot's label is centered underfoot. A long one grows away from the twin's, and then shrinks.
+const label_center = 576.0
+const label_end = 640.0
+const widest_label = 300.0
+
 // The family lines up beside the twin, or beside the headstone.
 fn place_in_line(home: Homecoming, position: Int) -> Int {
   (if home.life.died_on is none { 850 } else { 940 }) + position * 92
 }
 
-// The left and right ends of the stretch of quay that has someone on it.
-fn crowd(home: Homecoming) -> (F64, F64) {
-  (if home.twin.has_dog { 395.0 } else { 485.0 }, F64(place_in_line(home, home.family().size) - 20))
+// The left and right ends of the stretch of quay that has someone on it, or someone's name.
+fn crowd(home: Homecoming, label_width: F64) -> (F64, F64) {
+  left = min(if home.twin.has_dog { 395.0 } else { 485.0 }, label_end - label_width - 16.0)
+  (left, F64(place_in_line(home, home.family().size) - 20))
 }
 
 // A narrow screen crops the scenery at each side, and then shrinks the drawing to fit everyone in.
 pub view ReunionScene(home: Homecoming) {
+  var label_width = 0.0
   live age = session.game.pilot_age()
   live is_alive = home.life.died_on is none
   live mood: Mood = if @is_alive { :joyful } else { :grave }
 
-  (left, right) = crowd(home)
+  (left, right) = crowd(home, @label_width)
   left_share = 100.0 * left / (left + width - right)
 
   <div class="frame">
@@ -64,12 +72,31 @@ pub view ReunionScene(home: Homecoming) {
           outfit={:flight_suit}
           reaches_out={true}
         />
-        <text class="name pilot" x="-8" y="35">"{session.name else "You"}, {@age}"</text>
       </g>
+      <PilotsLabel key={(session.name, @age)} age={@age} width={edit @label_width}/>
       if home.life.died_on is some(day) { <Headstone day={day}/> }
       if home.twin.has_dog { <Dog/> }
     </svg>
   </div>
+}
+
+// A name can be in any script, so only the browser knows how wide it is. "You" always fits.
+view PilotsLabel(age: Int, edit width: F64) {
+  var scale = 1.0
+
+  fn fit(text: SVGTextElement) {
+    length = if session.name is none { 0.0 } else { text.get_computed_text_length() }
+    @width = min(length, widest_label)
+    if length > widest_label { @scale = widest_label / length }
+  }
+
+  <text
+    class="name pilot"
+    transform="translate({min(label_center, label_end - @width / 2.0)} {ground + 35}) scale({@scale})"
+    on.mount={fit(element)}
+  >
+    <tspan>{session.name else "You"}</tspan>", {age}"
+  </text>
 }
 
 view Kin(relative: Relative, mood: Mood) {
