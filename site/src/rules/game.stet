@@ -12,7 +12,7 @@ import ./ship { Ship, Speed, oldest_at_a_star }
 import ./space { Mark, earth, in_light_cone }
 import ./stars { Star }
 import ./survey { Survey }
-import ./twin { News, Note, Postcard, Reading, Twin, has_only_drifted }
+import ./twin { News, Note, Postcard, Reading, Twin, has_only_drifted, is_same_but_for_name }
 
 pub type Game {
   pub readonly seed: Int,
@@ -57,6 +57,8 @@ pub type Game {
   claim every news in @meetings { in_light_cone(origin(news), @ship.now) }
   // No homecoming is recorded twice.
   claim are_on_separate_days(@meetings)
+  // Whenever the pilot is home, home has the name right.
+  claim if @ship.status == :docked(:sun) { @twin.pilots_name == @pilots_name }
   // No news is answered twice.
   claim every news: BigNews { @copies.count(note => note.card == :answer(news)) <= 1 }
 
@@ -153,8 +155,13 @@ pub fn Game.set_course(edit self, to: Star, speed: Speed) {
 
 // A name that's taken in space has to get home in a letter, or with the pilot.
 pub fn Game.rename(edit self, name: Name?) {
-  @pilots_name = name
+  // Nothing changes but the name, so no letter does. Away from home, the twin is left untouched.
+  claim identical(self, Game { ..old self, pilots_name: name, twin: @twin })
+  claim is_same_but_for_name(@twin, old @twin)
+  claim @ship.status == :docked(:sun) or identical(@twin, old @twin)
+
   if @is_home() { @twin.hear_name(name) }
+  @pilots_name = name
 }
 
 // The transmitter sends one letter a day, and only from space.
@@ -258,6 +265,7 @@ pub fn Game.write(edit self, advice: Choice?, own_words: Str, card: Card? = none
       and sent.advice == advice
       and sent.own_words == own_words
       and sent.card == card
+      and sent.signed == @pilots_name
   }
 
   if not @can_write() or not @can_enclose(card) { fail CannotWrite {} }
@@ -276,6 +284,21 @@ pub fn Game.pass_day(edit self) {
 
   // Nor does it touch how the twin feels, which shows in the next letter's greeting.
   claim if @twin.readings.size == old @twin.readings.size { has_only_drifted(old @twin, @twin) }
+
+  // Home learns a name only from a letter that arrives, or from the pilot in person.
+  claim if @twin.readings.size == old @twin.readings.size and not @is_home() {
+    @twin.pilots_name == old @twin.pilots_name
+  }
+
+  // So until a letter does, home goes on writing to the name that it knew, even on the quay.
+  claim if @twin.readings.size == old @twin.readings.size {
+    (every id in old @from_twin.letters.size..@from_twin.letters.size {
+      @from_twin.letters[id].says().twin.pilots_name == old @twin.pilots_name
+    })
+      and every id in old @meetings.size..@meetings.size {
+        @meetings[id].twin.pilots_name == old @twin.pilots_name
+      }
+  }
 
   // Home writes on the agreed days, come what may, so the list of traveling letters gives nothing
   // away.
@@ -335,9 +358,9 @@ pub fn Game.pass_day(edit self) {
 
   if is_letter_day(home.day) { @from_twin.send(home, @twin.tell_news()) }
   deliver_to_pilot(edit @from_twin, edit @inbox, @ship.now)
-  if was_away and @is_home() {
+  if @ship.port() == :sun {
     // The letter on the quay was written before the pilot could say anything.
-    @meetings.push(@twin.tell_news())
+    if was_away { @meetings.push(@twin.tell_news()) }
     @twin.hear_name(@pilots_name)
   }
 }
@@ -364,6 +387,7 @@ fn deliver_to_twin(edit post: Post<Note>, edit twin: Twin, home: Mark) {
   for at, id in delivered {
     invariant twin.life.day == old twin.life.day and twin.readings.size == before.size + at
     invariant at > 0 or identical(twin.life, old twin.life)
+    invariant at > 0 or twin.pilots_name == old twin.pilots_name
     invariant every reading in twin.readings {
       before.has(reading) or (reading.day == twin.life.day and delivered.has(reading.letter))
     }

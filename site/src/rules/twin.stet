@@ -143,6 +143,9 @@ pub fn Twin.receive(edit self, letter: LetterId, note: Note) {
   // Every letter counts alike as keeping in touch, so even this ignores advice that's too late.
   claim @closeness == (old @closeness + warmth((old self).last_heard(), @life.day)).clamp(0, 100)
 
+  // A living twin goes by the signature, even if it has no name. The family doesn't see it.
+  claim @pilots_name == if old @life.died_on is none { note.signed } else { old @pilots_name }
+
   verdict = @judge(note)
   if note.advice is some(advice) and verdict is :welcomed | :doubted | :saved {
     @life.take_advice(advice, weigh(@closeness, @resistance(advice), @days_early(advice)))
@@ -159,6 +162,26 @@ pub fn Twin.receive(edit self, letter: LetterId, note: Note) {
 
 // The pilot says it in person, to the twin or to whoever is left.
 pub fn Twin.hear_name(edit self, name: Name?) { @pilots_name = name }
+
+// Neither what the pilot was called nor how a letter is signed changes what it does to the twin.
+pub proof fn names_sway_nothing(twin: Twin, id: LetterId, note: Note, was: Name?, signed: Name?) {
+  claim if having_read(twin, id, note) is some(plain)
+      and having_read(Twin { ..twin, pilots_name: was }, id, Note { ..note, signed })
+        is some(named) {
+    identical(named.life, plain.life) and named.closeness == plain.closeness
+  }
+}
+
+// The result is optional so that a claim can speak of just the calls that return.
+fn having_read(before: Twin, id: LetterId, note: Note) -> Twin? {
+  var after = before
+  after.receive(id, note)
+  after
+}
+
+pub spec fn is_same_but_for_name(a: Twin, b: Twin) -> Bool {
+  identical(a, Twin { ..b, pilots_name: a.pilots_name })
+}
 
 spec fn is_deciding(life: Life, matter: Matter) -> Bool {
   dilemma = life.dilemma(matter)
@@ -298,6 +321,7 @@ pub fn Twin.tell_news(edit self) -> News {
   claim result.openings == @life.cards.openings[old @openings_told..]
     and @openings_told == @life.cards.openings.size
   claim result.twin.drawer == @life.cards.drawer
+  claim result.twin.pilots_name == @pilots_name and @pilots_name == old @pilots_name
 
   news = @untold_news()
   @entries_told = @life.journal.size
