@@ -74,6 +74,14 @@ It takes the place of "You" beside your portrait and in the reunion's drawing, a
 - Proved: a letter that has arrived has been handed to its reader exactly once, and one that hasn't has never been. Sending and delivering lose no letter, and one that's on its way arrives on the first day that its light has reached its reader. Whenever you're home, all the mail is in, both ways.
 - Only tested: the list in the mailbag, the tally, the envelopes on the map, and that the ship stops to put each letter on the desk.
 
+**A name changes no arrival, decision or age, and doesn't get home faster than light.**
+- Proved: changing your name changes nothing else in the game, so no letter that's been written. Away from home, it does nothing to the twin. A letter does the same to the twin's life and closeness however it's signed, and whatever you were called before.
+- Proved: your letter is signed with the name that you have as you write it. A living twin takes up that name on reading it, and the family doesn't. On a day when no letter reaches Earth, home writes to the name that it already knew, and learns another only if you're there. Whenever you're home, it has your name right.
+- Only tested: that whole games come out the same with names as without, that a letter which home writes on the day that yours arrives has the new name, the 20 characters and the spaces, and the words of the greetings.
+
+**Whatever name you type is shown as plain text, fits on a phone, and covers nobody else's. A game that has never had one reads as it did before there were names, but for the reply to early advice.**
+- Only tested, on screens from 320 to 1,280 wide. At the top, a long name takes a row of its own. In the drawing, it grows away from the twin's name, and then shrinks.
+
 **Faster travel means fewer years aboard.**
 - Proved: from anywhere to any star, the faster of two ships docks with less time on its clock, and no later. A voyage that's flown to its end gets to its star on the day and at the age that were planned. The clock runs at √(1 − v²/c²), rounded down to a millionth, and keeps Earth's time in port. The ship refuses a course just if it goes nowhere or you'd be too old at its end.
 - Only tested: that the form orders the star and the speed that you chose, and that the forecast and the clocks show those figures in years.
@@ -106,6 +114,7 @@ The proofs cover site/src/rules, and stop where the session and the views begin.
 - A homecoming with untold news brings a letter that's handed over on the quay. The mailbag lists it as sent and arrived that day, and the tally counts it. It crosses nothing, and isn't on the map or the chart.
 - A partner who outlives the twin stands nearest the headstone, at the age that the twin would have been. Relatives who'd be 96 or more are left out, and for such a partner the reunion says why.
 - Late advice that agrees with the twin's choice is told that it's already done. It's still too late, and changes nothing.
+- Early advice is "pinned over the desk", so the drawer means only cards. It's fine to scroll to the answers on a phone, and for the reunion to list every card unpaged.
 - "Write back" shows the letter that you're answering. The form folds away the matters that are too far off to be remembered, except one that you've chosen.
 - Hair goes gray, and stands out from every skin at every age. On the map, envelopes step sideways to keep off the ship and the labels, and a label moves if the ship is in its place.
 - A second copy of a letter may count for more than the first, since breaking a silence earns a better hearing.
@@ -122,6 +131,7 @@ The proofs cover site/src/rules, and stop where the session and the views begin.
 - A card's fate gives the points that it really added, which are fewer if the fortune reached 100. A sealed card that added none for that reason still counts as opened for its news.
 - The reunion puts a changed decision down to "your cards" if only they had altered the twin's life by then, and to "your earlier letters" if both cards and advice had.
 - The family's count of sealed cards is of those in the drawer. One that comes after the death is inside a letter that they don't open.
+- Clicking your portrait stops the ship, as writing does. Each change of name is a step in the saved game, so one that's cut back has the name that it had then.
 - Tabs share one game, and one unsent letter, which is kept with its card until it's sent or you start over. If the game is cut back to before the news that it answers, the form leaves the card out. A tab that has missed another's play catches up when it would have saved, and drops what it was doing.
 - A saved game that stops fitting the rules picks up from the last point that did. The page says so, and keeps the whole of it under the key `logbook.original`.
 
@@ -129,4 +139,4 @@ The proofs cover site/src/rules, and stop where the session and the views begin.
 
 In site/src, rules/ has the game and its claims, with no vars or views. Begin at game.stet, and see rules/proofs/ for the geometry. words/ has the prose, session.stet has the state and the clock, and views/ draws it all.
 
-The page uses Stet's look, icons, dialog, tabs, data_table and zoomable. It leaves out tooltips: a letter is too long for one, so clicking the chart opens a dialog.
+The page uses Stet's look, icons, dialog, tabs, data_table and zoomable. It leaves out tooltips: a letter is too long for one, so clicking the chart opens a dialog. Your portrait opens a dialog too, and not a popover, so that a name is plainly saved or canceled.
