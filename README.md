@@ -48,66 +48,69 @@ It takes the place of "You" beside your portrait and in the reunion's drawing, a
 
 ## The rules that it keeps
 
+The proofs are about the game underneath the page, in site/src/rules. **Everything that you see is only tested:** the letters' words, the forms, the clocks, the map, the chart, the mailbag and the reunion. So are the generated lives, saving, and sharing a game between tabs. The proofs don't rule out a crash, since an overflow or a bad index is only checked as the game runs.
+
 **Nobody reacts to a letter before light could have carried it to them.**
-- Proved: a letter can't be opened until it has arrived, and doesn't arrive until light has had time to reach its reader. Writing a letter does nothing to the twin. On a day when no letter reaches Earth, the twin's life goes on just as it would have by itself, with any cards that are already in the drawer, and closeness changes only by its yearly fall. Home writes on the agreed days, whatever has happened there.
-- Proved: the ship is where its course says, and never outruns light. The pilot's news has every letter that has arrived, in order, and no report from a day whose light hasn't reached the ship.
-- Only tested: that the page shows nothing of the twin but that news, even after a death, until you're home.
+- Proved: a letter can't be opened until it has arrived, and doesn't arrive until light has had time to reach its reader. The ship is where its course says, and never outruns light.
+- Proved: writing a letter does nothing to the twin. On a day when no letter reaches Earth, the twin's life goes on by itself, with whatever advice and cards have already come. Closeness, which is how near the twin feels to you, then changes only by its yearly fall.
+- Proved: home writes on the agreed days, whatever has happened there. Your news of home has every letter that has arrived, in order, and nothing from a day whose light hasn't reached the ship.
 
 **The twin weighs advice against life as it stands on arrival, and ignores advice about settled matters.**
-- Proved: the twin reads just what was written, on the day that it arrives. Advice about a settled matter changes nothing in the twin's life, though a card that comes with it may. A living twin judges it too late, and never says that of any other. The twin takes it as agreeing just if it's what was chosen. Neither a letter nor a passing day undoes a decision.
-- Proved: advice about an open matter leans a living twin its way, on that matter alone. Its weight comes from that day's fortunes, how close you've stayed and how early it is, and never goes up as the fortunes pull harder against it, you drift apart, or it comes earlier.
-- Proved: a living twin settles each matter on its day, by instinct, fortunes and the advice that's been kept. Of two twins who face that day alike, the one who was urged further toward a yes never says no while the other says yes. The twin's journal misreports no decision, nor your part in it.
-- Proved: every letter counts alike as keeping in touch, and breaking a silence with one more never wins fewer points of closeness. Points that would take it over 100 are lost.
-- Only tested: which way and how hard money, health and company pull each matter, the exact weights, and how many points of closeness a letter wins. So are that advice has no other effect in the years before its decision, that letters which arrive together are read in order, that the journal leaves nothing out, and that the letters' words follow the journal.
+- Proved: the twin reads just what was written, on the day that it arrives. Advice about a settled matter changes nothing in the twin's life, though a card that comes with it may. A living twin calls advice too late just if its matter is settled, and knows whether it agrees with what was chosen. Neither a letter nor a passing day undoes a decision.
+- Proved: advice about an open matter leans a living twin its way, on that matter alone. Its weight comes from closeness, how early it is, and that day's fortunes, which are money, health and company. It never counts for more because you've drifted apart, it's earlier, or the fortunes are against it.
+- Proved: a living twin settles each matter on its day, by instinct, fortunes and the advice that's been kept. On that day, stronger advice for a yes never turns a yes into a no. The twin's journal, which the letters are written from, misreports no decision, nor your part in it.
+- Proved: every letter counts as keeping in touch, whatever it says. Sending an extra one never lowers the total closeness that your letters win, though closeness stops at 100.
+- Only tested: how the fortunes pull each matter, the exact weights, and how much closeness a letter wins.
+- Only tested: that advice does nothing else before its decision, that letters which arrive together are read in order, and that the journal leaves nothing out.
 
 **Every card is in exactly one state: traveling, in the drawer, opened once, or left sealed by the death. It does nothing before it's opened, and is never opened before it arrives.**
 - Proved: a card that's traveling, or that came after the death, is neither in the drawer nor opened. Any other is in the drawer or has been opened, just once, with the line that you wrote. No card is opened before it arrives or once the twin has died, nor for news on the day that it arrives.
-- Proved: the drawer holds at most three, and never an answer. A fourth has the oldest opened for nothing. Putting a card away changes no fortune, and looking in the drawer changes one only if a card is opened.
-- Only tested: which events are big news and of what kind, that each has the twin look in the drawer that day, that a waiting card has no other effect, and that cards which arrive together go in order. Forty whole games are compared with a plain model, in rules/card_fates.tests.
+- Proved: the drawer holds at most three, and never an answer. When a fourth comes, the oldest is opened for nothing. Putting a card away changes no fortune, and looking in the drawer changes one only if a card is opened.
+- Only tested: which events are big news and of what kind, that the twin looks in the drawer on each such day, that a waiting card has no other effect, and that cards which arrive together go in order.
 
 **No piece of news is helped by more than one card.**
-- Proved: only the first card that's opened for a piece of news adds anything. When the twin looks in the drawer, the oldest card of the right kind adds 8 points, and an answer adds 4, 2 or nothing, to the right fortune and as far as 100.
-- Proved: a letter may enclose an answer just if a letter that has reached you, or a homecoming, told its news and you haven't answered it.
-- Only tested: that an answer's ten years are counted from the right day, what the letters say of cards, and the fates in the form, the mailbag and the reunion.
+- Proved: only the first card that's opened for a piece of news earns any points. The oldest sealed card of the right kind earns 8, and an answer earns 4 or 2. They go to the fortune for that kind, which stops at 100.
+- Proved: you can answer a piece of news just if you've been told it, by post or in person, and haven't answered it yet.
+- Only tested: that the twin ends up with just those points and no others, and that an answer's ten years are counted from the right day. Forty whole games are compared with a plain model, in rules/card_fates.tests.
 
 **Every letter is delivered once, or listed as still traveling.**
 - Proved: a letter that has arrived has been handed to its reader exactly once, and one that hasn't has never been. Sending and delivering lose no letter, and one that's on its way arrives on the first day that its light has reached its reader. Whenever you're home, all the mail is in, both ways.
-- Only tested: the list in the mailbag, the tally, the envelopes on the map, and that the ship stops to put each letter on the desk.
+- Only tested: that the ship stops to put each letter on the desk.
 
 **A name changes no arrival, decision or age, and doesn't get home faster than light.**
-- Proved: changing your name changes nothing else in the game, so no letter that's been written. Away from home, it does nothing to the twin. A letter does the same to the twin's life and closeness however it's signed, and whatever you were called before.
-- Proved: your letter is signed with the name that you have as you write it. A living twin takes up that name on reading it, and the family doesn't. On a day when no letter reaches Earth, home writes to the name that it already knew, and learns another only if you're there. Whenever you're home, it has your name right.
-- Only tested: that whole games come out the same with names as without, that a letter which home writes on the day that yours arrives has the new name, the 20 characters and the spaces, and the words of the greetings.
+- Proved: changing your name changes nothing else, not even a letter that's already written. If you're away, it does nothing to the twin. A letter has the same effect on the twin's life and closeness however it's signed.
+- Proved: your letter is signed with the name that you have as you write it. A living twin takes up that name on reading it, and the family doesn't.
+- Proved: on a day when no letter reaches Earth, home learns a new name only if you're there. Whenever you're home, it has your name right.
+- Only tested: that on the day when a letter does arrive, home learns just the name that's signed on it and no newer one, and uses it at once. So the rule about light is only partly proved for names.
+- Only tested: that whole games come out the same with names as without, and the limit of 20 characters.
 
 **Whatever name you type is shown as plain text, fits on a phone, and covers nobody else's. A game that has never had one reads as it did before there were names, but for the reply to early advice.**
 - Only tested, on screens from 320 to 1,280 wide. At the top, a long name takes a row of its own. In the drawing, it grows away from the twin's name, and then shrinks.
 
 **Faster travel means fewer years aboard.**
-- Proved: from anywhere to any star, the faster of two ships docks with less time on its clock, and no later. A voyage that's flown to its end gets to its star on the day and at the age that were planned. The clock runs at √(1 − v²/c²), rounded down to a millionth, and keeps Earth's time in port. The ship refuses a course just if it goes nowhere or you'd be too old at its end.
-- Only tested: that the form orders the star and the speed that you chose, and that the forecast and the clocks show those figures in years.
+- Proved: from anywhere to any star, the faster of two ships docks with less time on its clock, and no later. A voyage that's flown to its end gets to its star on the day and at the age that were planned.
+- Proved: the ship's clock runs at √(1 − v²/c²), rounded down to a millionth, and keeps Earth's time in port. The ship refuses a course just if it goes nowhere or you'd be too old at its end.
 
 **The chart has every crossing.**
-- Proved: the game lists just the pairs that have passed each other, and in which each letter was written before the other arrived. It lists each once, and has listed it by the time that either letter arrives, so at home it has them all.
-- Only tested: that the chart draws a dot for each where the two met, and that the mailbag names them.
+- Proved: two letters are listed as crossing just if each was written before the other arrived, and they've passed each other. Each pair is listed once, by the time that either letter arrives, so at home the list is complete.
+- Only tested: that the chart draws that list, with a dot where each pair met.
 
 **Every letter that you've been given, by post or by hand, is in the mailbag once, and can be reread for the rest of the game.**
-- Proved: steering, writing and the passing of time never change or remove a letter that you've been given. Each homecoming is recorded once, and has one quay letter if its record has any news, or else none.
-- Only tested: that the record has all the untold news, that the mailbag lists each letter once, and that it shows the words that you first read.
+- Proved: steering, writing and the passing of time never change or remove a letter that you've been given. A homecoming brings at most one letter on the quay.
+- Only tested: that the quay letter has all the news that you hadn't been told, that the mailbag lists each letter once, and that it shows the words that you first read.
 
 **Nothing on the page depends on news that hasn't reached you, not even which matters are folded away.**
-- The compiler keeps the twin, and the inside of a traveling letter, from the page. What's proved of your news is under the first rule.
-- Only tested: which matters are folded away, and that a card's fate is shown only once you've heard it.
+- The compiler stops the page from reading a traveling letter, or looking at the twin while you're away. What's proved of your news is under the first rule.
+- Only tested: that the page shows nothing of the twin but that news, even after a death. That includes the folded matters and the fates of your cards.
 
 **A game that was saved on 8 January 2027 or later loads whole, with the same arrivals, decisions and ages.**
 - No old versions of the rules are kept, so no change to them may alter those. Wording and drawing may improve. An earlier save is played by the same rules, as far as it fits them.
 - So a game without cards has the same arrivals, decisions and ages as before there were any.
-- Only tested: 101 games still come out as they did on that day. They're in rules/logbook.tests.
+- Only tested: 101 games still come out as they did on that day. They're in rules/logbook.tests. A saved game is also checked as it's loaded, by playing it again.
 
 **A partner who outlives the twin is at the grave, or is spoken of.**
-- Proved: if the twin has a partner, or died with one, that partner is first in the family's line, at the age that the twin is or would be, until 96. One who outlived the twin and isn't in the line is counted as having died since, and nobody else is.
-- Only tested: that having a partner follows the wedding and any death in the letters, and the drawing and the sentence.
-
-The proofs cover site/src/rules, and stop where the session and the views begin. They're about calls that return, and don't rule out a panic: an overflow or a bad index is only checked at run time. The generated lives, the prose, the rest of the reunion, saving and sharing a game between tabs are only tested. A saved game is checked as it's loaded, by playing it again.
+- Proved: a partner comes first among the family at the reunion, at the age that the twin is or would have been, if that's under 96. A partner is counted as having died since just if they outlived the twin and aren't there.
+- Only tested: that whether the twin has a partner agrees with the wedding and any death in the letters.
 
 ## What the owner has decided
 
