@@ -36,3 +36,43 @@ I didn't try an on-screen keyboard, an input method, or any other browser.
 Two slips that I planted in a copy passed every proof, and an existing test caught each. README.md now lists both jobs as only tested.
 - On a day when any letter reaches Earth, home learns the name that the pilot has by then, and not the one that it was signed with. That outruns light.
 - Every answer card gives the twin 20 more points of health.
+
+## 8 January 2027, a second review, at 63da59d
+
+This one looked where the first didn't. Its two bugs are still there.
+
+### Bugs
+
+All three were seen in Chromium, with seed 1. None changes an arrival, a decision or an age.
+
+**1. Clicking the middle of a dot on the chart can open another pair of letters.**
+- Input: fly to Barnard's Star and back at 80%, and send a reply to every letter on the day that it comes. At the reunion, in a window 1,280 wide, find the five dots on the line of Wren's letter of 2210, and click the middle of the lowest.
+- Right answer: Wren's letter of 2210 and your fourth, of 2207, whose lines cross there. The page says, "Click a dot to read the pair."
+- What it did: it opened Wren's letter of 2210 and your fifth, of 2208. That happened for 9 of the 32 dots, and for 72 of 101 on the same trip to Tau Ceti. Just as many are wrong at full zoom, where each dot is some 50 pixels wide or more, and the Barnard's Star game has nine on a phone too.
+
+**2. The town hears of the discovery of life afresh with every letter from that star.**
+- Input: fly to Tau Ceti at 99.9%, which has life. Three times, click "Wait for a letter" and send a reply. Fly home at 99.9%.
+- Right answer: the discovery is news once. Wren knows of it from the first letter, in 2223, and the spec has the twin take a letter as life stands on its arrival.
+- What it did: the letter of 2224 says, "Life, at Tau Ceti! They rang every bell in town, and I told strangers that I'm your twin." The letter on the quay then says the same twice more, word for word. Each of your own three says, "I'm telling you before anyone."
+
+**3. Two more passages forget that you've been home.** They're like the first review's bugs, but are other sentences, and one is in the reunion itself.
+- Input: fly to Tau Ceti and back at 80%, and write nothing. Set out again for Proxima, pause within the first few months, and fly home.
+- Right answer: the second reunion doesn't speak of a long silence, since you talked at the first, less than a year before.
+- What it did: "After so much silence, Wren offers a handshake, and then can't seem to let go. 'Back already? I'd only just got used to the quiet.'"
+- Input: play the first review's game, and answer the letter of 2222 with the card for "Lorentz's death".
+- Right answer: the reply doesn't suppose that you never met the dog, who stood beside you in 2214.
+- What it did: the letter on the quay says, "Lorentz would have liked you, and eaten the card."
+
+### For the owner to decide
+
+- **"Write back" is barely usable in a very short window.** At 667 by 280, about the size of a small phone on its side, the letter and the buttons stay put, and the whole form scrolls through a slit that's lower than one field. At 320 by 256, the middle of "A line of your own" is covered while it has the focus. At 330 high and above, the controls that I measured could be scrolled fully into view. Should the letter scroll away on such a screen?
+
+### What I tried, and found sound
+
+- Fourteen random games with new twins, advice, cards, waiting and changes of course. In each, the pilot's age and the number of crossings agreed with my own arithmetic, the planner's list agreed with its button, and the reunion read the same after a reload.
+- A game of 1,372 years with crossings from its first voyage, which reloads in under a second, and one with eight homecomings, three of them after the death.
+- Simulated Japanese and Chinese input methods in the name, also across its limit, and Japanese in a line of your own.
+- A voyage by the keyboard alone, choosing a star and opening a dot by touch, and paging the mailbag in flight.
+- Storage that the browser blocks, where the game plays on and says that it can't save. Going Back to a page that the browser had kept, after another tab had played on.
+
+I didn't try a real phone, a screen reader or another browser, and didn't check what README.md calls proved, which this review's issue left out.
