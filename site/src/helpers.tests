@@ -56,6 +56,14 @@ pub fn trip_with_cards(seed: Size, star: Star, speed: Speed, cards: [Card]) -> L
   trip_with(seed, star, speed, letters)
 }
 
+// A trip to a star and back at 80%, with a numbered reply to each letter on the day that it comes.
+pub fn trip_with_replies(star: Star) -> Logbook {
+  game = round_trips(1, [(star, 800)]).replay().game
+  days = game.from_twin.letters.filter_map(it => it.arrived?.day).filter(day => day < game.today())
+  replies = List.filled_by(days.size, i => Order { day: days[i], deed: :write(none, "Reply {i + 1}") })
+  trip_with(1, star, 800, replies)
+}
+
 // The game as it stood on this day, before the day's orders.
 pub fn as_of(logbook: Logbook, day: Size) -> Logbook {
   Logbook { ..logbook, orders: logbook.orders.filter(order => order.day < day), day }

@@ -1,7 +1,7 @@
-import test_tabs { BrowserTab, css }
+import test_tabs { BrowserTab, css, wait }
 import ../helpers {
   correspond_to_eridani, finish_voyage, light_days_from_home, number, open_game, pilots_days,
-  should_cross, twins_days, write_from_barnard,
+  open_caught_up, should_cross, trip_with_replies, twins_days, write_from_barnard,
 }
 
 with test_tabs
@@ -97,4 +97,42 @@ test "after a long correspondence, each crossing has one dot, where its letters 
   expect tab.texts(css("dialog .postmark"))
     == ["Sent in 2248 · 202 days on the way", "Sent in 2246 · arrived in 2248"]
   expect tab.has_text(css("dialog .pilot"), "Let someone look after you.")
+}
+
+// The middle of each dot, in the drawing's own units.
+fn middles(tab: BrowserTab, chart: Str) -> List<(F64, F64)> {
+  List.filled_by(tab.count(css("{chart} .crossing")), i => {
+    dot = css("{chart} .crossing:nth-child({i + 1} of .crossing)")
+    (number(tab, dot, "cx"), number(tab, dot, "cy"))
+  })
+}
+
+// Closes the letters that are open, and returns the postmark from home and the number of the reply.
+fn close_letters(tab: BrowserTab) -> (Text?, Text?) {
+  if tab.count(css("dialog")) == 0 { return (none, none) }
+  postmark = tab.texts(css("dialog .twin .postmark")).first()
+  reply = tab.texts(css("dialog .pilot .paragraph")).last()
+  tab.click("Close")
+  (postmark, reply)
+}
+
+fn click_at(tab: BrowserTab, chart: Str, spot: (F64, F64)) -> (Text?, Text?) {
+  tab.point_at(css(chart), spot.0, spot.1)
+  tab.pointer_down()
+  tab.pointer_up()
+
+  // Two quick clicks would zoom in.
+  wait(1s)
+  close_letters(tab)
+}
+
+test "the middles of the 32 dots of a trip to Barnard's Star open 32 pairs" {
+  set_time_limit(120s)
+  tab = open_caught_up(trip_with_replies(:barnard))
+  tab.resize(1280, 2000)
+  dots = middles(tab, ".wide-only .chart").sorted_by(((_, y)) => -y)
+  opened = dots.map(dot => click_at(tab, ".wide-only .chart", dot))
+  expect opened.filter(it => it.0?.starts_with("Sent in 2210") == true).filter_map(it => it.1)
+    == ["Reply 4", "Reply 5", "Reply 6", "Reply 7", "Reply 8"]
+  expect dots.size == 32 and Set.of(opened).size == 32
 }
