@@ -1,8 +1,13 @@
+import random
 import test_tabs { BrowserTab, css, wait }
 import ../helpers {
   correspond_to_eridani, finish_voyage, light_days_from_home, number, open_game, pilots_days,
   open_caught_up, should_cross, trip_with_replies, twins_days, write_from_barnard,
 }
+import ../rules/calendar { year_of }
+import ../rules/game { Game }
+import ../rules/stars { Star }
+import ../words/units { time_span }
 
 with test_tabs
 
@@ -107,32 +112,152 @@ fn middles(tab: BrowserTab, chart: Str) -> List<(F64, F64)> {
   })
 }
 
-// Closes the letters that are open, and returns the postmark from home and the number of the reply.
-fn close_letters(tab: BrowserTab) -> (Text?, Text?) {
-  if tab.count(css("dialog")) == 0 { return (none, none) }
+// A letter from home is known by its postmark, and a reply by its number.
+data Opened { postmark: Text? = none, reply: Text? = none }
+
+fn close_letters(tab: BrowserTab) -> Opened {
+  if tab.count(css("dialog")) == 0 { return Opened {} }
   postmark = tab.texts(css("dialog .twin .postmark")).first()
   reply = tab.texts(css("dialog .pilot .paragraph")).last()
   tab.click("Close")
-  (postmark, reply)
+  Opened { postmark, reply }
 }
 
-fn click_at(tab: BrowserTab, chart: Str, spot: (F64, F64)) -> (Text?, Text?) {
-  tab.point_at(css(chart), spot.0, spot.1)
-  tab.pointer_down()
-  tab.pointer_up()
+// Opens whatever is at this spot of the drawing, and says what that was.
+fn open_at(tab: BrowserTab, chart: Str, spot: (F64, F64), by_touch: Bool = false) -> Opened {
+  if by_touch {
+    tab.finger_down(css(chart), spot.0, spot.1)
+    tab.finger_up()
+  } else {
+    tab.point_at(css(chart), spot.0, spot.1)
+    tab.pointer_down()
+    tab.pointer_up()
+  }
 
   // Two quick clicks would zoom in.
   wait(1s)
   close_letters(tab)
 }
 
-test "the middles of the 32 dots of a trip to Barnard's Star open 32 pairs" {
+// The window is tall enough to show the chart without scrolling.
+fn open_reunion(star: Star, width: Int = 1280) -> BrowserTab {
+  tab = open_caught_up(trip_with_replies(star))
+  tab.resize(width, 4000)
+  tab.set_frame_rate(4)
+  tab
+}
+
+const wide = ".wide-only .chart"
+
+// Zooms all the way in, on the flood of letters that come on the way home.
+fn zoom_in(tab: BrowserTab) {
+  tab.point_at(css(wide), 1290.0, 400.0)
+  tab.double_click(css(wide))
+  for _ in 0..2 {
+    wait(1s)
+    tab.click("Zoom in")
+  }
+
+  wait(1s)
+  expect tab.bounding_box(css(wide)).width > 9000.0
+}
+
+fn shows_zoomed_in(spot: (F64, F64)) -> Bool { 905.0 < spot.0 < 1035.0 and 322.0 < spot.1 < 362.0 }
+
+fn replies_to(year: Int, opened: [Opened]) -> List<Text> {
+  opened.filter(it => it.postmark?.starts_with("Sent in {year}") == true).filter_map(it => it.reply)
+}
+
+test "the middles of the 32 dots of a trip to Barnard's Star open 32 pairs, at any zoom" {
   set_time_limit(120s)
-  tab = open_caught_up(trip_with_replies(:barnard))
-  tab.resize(1280, 2000)
-  dots = middles(tab, ".wide-only .chart").sorted_by(((_, y)) => -y)
-  opened = dots.map(dot => click_at(tab, ".wide-only .chart", dot))
-  expect opened.filter(it => it.0?.starts_with("Sent in 2210") == true).filter_map(it => it.1)
-    == ["Reply 4", "Reply 5", "Reply 6", "Reply 7", "Reply 8"]
+  tab = open_reunion(:barnard)
+  dots = middles(tab, wide).sorted_by(((_, y)) => -y)
+  opened = dots.map(dot => open_at(tab, wide, dot))
+  expect replies_to(2210, opened) == ["Reply 4", "Reply 5", "Reply 6", "Reply 7", "Reply 8"]
   expect dots.size == 32 and Set.of(opened).size == 32
+
+  zoom_in(tab)
+  expect replies_to(2210, dots.filter(shows_zoomed_in).map(dot => open_at(tab, wide, dot)))
+    == replies_to(2210, opened)
+}
+
+fn letters_of(game: Game, from_twin: Int?, from_pilot: Int?) -> Opened {
+  postmark = from_twin.map(id => {
+    letter = game.from_twin.letters[id]
+    days = (letter.arrived?.day else panic("all the mail is in")) - letter.sent.day
+    "Sent in {year_of(letter.sent.day)} · {time_span(days)} on the way"
+  })
+
+  Opened { postmark, reply: from_pilot.map(id => game.copies[id].own_words) }
+}
+
+// A plain model of the chart, in which a line is a row of closely spaced points.
+data Drawn { points: List<(F64, F64)>, opens: Opened }
+
+fn drawn_lines(tab: BrowserTab, chart: Str, game: Game) -> List<Drawn> {
+  from_home = game.from_twin.letters.size
+  List.filled_by(tab.count(css("{chart} .beam")), i => {
+    path = tab.attribute(css("{chart} :nth-child({i + 1} of .beam) .light"), "d") else ""
+    [x0, y0, x1, y1] =
+      path.split(' ').list().filter_map(word => word.to_float()) else panic("a line has two ends")
+    points = List.filled_by(2001, step => {
+      share = F64(step) / 2000.0
+      (x0 + share * (x1 - x0), y0 + share * (y1 - y0))
+    })
+
+    opens = if i < from_home {
+      letters_of(game, i, none)
+    } else {
+      letters_of(game, none, i - from_home)
+    }
+
+    Drawn { points, opens }
+  })
+}
+
+// What's nearest, along with any that are as good as tied. It's empty if nothing is in reach.
+fn nearest_in_reach(things: [Drawn], spot: (F64, F64), reach: F64) -> List<Opened> {
+  gaps = things.map(thing => {
+    squares =
+      thing.points.map(((x, y)) => (x - spot.0) * (x - spot.0) + (y - spot.1) * (y - spot.1))
+    (thing.opens, (squares.min() else panic("it has a point")).sqrt())
+  })
+
+  least = gaps.map(it => it.1).min() else return []
+  if least > reach { return [] }
+  gaps.filter(it => it.1 < least + 0.05).map(it => it.0)
+}
+
+type Screen = desktop | zoomed_in | phone
+
+test "a click or a tap opens the nearest dot, or else the nearest line, or nothing" {
+  set_time_limit(120s)
+  screen = each(Screen.desktop, Screen.zoomed_in, Screen.phone)
+  (chart, width) = if screen == :phone { (".narrow-only .chart", 390) } else { (wide, 1280) }
+  tab = open_reunion(:tau_ceti, width)
+  if screen == :zoomed_in { zoom_in(tab) }
+
+  game = trip_with_replies(:tau_ceti).replay().game
+  (pairs, centers) = (game.crossings(), middles(tab, chart))
+  dots = List.filled_by(pairs.size, i => Drawn {
+    points: [centers[i]],
+    opens: letters_of(game, pairs[i].from_twin, pairs[i].from_pilot),
+  })
+
+  lines = drawn_lines(tab, chart, game)
+  dots_reach = number(tab, css("{chart} :nth-child(1 of .crossing)"), "r") + 4.0
+
+  // The spots are on the middle of a dot, beside one, and further off among the lines.
+  var rng = random.new(Int(screen)), tried = 0
+  while tried < 30 {
+    (x, y) = centers[rng.below(centers.size)]
+    scatter = [0.0, 10.0, 50.0][tried % 3]
+    spot = (x + scatter * (rng.float() - 0.5), y + scatter * (rng.float() - 0.5))
+    if screen == :zoomed_in and not shows_zoomed_in(spot) { continue }
+    var allowed = nearest_in_reach(dots, spot, dots_reach)
+    if allowed.is_empty() { allowed = nearest_in_reach(lines, spot, 5.0) }
+    if allowed.is_empty() { allowed = [Opened {}] }
+    expect allowed.has(open_at(tab, chart, spot, by_touch: screen == :phone))
+    tried += 1
+  }
 }
