@@ -95,6 +95,10 @@ The proofs are about the game underneath the page, in site/src/rules. **Everythi
 - Proved: two letters are listed as crossing just if each was written before the other arrived, and they've passed each other. Each pair is listed once, by the time that either letter arrives, so at home the list is complete.
 - Only tested: that the chart draws that list, with a dot where each pair met.
 
+**A click on the middle of a dot opens the two letters that cross there, unless another dot shares that spot.**
+- Only tested, with a mouse and by touch, zoomed in and out. Among dots, a click or a tap opens the one whose middle is nearest, and that's the one that lights up under the pointer. Away from them, the nearest line in reach opens its letter.
+- Where two are equally near, either may open, so a dot that shares its spot may be out of reach on the chart. The mailbag has every letter, and opens every pair under "Crossed letters of".
+
 **Every letter that you've been given, by post or by hand, is in the mailbag once, and can be reread for the rest of the game.**
 - Proved: steering, writing and the passing of time never change or remove a letter that you've been given. A homecoming brings at most one letter on the quay.
 - Only tested: that the quay letter has all the news that you hadn't been told, that the mailbag lists each letter once, and that it shows the words that you first read.

@@ -10,14 +10,13 @@ text { fill: var(--muted-foreground); font-size: 14px; text-anchor: middle; }
 .rule.home { stroke: var(--twin); stroke-width: 3; }
 .voyage { fill: none; stroke: #fff; stroke-width: 2.5; stroke-linejoin: round; }
 
-.beam, .crossing { cursor: pointer; }
-.reach { stroke: transparent; stroke-width: 10; }
+.aimed { cursor: pointer; }
 .light { stroke: var(--tone); stroke-width: 1.4; opacity: 0.8; }
 .traveling .light { stroke-dasharray: 5 5; }
-.beam:hover .light { stroke-width: 3.5; opacity: 1; }
+.lit .light { stroke-width: 3.5; opacity: 1; }
 
-.crossing { fill: #ff8fb8; stroke: transparent; stroke-width: 8; }
-.crossing:hover { fill: #fff; stroke: #ff8fb8; paint-order: stroke; }
+.crossing { fill: #ff8fb8; }
+circle.lit { fill: #fff; stroke: #ff8fb8; stroke-width: 8; paint-order: stroke; pointer-events: none; }
 
 .legend {
   display: flex;

@@ -1,9 +1,10 @@
 // The chart of every letter. Earth's years run across it, and distance from Earth runs up it.
-import extra/zoomable { Zoomable }
+import extra/zoomable { Zoom, Zoomable }
 import ../rules/calendar { days_per_year, launch_age, launch_year }
 import ../rules/crossings { passing_day }
 import ../rules/space { Mark, Point, between, distance, earth, light_day }
 import ../session
+import ./aim { Beam, Dot, Position, Target, target_at }
 
 const year = F64(days_per_year)
 const left = 56.0
@@ -18,6 +19,10 @@ fn Axes.x(self, day: F64) -> F64 { left + day / @days * (@width - left - right) 
 
 fn Axes.y(self, light_days: F64) -> F64 {
   @height - bottom - light_days / @light_days * (@height - top - bottom)
+}
+
+fn Axes.position(self, day: F64, light_days: F64) -> Position {
+  Position { x: @x(day), y: @y(light_days) }
 }
 
 fn light_days_out(place: Point) -> F64 { F64(distance(place, earth)) / F64(light_day) }
@@ -43,7 +48,72 @@ fn ticks(days: F64) -> List<Int> {
   List.filled_by(years / step + 1, i => i * step)
 }
 
+// A letter that's still traveling ends where its light has got to.
+fn beams_on(axes: Axes) -> List<Beam> {
+  today = session.game.today()
+  var beams = List<Beam>()
+  for id, letter in session.game.from_twin.letters {
+    (start, end) = (F64(letter.sent.day), F64(letter.arrived?.day else today))
+    beams.push(Beam {
+      letter: :from_twin(id),
+      from: axes.position(start, 0.0),
+      to: axes.position(end, end - start),
+      is_traveling: letter.arrived is none,
+    })
+  }
+
+  for id, letter in session.game.from_pilot.letters {
+    (start, end) = (F64(letter.sent.day), F64(letter.arrived?.day else today))
+    out = light_days_out(letter.sent.place)
+    flown = min(end - start, out)
+    beams.push(Beam {
+      letter: :from_pilot(id),
+      from: axes.position(start, out),
+      to: axes.position(start + flown, out - flown),
+      is_traveling: letter.arrived is none,
+    })
+  }
+
+  beams
+}
+
+fn dots_on(axes: Axes) -> List<Dot> {
+  radius = if session.crossings.size > 60 { 3.2 } else { 4.5 }
+  session.crossings.map(crossing => {
+    (from_twin, from_pilot) = session.game.postmarks(crossing)
+    day = passing_day(from_twin, from_pilot)
+    Dot { crossing, middle: axes.position(day, day - F64(from_twin.day)), radius }
+  })
+}
+
+// Where the pointer was last seen, and how the chart was zoomed then.
+data Pointer { event: PointerEvent, zoom: Zoom }
+
+// A zoom by the keys moves the drawing, while the pointer stays where it was.
+fn Pointer.position(self, width: F64, zoom: Zoom) -> Position {
+  shrink = @zoom.scale / zoom.scale
+  x = zoom.x * @event.width + (@event.x - @zoom.x * @event.width) * shrink
+  y = zoom.y * @event.height + (@event.y - @zoom.y * @event.height) * shrink
+  Position { x: x * width / @event.width, y: y * width / @event.width }
+}
+
+fn open(target: Target) {
+  match target {
+    :dot(dot) => session.reread(dot.crossing.from_twin, dot.crossing.from_pilot)
+    :beam(beam) => match beam.letter {
+      :from_twin(id) => session.reread(from_twin: id)
+      :from_pilot(id) => session.reread(from_pilot: id)
+    }
+  }
+}
+
 pub view Chart(width: F64, height: F64) {
+  var zoom = Zoom()
+  var pointer: Pointer? = none
+
+  // A click opens this, since its own position may be rounded, and dots can be a pixel apart.
+  var pressed: Target? = none
+
   live path = ship_path(session.game.ship.track())
   live axes = Axes {
     width,
@@ -52,21 +122,47 @@ pub view Chart(width: F64, height: F64) {
     light_days: max(@path.map(((_, out)) => out).max() else 0.0, year),
   }
 
-  <Zoomable label="Chart of the letters">
+  live beams = beams_on(@axes)
+  live dots = dots_on(@axes)
+  live target = if @pointer is some(seen) {
+    target_at(seen.position(width, @zoom), @dots, @beams)
+  } else {
+    none
+  }
+
+  <Zoomable label="Chart of the letters" zoom={edit @zoom}>
     <svg
       class="chart"
+      class.aimed={@target is not none}
       viewBox="0 0 {width} {height}"
       role="img"
       aria-label="Each letter's path between Earth and the ship. The mailbag lists the same letters."
+      on.pointermove={@pointer = Pointer { event, zoom: @zoom }}
+      on.pointerleave={@pointer = none}
+      on.pointerdown={
+        @pointer = Pointer { event, zoom: @zoom }
+        @pressed = @target
+      }
     >
-      <Grid axes={@axes}/>
-      <polyline
-        class="voyage"
-        points={@path.map(((day, out)) => "{@axes.x(day)},{@axes.y(out)}").join(" ")}
-      />
-      <Beams axes={@axes}/>
-      <Landfalls axes={@axes}/>
-      <Crossings axes={@axes}/>
+      <g role="presentation" on.click={if @pressed is some(chosen) { open(chosen) }}>
+        // This catches the clicks that land beside a dot or a line.
+        <rect width={width} height={height} fill="transparent"/>
+        <Grid axes={@axes}/>
+        <polyline
+          class="voyage"
+          points={@path.map(((day, out)) => "{@axes.x(day)},{@axes.y(out)}").join(" ")}
+        />
+        for beam in @beams { <Light beam={beam} is_lit={@target == :beam(beam)}/> }
+        <Landfalls axes={@axes}/>
+        for dot in @dots {
+          <circle class="crossing" cx={dot.middle.x} cy={dot.middle.y} r={dot.radius}/>
+        }
+
+        // This is drawn last, so that no neighbor covers it.
+        if @target is some(:dot(dot)) {
+          <circle class="lit" cx={dot.middle.x} cy={dot.middle.y} r={dot.radius}/>
+        }
+      </g>
     </svg>
   </Zoomable>
   <Legend/>
@@ -95,49 +191,13 @@ view Grid(axes: Axes) {
   }
 }
 
-// A letter that's still traveling ends where its light has got to.
-view Beams(axes: Axes) {
-  today = session.game.today()
-
-  for id, letter in session.game.from_twin.letters key id {
-    (start, end) = (F64(letter.sent.day), F64(letter.arrived?.day else today))
-    <Beam
-      axes={axes}
-      from={(start, 0.0)}
-      to={(end, end - start)}
-      writer="twin"
-      is_traveling={letter.arrived is none}
-      on.open={session.reread(from_twin: id)}
-    />
-  }
-  for id, letter in session.game.from_pilot.letters key id {
-    (start, end) = (F64(letter.sent.day), F64(letter.arrived?.day else today))
-    out = light_days_out(letter.sent.place)
-    flown = min(end - start, out)
-    <Beam
-      axes={axes}
-      from={(start, out)}
-      to={(start + flown, out - flown)}
-      writer="pilot"
-      is_traveling={letter.arrived is none}
-      on.open={session.reread(from_pilot: id)}
-    />
-  }
-}
-
-view Beam(
-  axes: Axes,
-  from: (F64, F64),
-  to: (F64, F64),
-  writer: Literal,
-  is_traveling: Bool,
-  on.open,
-) {
-  line = "M {axes.x(from.0)} {axes.y(from.1)} L {axes.x(to.0)} {axes.y(to.1)}"
-
-  <g class="beam {writer}" class.traveling={is_traveling} role="presentation" on.click={on.open()}>
-    <path class="reach" d={line}/>
-    <path class="light" d={line}/>
+view Light(beam: Beam, is_lit: Bool) {
+  <g
+    class="beam {if beam.letter is :from_twin(_) { "twin" } else { "pilot" }}"
+    class.traveling={beam.is_traveling}
+    class.lit={is_lit}
+  >
+    <path class="light" d="M {beam.from.x} {beam.from.y} L {beam.to.x} {beam.to.y}"/>
   </g>
 }
 
@@ -146,23 +206,6 @@ view Landfalls(axes: Axes) {
     (x, y) = (axes.x(F64(visit.day)), axes.y(light_days_out(visit.star.place())))
     <circle cx={x} cy={y} r="4.5" fill="#fff"/>
     <text class="landfall" x={min(x, axes.width - 60.0)} y={y - 12.0}>{visit.star.title}</text>
-  }
-}
-
-view Crossings(axes: Axes) {
-  radius = if session.crossings.size > 60 { 3.2 } else { 4.5 }
-
-  for crossing in session.crossings key (crossing.from_twin, crossing.from_pilot) {
-    (from_twin, from_pilot) = session.game.postmarks(crossing)
-    day = passing_day(from_twin, from_pilot)
-    <circle
-      class="crossing"
-      role="presentation"
-      cx={axes.x(day)}
-      cy={axes.y(day - F64(from_twin.day))}
-      r={radius}
-      on.click={session.reread(crossing.from_twin, crossing.from_pilot)}
-    />
   }
 }
 

@@ -261,3 +261,60 @@ test "a click or a tap opens the nearest dot, or else the nearest line, or nothi
     tried += 1
   }
 }
+
+// The dot that's lit, and how many lines are.
+fn lit(tab: BrowserTab) -> ((F64, F64)?, Int) {
+  lines = tab.count(css("{wide} .beam.lit"))
+  dot = css("{wide} circle.lit")
+  if tab.count(dot) == 0 { return (none, lines) }
+  ((number(tab, dot, "cx"), number(tab, dot, "cy")), lines)
+}
+
+test "what a click would open lights up under the pointer, and nothing else does" {
+  set_time_limit(120s)
+  tab = open_reunion(:barnard)
+  dots = middles(tab, wide)
+  for dot in dots {
+    tab.point_at(css(wide), dot.0, dot.1)
+    expect lit(tab) == (some(dot), 0)
+  }
+
+  // The letter of 2208 leaves Earth here.
+  tab.point_at(css(wide), number(tab, css("{wide} text", text: "2208"), "x"), 476.0)
+  expect lit(tab) == (none, 1)
+  tab.point_at(css(wide), 200.0, 100.0)
+  expect lit(tab) == (none, 0)
+  tab.point_at(css(wide), dots[0].0, dots[0].1)
+  tab.hover(css("h1"))
+  expect lit(tab) == (none, 0)
+}
+
+test "the light keeps to the pointer when the chart is zoomed under it" {
+  set_time_limit(120s)
+  tab = open_reunion(:barnard)
+  box = tab.bounding_box(css(wide))
+  middle = (650.0, 650.0 * box.height / box.width)
+  dot = middles(tab, wide).first_where(((x, y)) => 500.0 < x < 800.0 and 200.0 < y < 350.0)
+    else panic("there's a dot near the middle")
+
+  // Zooming in takes the dot twice as far from the middle.
+  tab.point_at(css(wide), 2.0 * dot.0 - middle.0, 2.0 * dot.1 - middle.1)
+  expect lit(tab).0 != dot
+  tab.press_in(css(".wide-only .zoomable-frame"), "+")
+  wait(1s)
+  expect lit(tab) == (some(dot), 0)
+}
+
+test "dragging the chart by a dot opens nothing" {
+  set_time_limit(120s)
+  tab = open_reunion(:barnard)
+  zoom_in(tab)
+  (x, y) = middles(tab, wide).first_where(shows_zoomed_in) else panic("a dot is in view")
+  before = tab.bounding_box(css(wide))
+  tab.point_at(css(wide), x, y)
+  tab.pointer_down()
+  tab.point_at(css(wide), x - 10.0, y)
+  tab.pointer_up()
+  wait(1s)
+  expect close_letters(tab) == Opened {} and tab.bounding_box(css(wide)).x < before.x
+}
