@@ -46,6 +46,10 @@ It takes the place of "You" beside your portrait and in the reunion's drawing, a
 
 **A letter keeps the name that it was written with,** whichever of you wrote it. The one that's handed over on the quay was written before you landed.
 
+## Coming home
+
+**A silence is counted from your last letter's arrival or your last day at home,** whichever is later, and one of under six years isn't mentioned. A distant twin's reunion begins "After so much silence" only if the trip took six years or more.
+
 ## The rules that it keeps
 
 The proofs are about the game underneath the page, in site/src/rules. **Everything that you see is only tested:** the letters' words, the forms, the clocks, the map, the chart, the mailbag and the reunion. So are the generated lives, saving, and sharing a game between tabs. The proofs don't rule out a crash, since an overflow or a bad index is only checked as the game runs.

@@ -119,7 +119,8 @@ test "every third letter gives the years since a letter or a homecoming, if that
     }
   }
 
-  expect told.has(6) and told.has(20)
+  // The games reach the shortest silence, and the words for a long one.
+  expect told.has(6) and told.any(years => years >= 20)
 }
 
 test "a distant twin speaks of silence just after a trip of six years or more" {

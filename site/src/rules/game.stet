@@ -57,6 +57,8 @@ pub type Game {
   claim every news in @meetings { in_light_cone(origin(news), @ship.now) }
   // No homecoming is recorded twice.
   claim are_on_separate_days(@meetings)
+  // Home knows when the pilot was last there.
+  claim @twin.reunions.last_day == @meetings.last()?.twin.day
   // Whenever the pilot is home, home has the name right.
   claim if @ship.status == :docked(:sun) { @twin.pilots_name == @pilots_name }
   // No news is answered twice.
@@ -300,6 +302,15 @@ pub fn Game.pass_day(edit self) {
       }
   }
 
+  // Home writes with the earlier homecomings in mind, and not one of the same day, even on the quay.
+  claim every id in old @from_twin.letters.size..@from_twin.letters.size {
+    @from_twin.letters[id].says().twin.reunions == old @twin.reunions
+  }
+
+  claim every id in old @meetings.size..@meetings.size {
+    @meetings[id].twin.reunions == old @twin.reunions
+  }
+
   // Home writes on the agreed days, come what may, so the list of traveling letters gives nothing
   // away.
   claim @from_twin.letters.size
@@ -360,7 +371,11 @@ pub fn Game.pass_day(edit self) {
   deliver_to_pilot(edit @from_twin, edit @inbox, @ship.now)
   if @ship.port() == :sun {
     // The letter on the quay was written before the pilot could say anything.
-    if was_away { @meetings.push(@twin.tell_news()) }
+    if was_away {
+      @meetings.push(@twin.tell_news())
+      @twin.welcome_home()
+    }
+
     @twin.hear_name(@pilots_name)
   }
 }

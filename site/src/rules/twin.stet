@@ -6,6 +6,7 @@ import ./life { Dilemma, Entry, Life, is_same_but_for_cards, is_same_but_for_mai
 import ./matters { Choice, Fortunes, Matter, yes }
 import ./names { Name }
 import ./post { LetterId }
+import ./reunions { Reunions }
 import ./stars { Star }
 
 // Advice that comes this long before its matter does is forgotten.
@@ -48,6 +49,13 @@ pub data Snapshot {
   has_dog: Bool,
   drawer: List<Enclosure>,
   pilots_name: Name?,
+  reunions: Reunions,
+}
+
+// How long it's been since a letter came or the pilot was home.
+pub fn Snapshot.days_of_silence(self) -> Int {
+  last_home = @reunions.last_day else return @days_since_letter
+  min(@days_since_letter, @day - last_home)
 }
 
 // What a letter from the twin says, which is all that's happened since the one before.
@@ -67,6 +75,7 @@ pub type Twin {
   pub readonly readings: List<Reading> = [],
   // What the pilot is called at home, which may be out of date.
   pub readonly pilots_name: Name? = none,
+  pub readonly reunions: Reunions = Reunions {},
   closeness: Closeness = 80,
   entries_told: Size = 0,
   readings_told: Size = 0,
@@ -162,6 +171,13 @@ pub fn Twin.receive(edit self, letter: LetterId, note: Note) {
 
 // The pilot says it in person, to the twin or to whoever is left.
 pub fn Twin.hear_name(edit self, name: Name?) { @pilots_name = name }
+
+// A homecoming is remembered, but wins no closeness.
+pub fn Twin.welcome_home(edit self) {
+  claim identical(self, Twin { ..old self, reunions: @reunions })
+
+  @reunions.add(@life)
+}
 
 // Neither what the pilot was called nor how a letter is signed changes what it does to the twin.
 pub proof fn names_sway_nothing(twin: Twin, id: LetterId, note: Note, was: Name?, signed: Name?) {
@@ -299,6 +315,7 @@ fn Twin.snapshot(self) -> Snapshot {
     has_dog: @life.has_had(:dog) and not @life.has_had(:dog_dies),
     drawer: @life.cards.drawer,
     pilots_name: @pilots_name,
+    reunions: @reunions,
   }
 }
 
@@ -322,6 +339,7 @@ pub fn Twin.tell_news(edit self) -> News {
     and @openings_told == @life.cards.openings.size
   claim result.twin.drawer == @life.cards.drawer
   claim result.twin.pilots_name == @pilots_name and @pilots_name == old @pilots_name
+  claim result.twin.reunions == @reunions and @reunions == old @reunions
 
   news = @untold_news()
   @entries_told = @life.journal.size

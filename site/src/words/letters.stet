@@ -12,6 +12,9 @@ import ./cast { Cast }
 import ./happening_words { happening_text, memory, small_talk }
 import ./matter_words { advice_text, decision, label, question }
 
+// A shorter silence isn't mentioned.
+pub const long_silence_years = 6
+
 pub type Kind = story | question | decision | reply | enclosure
 pub data Paragraph { kind: Kind = :story, text: Text }
 pub data Prose { greeting: Text, paragraphs: List<Paragraph>, closing: Text, signature: Text }
@@ -71,8 +74,8 @@ table manners(closeness: Int, name: Name?) -> (Text, Str) {
 
 // The twin doesn't bring up a silence in every letter.
 fn silence(twin: Snapshot, number: Int) -> Text? {
-  years = twin.days_since_letter / days_per_year
-  if years < 6 or number % 3 != 0 { return none }
+  years = twin.days_of_silence() / days_per_year
+  if years < long_silence_years or number % 3 != 0 { return none }
   if years < 20 {
     "I’ve heard nothing from you for {years} years. I know that it’s only physics."
   } else {

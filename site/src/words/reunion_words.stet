@@ -4,6 +4,7 @@ import ../rules/homecoming { Cause, Homecoming }
 import ../rules/life { Influence }
 import ../rules/twin { Verdict }
 import ./cast { Cast }
+import ./letters { long_silence_years }
 
 pub fn welcome(home: Homecoming, pilot_age: Int, cast: Cast) -> Text {
   if home.life.died_on is some(day) {
@@ -11,10 +12,10 @@ pub fn welcome(home: Homecoming, pilot_age: Int, cast: Cast) -> Text {
   }
 
   words = first_words(home.years_away, home.twin_age() - pilot_age)
-  "{approach(home.twin.closeness, cast.twin)} “{words}”"
+  "{approach(home.twin.closeness, home.years_away, cast.twin)} “{words}”"
 }
 
-fn approach(closeness: Int, twin: Str) -> Text {
+fn approach(closeness: Int, years_away: Int, twin: Str) -> Text {
   if closeness >= 70 {
     return "{twin} is through the barrier before the ladder is down."
   }
@@ -23,7 +24,8 @@ fn approach(closeness: Int, twin: Str) -> Text {
     return "{twin} studies you for a moment, and then takes your hand."
   }
 
-  "After so much silence, {twin} offers a handshake, and then can’t seem to let go."
+  handshake = "{twin} offers a handshake, and then can’t seem to let go."
+  if years_away < long_silence_years { handshake } else { "After so much silence, {handshake}" }
 }
 
 table first_words(years_away: Int, years_apart: Int) -> Str {
