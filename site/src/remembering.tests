@@ -1,7 +1,7 @@
 // What the letters and the reunions remember of earlier homecomings.
 import random
 import test_tabs { BrowserTab, css }
-import ./helpers { open_caught_up, open_saved, round_trips }
+import ./helpers { card_on, open_caught_up, open_saved, round_trips }
 import ./rules/calendar { year_of }
 import ./rules/game { Game }
 import ./rules/homecoming { Homecoming }
@@ -58,6 +58,32 @@ test "after a short trip, a distant twin is reserved, and doesn't speak of silen
   logbook = Logbook { seed: 1, orders: tau_ceti.orders + orders, day: left + 365 }.replay().logbook
   expect welcome_in(logbook)
     == "Wren offers a handshake, and then can’t seem to let go. “Back already? I’d only just got used to the quiet.”"
+}
+
+test "the dog that was on the quay has met the pilot" with test_tabs {
+  set_time_limit(120s)
+  letter = letter_of(2222, barnard_then_proxima)
+  expect letter.contains("Lorentz died") and not letter.contains("never met")
+
+  came = barnard_then_proxima.replay().game.from_twin.letters
+      .first_where(it => year_of(it.sent.day) == 2222)?.arrived?.day
+    else panic("it has come")
+  orders = barnard_then_proxima.orders + [card_on(came, :answer(:dog_dies))]
+  tab = open_caught_up(Logbook { ..barnard_then_proxima, orders })
+  expect tab.has_text(css(".account .paper"), "your card about Lorentz’s death")
+  expect not tab.has_text(css(".account .paper"), "would have liked you")
+}
+
+test "a dog that was never on the quay hasn't" with test_tabs {
+  expect letter_of(2222, tau_ceti).contains("It seems unfair that you never met.")
+}
+
+test "a child who was on the quay doesn't ask whether the pilot is real" with test_tabs {
+  set_time_limit(120s)
+  expect open_caught_up(round_trips(1, [(:ross, 999)])).texts(css(".kin")).has("Mira, 4")
+  letter = letter_of(2226, round_trips(1, [(:ross, 999), (:proxima, 800)]))
+  expect letter.contains("Mira") and not letter.contains("real")
+  expect letter_of(2226, tau_ceti).contains("Mira asked whether you’re real")
 }
 
 data Reunion { day: Int, home: Homecoming, welcome: Text }
