@@ -3,13 +3,17 @@ import random
 import test_tabs { BrowserTab, css }
 import ./helpers { card_on, open_caught_up, open_saved, round_trips }
 import ./rules/calendar { year_of }
+import ./rules/cards { Card }
 import ./rules/game { Game }
-import ./rules/homecoming { Homecoming }
+import ./rules/homecoming { Homecoming, Relation }
+import ./rules/life { Event }
 import ./rules/logbook { Logbook, Order }
+import ./rules/matters { Choice, Matter, yes }
+import ./rules/reunions { Reunions }
 import ./rules/stars { Star }
-import ./rules/twin { News }
+import ./rules/twin { News, Snapshot }
 import ./words/cast { Cast }
-import ./words/letters { Prose, twins_letter }
+import ./words/letters { Prose, pilots_letter, twins_letter }
 import ./words/reunion_words { welcome }
 
 // Puts that year's letter from home back on the desk, and reads it.
@@ -86,7 +90,8 @@ test "a child who was on the quay doesn't ask whether the pilot is real" with te
   expect letter_of(2226, tau_ceti).contains("Mira asked whether you’re real")
 }
 
-data Reunion { day: Int, home: Homecoming, welcome: Text }
+// `letters` has the words of all the letters so far, as they read on that day.
+data Reunion { day: Int, home: Homecoming, welcome: Text, letters: List<Prose> }
 
 // A game of short and long trips, with the reunion that the pilot saw after each.
 data Tour { game: Game, cast: Cast, reunions: List<Reunion> = [] }
@@ -101,17 +106,29 @@ fn Tour.new(seed: Int) -> Tour {
       while tour.game.ship.port() is none and (stop == :sun or tour.game.today() < turn_back) {
         tour.game.pass_day()
         if tour.game.can_write() and rng.below(days_between_letters) == 0 {
-          tour.game.write(none, "")
+          write_something(edit tour.game, edit rng)
         }
       }
     }
 
     home = Homecoming.of(tour.game) else panic("the ship is home")
     words = welcome(home, tour.game.pilot_age(), tour.cast)
-    tour.reunions.push(Reunion { day: tour.game.today(), home, welcome: words })
+    tour.reunions.push(Reunion {
+      day: tour.game.today(),
+      home,
+      welcome: words,
+      letters: tour.letters(),
+    })
   }
 
   tour
+}
+
+fn write_something(edit game: Game, edit rng: random.Rng) {
+  advice = Choice { matter: Matter.all[rng.below(Matter.all.size)], is_yes: rng.below(4) > 0 }
+  unanswered = game.unanswered()
+  card = unanswered.get(rng.below(unanswered.size + 1)).map(it => Card.answer(it.news))
+  game.write(advice, "", card)
 }
 
 // A letter of the day of a homecoming was written before the pilot landed.
@@ -119,6 +136,20 @@ fn Tour.reunions_before(self, day: Int) -> List<Reunion> { @reunions.filter(it =
 
 fn Tour.posted(self, id: Int) -> News {
   @game.from_twin.letters[id].open() else panic("all the mail is in at home")
+}
+
+// Each letter from home, with its number if it came by post.
+fn Tour.from_home(self) -> List<(News, Int?)> {
+  List.filled_by(@game.from_twin.letters.size, id => (@posted(id), some(id)))
+    + @game.quay_letters().map(news => (news, none))
+}
+
+// The letters of both twins, in the order that they were written.
+fn Tour.letters(self) -> List<Prose> {
+  sent = @game.from_pilot.letters
+  dated = @from_home().map(((news, number)) => (news.twin.day, twins_letter(news, number, @cast)))
+    + List.filled_by(sent.size, id => (sent[id].sent.day, pilots_letter(@game.copies[id], @cast)))
+  dated.sorted_by(it => it.0).map(it => it.1)
 }
 
 fn text_of(prose: Prose) -> Text { prose.paragraphs.map(it => it.text).join(" ") }
@@ -165,4 +196,97 @@ test "a distant twin speaks of silence just after a trip of six years or more" {
   }
 
   expect lengths.has(5) and lengths.has(6)
+}
+
+// The passages from home that a homecoming can make untrue.
+table Passage      | words: Str {
+  dog_dies         | "you never met"
+  dogs_card        | "would have liked you"
+  child_asks       | "whether you’re real"
+  grandchilds_card | "will hear all about you"
+  moms_card        | "it’s new to you"
+  forgot_voice     | "couldn’t remember your voice"
+  swifts           | "the ones you saw"
+  half_a_life      | "been without you for about as long"
+  doors            | "Nobody uses doors the way we did"
+  box              | "For when you land"
+}
+
+fn Reunion.shows(self, relation: Relation) -> Bool {
+  @home.family().any(it => it.relation == relation)
+}
+
+// This goes by what was drawn and told at the reunion.
+fn Reunion.belies(self, passage: Passage, news: News) -> Bool {
+  match passage {
+    :dog_dies | :dogs_card => @home.twin.has_dog
+    :child_asks => @shows(:first_child)
+    :grandchilds_card => @shows(:grandchild)
+    :moms_card => @home.life.journal.any(entry => entry.event is :asked(:house, _))
+    :forgot_voice => news.entries.any(
+      entry => entry.event == Event.happened(:forgot_voice) and entry.day - @day < 6 * 365
+    )
+    :swifts | :half_a_life | :doors | :box => true
+  }
+}
+
+test "home rewords just the passages that an earlier homecoming has made untrue" {
+  set_time_limit(120s)
+  var reworded = Set<Passage>(), kept = Set<Passage>()
+  for seed in 0..90 {
+    tour = Tour(seed)
+    for (news, number) in tour.from_home() {
+      earlier = tour.reunions_before(news.twin.day)
+      written = twins_letter(news, number, tour.cast).paragraphs
+      never_home = News { ..news, twin: Snapshot { ..news.twin, reunions: Reunions {} } }
+      for i, usual in twins_letter(never_home, number, tour.cast).paragraphs {
+        // A silence has a test of its own.
+        if usual.text.contains("from you for") or usual.text.contains("since I heard") { continue }
+
+        passages = Passage.all.filter(it => usual.text.contains(it.words))
+        untrue = passages.filter(passage => earlier.any(it => it.belies(passage, news)))
+        expect (written[i] == usual) == untrue.is_empty()
+        for passage in passages {
+          expect written[i].text.contains(passage.words) == not untrue.has(passage)
+          if untrue.has(passage) { reworded.add(passage) } else { kept.add(passage) }
+        }
+      }
+    }
+  }
+
+  expect Passage.all.filter(it => not reworded.has(it)) == []
+  expect [
+    Passage.dog_dies,
+    :dogs_card,
+    :child_asks,
+    :grandchilds_card,
+    :moms_card,
+    :forgot_voice,
+  ].filter(it => not kept.has(it)) == []
+}
+
+test "the pilot hopes to meet a child only until one has been on the quay" {
+  set_time_limit(120s)
+  var answers = Set<Bool>()
+  for seed in 0..30 {
+    tour = Tour(seed)
+    for id, note in tour.game.copies {
+      if note.advice != yes(:child) { continue }
+      earlier = tour.reunions_before(tour.game.from_pilot.letters[id].sent.day)
+      has_met = earlier.any(it => it.shows(:first_child) or it.shows(:second_child))
+      expect text_of(pilots_letter(note, tour.cast)).contains("like to meet them") == not has_met
+      answers.add(has_met)
+    }
+  }
+
+  expect answers.size == 2
+}
+
+test "nothing that happens later changes a letter's words" {
+  set_time_limit(120s)
+  for seed in 0..30 {
+    tour = Tour(seed)
+    at_the_end = tour.letters()
+    for reunion in tour.reunions { expect at_the_end[..reunion.letters.size] == reunion.letters }
+  }
 }
