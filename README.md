@@ -50,6 +50,17 @@ It takes the place of "You" beside your portrait and in the reunion's drawing, a
 
 **A silence is counted from your last letter's arrival or your last day at home,** whichever is later, and one of under six years isn't mentioned. A distant twin's reunion begins "After so much silence" only if the trip took six years or more.
 
+**Whoever was drawn at a reunion has met you,** and later letters fit that. A letter of the day that you land, like the one on the quay, was written before that reunion. These passages have other words once a homecoming has made them untrue.
+
+| Once | These change |
+|-|-|
+| The dog has met you | the news of the dog's death, and the reply to your card about it |
+| A child has | the child's question about you, and your own advice to have a child |
+| The grandchild has | the reply to your card about the birth |
+| You've been home since Mom died | the reply to your card about her |
+| You've been home in the last six years | the twin's forgetting your voice |
+| You've been home at all | the swifts, half a life without you, the doors, and the family's box "For when you land" |
+
 ## The rules that it keeps
 
 The proofs are about the game underneath the page, in site/src/rules. **Everything that you see is only tested:** the letters' words, the forms, the clocks, the map, the chart, the mailbag and the reunion. So are the generated lives, saving, and sharing a game between tabs. The proofs don't rule out a crash, since an overflow or a bad index is only checked as the game runs.
@@ -88,7 +99,7 @@ The proofs are about the game underneath the page, in site/src/rules. **Everythi
 - Only tested: that on the day when a letter does arrive, home learns just the name that's signed on it and no newer one, and uses it at once. So the rule about light is only partly proved for names.
 - Only tested: that whole games come out the same with names as without, and the limit of 20 characters.
 
-**Whatever name you type is shown as plain text, fits on a phone, and covers nobody else's. A game that has never had one reads as it did before there were names, but for the reply to early advice.**
+**Whatever name you type is shown as plain text, fits on a phone, and covers nobody else's. A game that has never had one reads as it did before there were names, but for the reply to early advice and what's under "Coming home".**
 - Only tested, on screens from 320 to 1,280 wide. At the top, a long name takes a row of its own. In the drawing, it grows away from the twin's name, and then shrinks.
 
 **Faster travel means fewer years aboard.**
@@ -106,6 +117,10 @@ The proofs are about the game underneath the page, in site/src/rules. **Everythi
 **Every letter that you've been given, by post or by hand, is in the mailbag once, and can be reread for the rest of the game.**
 - Proved: steering, writing and the passing of time never change or remove a letter that you've been given. A homecoming brings at most one letter on the quay.
 - Only tested: that the quay letter has all the news that you hadn't been told, that the mailbag lists each letter once, and that it shows the words that you first read.
+
+**No letter or reunion denies a homecoming that came before it, and nothing that happens later changes a letter's words.**
+- Proved: a letter from home is written knowing the day of the last homecoming before it. Only a homecoming changes who has met you.
+- Only tested: who that is, how long a silence has been, and the words that come of them. Drawn games of many trips check each passage in the table above. That there are no others rests on reading them all.
 
 **Nothing on the page depends on news that hasn't reached you, not even which matters are folded away.**
 - The compiler stops the page from reading a traveling letter, or looking at the twin while you're away. What's proved of your news is under the first rule.

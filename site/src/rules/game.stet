@@ -241,7 +241,8 @@ spec fn tells_of(report: News, news: BigNews) -> Bool {
 // A letter that's written at a star has a picture of it.
 pub fn Game.draft(self, advice: Choice?, own_words: Str, card: Card? = none) -> Note {
   postcard = @ship.port().map(star => Postcard { star, has_life: @survey.life_found_at() == star })
-  Note { advice, postcard, own_words, card, signed: @pilots_name }
+  has_met_child = @twin.reunions.has_met_child
+  Note { advice, postcard, own_words, card, signed: @pilots_name, has_met_child }
 }
 
 pub data CannotWrite {}
@@ -301,6 +302,9 @@ pub fn Game.pass_day(edit self) {
         @meetings[id].twin.pilots_name == old @twin.pilots_name
       }
   }
+
+  // Only a homecoming changes who has met the pilot, so the pilot's own letters may go by that too.
+  claim if @meetings.size == old @meetings.size { @twin.reunions == old @twin.reunions }
 
   // Home writes with the earlier homecomings in mind, and not one of the same day, even on the quay.
   claim every id in old @from_twin.letters.size..@from_twin.letters.size {

@@ -76,21 +76,23 @@ pub fn Homecoming.family(self) -> List<Relative> {
     == (@twin.has_partner and @life.died_on is not none and result.first()?.relation != :partner)
 
   var family = List<Relative>()
-  if @twin.has_partner {
+  if @twin.has_partner and @partner_age() < oldest_relative {
     family.push(Relative { relation: :partner, age: @partner_age() })
   }
 
-  for entry in @life.journal {
-    invariant every it in family {
-      it.relation != :partner or (@twin.has_partner and it.age == age)
-    }
+  family + descendants(@life)
+}
 
-    if entry.event is :happened(happening) and newborn(happening) is some(relation) {
-      family.push(Relative { relation, age: (@life.day - entry.day) / days_per_year })
-    }
-  }
+// The children and the grandchild who'd be on the quay today, oldest first.
+pub fn descendants(life: Life) -> List<Relative> {
+  claim every relative in result { relative.relation != :partner }
 
-  family.filter(relative => relative.age < oldest_relative)
+  born = life.journal.filter_map(entry => {
+    :happened(happening) = entry.event else return none
+    Relative { relation: try newborn(happening), age: (life.day - entry.day) / days_per_year }
+  })
+
+  born.filter(relative => relative.age < oldest_relative)
 }
 
 table newborn(happening: Happening) -> Relation? {

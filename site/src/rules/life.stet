@@ -105,6 +105,8 @@ pub fn Life.has_had(self, happening: Happening) -> Bool {
   @journal.any(entry => entry.event == :happened(happening))
 }
 
+pub fn Life.has_dog(self) -> Bool { @has_had(:dog) and not @has_had(:dog_dies) }
+
 // Saying the same thing twice doesn't add up, and a change of mind replaces what was said before.
 pub fn Life.take_advice(edit self, advice: Choice, weight: Int) {
   proved require @dilemma(advice.matter).outcome is none

@@ -21,6 +21,7 @@ pub data Note {
   own_words: Text = "",
   card: Card? = none,
   signed: Name? = none,
+  has_met_child: Bool = false,
 }
 
 // What became of a note. One that comes after the twin's death is `unread`. Late advice `agrees` if
@@ -312,7 +313,7 @@ fn Twin.snapshot(self) -> Snapshot {
     has_partner: @life.chose(yes(:marriage)) and not @life.has_had(:widowed),
     children: [Happening.first_child, Happening.second_child].count(birth => @life.has_had(birth)),
     has_grandchild: @life.has_had(:grandchild),
-    has_dog: @life.has_had(:dog) and not @life.has_had(:dog_dies),
+    has_dog: @life.has_dog(),
     drawer: @life.cards.drawer,
     pilots_name: @pilots_name,
     reunions: @reunions,

@@ -1,8 +1,12 @@
 // How the twin tells of the things that just happen.
+import ../rules/calendar { days_per_year }
 import ../rules/happenings { Happening }
+import ../rules/reunions { Reunions }
 import ./cast { Cast }
+import ./letters { long_silence_years }
 
-pub fn happening_text(happening: Happening, cast: Cast) -> Text {
+pub fn happening_text(happening: Happening, day: Int, cast: Cast, reunions: Reunions) -> Text {
+  was_home_lately = reunions.has_been_home_since(day - long_silence_years * days_per_year + 1)
   match happening {
     :empty_room => "I finally cleared out your room. You left a library book, and I’ve decided to let the fine run."
     :telescope => "I’ve bought a telescope. I know that I can’t see you with it. I look anyway."
@@ -10,6 +14,8 @@ pub fn happening_text(happening: Happening, cast: Cast) -> Text {
       "I’ve been promoted, and am now in charge of the tide tables. The tides haven’t noticed."
     :flooded_flat => "A spring storm came through my apartment at knee height. It took my savings and our school photos."
     :dog => "A dog followed me home from the fish dock. The name is {cast.dog}, and there was no discussion."
+    :dog_dies if reunions.has_met_dog =>
+      "{cast.dog} died, very old, in a patch of sun. I’m glad that the two of you met."
     :dog_dies => "{cast.dog} died, very old, in a patch of sun. It seems unfair that you never met."
     :pneumonia => "I had pneumonia, and lost most of a spring. They tell me that I kept asking what time it was where you are."
     :choir =>
@@ -22,6 +28,7 @@ pub fn happening_text(happening: Happening, cast: Cast) -> Text {
       "I’ve taken to swimming in the sea every morning. It’s horrible, and I’ve never felt better."
     :school_visit =>
       "A school had me in to talk. We’re a homework problem now. Most of them got my age wrong."
+    :forgot_voice if was_home_lately => "It isn’t so long since you were here, but I lost the sound of you, and panicked. Then I said something aloud, and there it was."
     :forgot_voice => "I couldn’t remember your voice last week, and panicked. Then I said something aloud, and there it was."
     :broken_hip => "I slipped on the harbor steps and broke my hip. Watch out for those steps when you’re my age."
     :funerals =>
@@ -40,6 +47,7 @@ pub fn happening_text(happening: Happening, cast: Cast) -> Text {
       "I walked the whole coast by myself, over five months. I turn out to be good company."
     :first_child => "{cast.child} has been born, furious and perfect, with our ears. I held the baby up to the window so that you could see."
     :second_child => "There’s a second one! This is {cast.second_child}. {cast.child} has asked whether we can send the baby to you."
+    :child_asks if reunions.has_met_child => "{cast.child} tells everyone at school about having met you, and asked when you’re coming again. I said soon, by your clock."
     :child_asks => "{cast.child} asked whether you’re real, or more like the tooth fairy. I said that you’re real, but slower."
     :grandchild => "{cast.child} has had a baby. That makes me a grandparent, and you something that there isn’t a word for."
     :apprentice => "I’ve half adopted {cast.friend}, the child next door, who comes for help with sums and stays for supper."
@@ -54,8 +62,19 @@ pub fn happening_text(happening: Happening, cast: Cast) -> Text {
   }
 }
 
-// These fill out a letter that has little news. There's one for each letter of the longest life.
-pub const small_talk: List<Text> = [
+// This fills out a letter that has little news. Three of the remarks suppose that the pilot has
+// never been back.
+pub fn small_talk(number: Int, reunions: Reunions) -> Text {
+  match number % remarks.size {
+    9 if reunions.has_been_home() => "The swifts are back. I’ve worked out that these are many generations on from the ones that we watched as children."
+    15 if reunions.has_been_home() => "I’ve now lived about as long since the launch as before it. It doesn’t feel like half, perhaps because you’ve been back."
+    22 if reunions.has_been_home() => "Doors have changed since you were last home. I won’t explain. You should have something to look forward to."
+    at => remarks[at]
+  }
+}
+
+// There's one for each letter of the longest life.
+const remarks: List<Text> = [
   "I watched until you were a spark, and then until you were a thing that I was pretending to see. Then I couldn’t find the car.",
   "People keep calling me by your name, and then looking as if they’d dropped something.",
   "I made a whole cake for our birthday, out of habit. Your half is in the freezer.",
@@ -99,7 +118,7 @@ pub const small_talk: List<Text> = [
 ]
 
 // The family sends these once the twin is gone. There are enough to follow the shortest life.
-pub fn memory(number: Int, twin: Str) -> Text {
+pub fn memory(number: Int, twin: Str, reunions: Reunions) -> Text {
   match number % 18 {
     0 =>
       "We found a drawer full of licorice. Nobody here can stand it, and nobody will throw it out."
@@ -116,6 +135,7 @@ pub fn memory(number: Int, twin: Str) -> Text {
     9 => "{twin} kept a calendar of your time, as well as ours. We’ve been turning its pages."
     10 => "A child asked which of you was in the launch photo. We had to look at the back."
     11 => "{twin}’s tomatoes have seeded themselves along the wall. Nobody has the heart to weed."
+    12 if reunions.has_been_home() => "We’ve come across a box that {twin} left for you. It will keep until you’re next home, and we haven’t shaken it much."
     12 => "We’ve come across a box marked “For when you land”. We haven’t shaken it much."
     13 => "One of us laughed just like {twin} at supper, and we all put down our forks."
     14 => "The swifts came early this year. {twin} would have wanted you told."

@@ -1,7 +1,6 @@
 // Turns the contents of a letter into the words on its page.
 import ../rules/big_news { big_news_in }
 import ../rules/calendar { days_per_year, year_of, age_after }
-import ../rules/cards { Opening }
 import ../rules/life { Entry, Influence }
 import ../rules/matters { Choice }
 import ../rules/names { Name }
@@ -23,7 +22,8 @@ pub fn pilots_letter(note: Note, cast: Cast) -> Prose {
   var texts = List<Text>()
   if note.postcard is some(postcard) { texts.push(postcard_text(postcard)) }
   texts.push(
-    note.advice.map(advice_text) else "I have no advice today. I only wanted you to hear from me."
+    note.advice.map(advice => advice_text(advice, note.has_met_child))
+      else "I have no advice today. I only wanted you to hear from me."
   )
   var paragraphs = texts.map(text => Paragraph { text })
   if note.card is some(card) {
@@ -55,7 +55,7 @@ pub fn twins_letter(news: News, number: Int?, cast: Cast) -> Prose {
   var paragraphs = twins_paragraphs(news, cast)
   if number is some(sent) {
     if paragraphs.size < 2 {
-      paragraphs.insert(0, Paragraph { text: small_talk[sent % small_talk.size] })
+      paragraphs.insert(0, Paragraph { text: small_talk(sent, news.twin.reunions) })
     }
 
     if silence(news.twin, sent) is some(text) { paragraphs.push(Paragraph { text }) }
@@ -95,7 +95,7 @@ fn survivors_letter(news: News, number: Int?, died_on: Int, cast: Cast) -> Prose
       paragraphs.push(Paragraph { kind: :enclosure, text: left_sealed_text(news.twin.drawer.size) })
     }
   } else if number is some(sent) {
-    paragraphs.push(Paragraph { text: memory(sent, cast.twin) })
+    paragraphs.push(Paragraph { text: memory(sent, cast.twin, news.twin.reunions) })
   }
 
   unread = news.readings.filter(reading => reading.verdict == :unread)
@@ -141,19 +141,22 @@ fn unread_text(unread: [Reading], twin: Str) -> Text {
 fn twins_paragraphs(news: News, cast: Cast) -> List<Paragraph> {
   var dated = List<(Int, Paragraph)>()
   for entry in news.entries {
-    if tell(entry, cast, cast.companion(news.twin.children)) is some(told) {
-      dated.push((entry.day, told))
-    }
+    if tell(entry, cast, news.twin) is some(told) { dated.push((entry.day, told)) }
 
     big_news = big_news_in(entry.event) else continue
     for opening in news.openings.filter(it => it.occasion == :on_the_day(big_news)) {
-      dated.push((opening.day, Paragraph { kind: :enclosure, text: opening_text(opening, cast) }))
+      dated.push(
+        (
+          opening.day,
+          Paragraph { kind: :enclosure, text: opening_text(opening, cast, news.twin.reunions) },
+        )
+      )
     }
   }
 
   for reading in news.readings.filter(it => it.verdict != :unread) {
     dated.push((reading.day, Paragraph { kind: :reply, text: reply(reading) }))
-    if card_reply(reading, news.openings, cast) is some(text) {
+    if card_reply(reading, news, cast) is some(text) {
       dated.push((reading.day, Paragraph { kind: :enclosure, text }))
     }
   }
@@ -161,7 +164,8 @@ fn twins_paragraphs(news: News, cast: Cast) -> List<Paragraph> {
   dated.sorted_by(((day, _)) => day).map(((_, paragraph)) => paragraph)
 }
 
-fn tell(entry: Entry, cast: Cast, companion: Str) -> Paragraph? {
+fn tell(entry: Entry, cast: Cast, twin: Snapshot) -> Paragraph? {
+  companion = cast.companion(twin.children)
   match entry.event {
     :asked(matter, closes) => Paragraph {
       kind: :question,
@@ -172,7 +176,9 @@ fn tell(entry: Entry, cast: Cast, companion: Str) -> Paragraph? {
       text: decision(Choice { matter, is_yes: outcome.is_yes }, cast, companion)
         + credit(outcome.influence),
     }
-    :happened(happening) => Paragraph { text: happening_text(happening, cast) }
+    :happened(happening) => Paragraph {
+      text: happening_text(happening, entry.day, cast, twin.reunions),
+    }
     :died => none
   }
 }
@@ -204,14 +210,18 @@ fn reply(reading: Reading) -> Text {
 }
 
 // What the twin did with a letter's card when it came.
-fn card_reply(reading: Reading, openings: [Opening], cast: Cast) -> Text? {
+fn card_reply(reading: Reading, news: News, cast: Cast) -> Text? {
+  (openings, reunions) = (news.openings, news.twin.reunions)
   match try reading.note.card {
     :sealed(kind) => {
       ousted = openings.first_where(it => it.occasion == :making_room(reading.letter))
-      put_away_text(kind) + (ousted.map(it => " {opening_text(it, cast)}") else "")
+      put_away_text(kind) + (ousted.map(it => " {opening_text(it, cast, reunions)}") else "")
     }
-    :answer(_) =>
-      opening_text(try openings.first_where(it => it.enclosure.letter == reading.letter), cast)
+    :answer(_) => opening_text(
+      try openings.first_where(it => it.enclosure.letter == reading.letter),
+      cast,
+      reunions,
+    )
   }
 }
 

@@ -1,5 +1,5 @@
 // What each twin says about the matters that have to be settled.
-import ../rules/matters { Choice, Matter }
+import ../rules/matters { Choice, Matter, yes }
 import ./cast { Cast }
 
 pub table topic(matter: Matter) -> Str {
@@ -38,8 +38,12 @@ table answer(matter: Matter, is_yes: Bool) -> (Str, Str) {
 
 pub fn label(choice: Choice) -> Str { answer(choice.matter, choice.is_yes).0 }
 
-pub fn advice_text(choice: Choice) -> Text {
+pub fn advice_text(choice: Choice, has_met_child: Bool) -> Text {
   (short, reason) = answer(choice.matter, choice.is_yes)
+  if choice == yes(:child) and has_met_child {
+    return "{short}. Somebody should inherit our ears, and I’ve seen for myself how well they turn out."
+  }
+
   "{short}. {reason}"
 }
 
