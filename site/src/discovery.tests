@@ -1,0 +1,56 @@
+// How the letters tell of the life that the pilot finds.
+import test_tabs { css }
+import ./helpers { as_of, open_caught_up, round_trips }
+import ./rules/logbook { Logbook, Order }
+import ./rules/ship { Ship }
+
+const one_way = Ship().plan(:tau_ceti, 999).days
+const scoop = "I’m telling you before anyone"
+const bells = "They rang every bell"
+
+test "of three letters from the living star, only the first is news" with test_tabs {
+  set_time_limit(120s)
+  tab = open_caught_up(as_of(round_trips(1, [(:tau_ceti, 999)]), one_way))
+  for number in 1..=3 {
+    for button in ["Wait for a letter", "Skip ahead", "Write back"] { tab.click(button) }
+    expect tab.has_text(css(".draft"), scoop) == (number == 1)
+    expect tab.has_text(css(".draft"), "life at Tau Ceti")
+      and tab.has_text(css(".draft"), "a picture")
+    for button in ["Send", "Put it away"] { tab.click(button) }
+  }
+
+  tab.type("Destination", "sun")
+  tab.type("Speed", "7")
+  tab.click("Fly home")
+  var rung = List<Text>()
+  loop {
+    if tab.is_visible("Skip ahead") { tab.click("Skip ahead") }
+    if not tab.is_visible("Put it away") { break }
+    if tab.has_text(css(".desk .paper"), bells) { rung.push(tab.texts(css(".postmark"))[0][8..12]) }
+    tab.click("Put it away")
+  }
+
+  expect rung == ["2224"]
+  replies = tab.texts(css(".account .reply"))
+  expect replies.size == 2 and replies.all(it => it.contains("Tau Ceti") and not it.contains(bells))
+
+  for number in 1..=3 {
+    tab.click(css("tr:nth-child({number} of :has(.subject.pilot)) .subject"))
+    expect tab.has_text(css("dialog"), scoop) == (number == 1)
+    tab.click("Close")
+  }
+}
+
+test "the life isn't news once the pilot has been home since finding it" with test_tabs {
+  set_time_limit(120s)
+  trips = round_trips(1, [(:tau_ceti, 999), (:tau_ceti, 999)])
+  letter: List<Order> = [Order { day: 3 * one_way, deed: :write(none, "") }]
+  tab = open_caught_up(Logbook { ..trips, orders: (letter + trips.orders).sorted_by(it => it.day) })
+  expect tab.is_visible("Home, in 2247")
+  [reply] = tab.texts(css(".account .reply")) else panic("one letter is acknowledged")
+  expect reply.contains("Tau Ceti") and not reply.contains(bells)
+
+  tab.click("Next page")
+  tab.click("A picture of Tau Ceti")
+  expect tab.has_text(css("dialog"), "life at Tau Ceti") and not tab.has_text(css("dialog"), scoop)
+}
