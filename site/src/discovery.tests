@@ -1,8 +1,12 @@
 // How the letters tell of the life that the pilot finds.
 import test_tabs { css }
 import ./helpers { as_of, open_caught_up, round_trips }
+import ./rules/game { Game }
 import ./rules/logbook { Logbook, Order }
 import ./rules/ship { Ship }
+import ./rules/stars { Star }
+import ./words/cast { Cast }
+import ./words/letters { pilots_letter, twins_letter }
 
 const one_way = Ship().plan(:tau_ceti, 999).days
 const scoop = "I’m telling you before anyone"
@@ -53,4 +57,34 @@ test "the life isn't news once the pilot has been home since finding it" with te
   tab.click("Next page")
   tab.click("A picture of Tau Ceti")
   expect tab.has_text(css("dialog"), "life at Tau Ceti") and not tab.has_text(css("dialog"), scoop)
+}
+
+fn fly(edit game: Game, to: Star) {
+  if game.ship.port() == to { return }
+  game.set_course(to, 999)
+  while game.ship.port() is none { game.pass_day() }
+}
+
+test "wherever the pilot goes and writes, the life is news just until home can have heard of it" {
+  set_time_limit(120s)
+  stops: List<(Star, Int)> = [(:sun, 0), (:proxima, 1), (:tau_ceti, 0), (:tau_ceti, 2)]
+  var game = Game(1), is_found = false, is_known = false, announced = 0
+  for (star, letters) in [stops[each(0..4)], stops[each(0..4)], stops[each(0..4)]] {
+    fly(edit game, star)
+    if star == :tau_ceti { is_found = true }
+    if star == :sun and is_found { is_known = true }
+    for _ in 0..letters {
+      game.pass_day()
+      game.write(none, "")
+      text = pilots_letter(game.copies[game.copies.size - 1], Cast(1)).paragraphs[0].text
+      expect text.contains("a picture") and text.contains("life at") == (star == :tau_ceti)
+      expect text.contains(scoop) == (star == :tau_ceti and not is_known)
+      if text.contains(scoop) { announced += 1 }
+      if star == :tau_ceti { is_known = true }
+    }
+  }
+
+  fly(edit game, :sun)
+  from_home = game.news().flat_map(news => twins_letter(news, none, Cast(1)).paragraphs)
+  expect from_home.count(it => it.text.contains(bells)) == announced
 }

@@ -12,7 +12,7 @@ import ./ship { Ship, Speed, oldest_at_a_star }
 import ./space { Mark, earth, in_light_cone }
 import ./stars { Star }
 import ./survey { Survey }
-import ./twin { News, Note, Postcard, Reading, Twin, has_only_drifted, is_same_but_for_name }
+import ./twin { News, Note, Postcard, Reading, Scene, Twin, has_only_drifted, is_same_but_for_name }
 
 pub type Game {
   pub readonly seed: Int,
@@ -61,6 +61,8 @@ pub type Game {
   claim @twin.reunions.last_day == @meetings.last()?.twin.day
   // Whenever the pilot is home, home has the name right.
   claim if @ship.status == :docked(:sun) { @twin.pilots_name == @pilots_name }
+  // The discovery of life is announced at most once.
+  claim @copies.count(note => note.postcard?.scene == :discovery) <= 1
   // No news is answered twice.
   claim every news: BigNews { @copies.count(note => note.card == :answer(news)) <= 1 }
 
@@ -240,9 +242,27 @@ spec fn tells_of(report: News, news: BigNews) -> Bool {
 
 // A letter that's written at a star has a picture of it.
 pub fn Game.draft(self, advice: Choice?, own_words: Str, card: Card? = none) -> Note {
-  postcard = @ship.port().map(star => Postcard { star, has_life: @survey.life_found_at() == star })
+  // The living star's shows the life. That's news just if no letter has shown it, and the pilot
+  // hasn't been home since finding it.
+  spec found = @survey.visits.first_where(visit => visit.finding == :life)
+  claim result.postcard?.star == @ship.port()
+  claim if result.postcard is some(picture) {
+    if found is some(visit) and visit.star == picture.star {
+      was_shown = any note in @copies { note.postcard is some(it) and it.scene != :lifeless }
+      was_told = @meetings.last() is some(meeting) and meeting.twin.day >= visit.day
+      picture.scene == if was_shown or was_told { Scene.known_life } else { Scene.discovery }
+    } else {
+      picture.scene == :lifeless
+    }
+  }
+
+  postcard = @ship.port().map(star => Postcard { star, scene: @scene_at(star) })
   has_met_child = @twin.reunions.has_met_child
   Note { advice, postcard, own_words, card, signed: @pilots_name, has_met_child }
+}
+
+fn Game.scene_at(self, star: Star) -> Scene {
+  if @survey.life_found_at() == star { :discovery } else { :lifeless }
 }
 
 pub data CannotWrite {}

@@ -36,7 +36,7 @@ test "one letter can be written a day, and none on Earth" {
   game.write(none, "Hello")
   expect game.write(none, "Again") fails CannotWrite {}
   expect game.copies
-    == [Note { postcard: Postcard { star: :proxima, has_life: false }, own_words: "Hello" }]
+    == [Note { postcard: Postcard { star: :proxima, scene: :lifeless }, own_words: "Hello" }]
 }
 
 test "a letter makes no difference to anyone until light has got there" (seed: u8, advice: Choice) {

@@ -12,7 +12,10 @@ import ./stars { Star }
 // Advice that comes this long before its matter does is forgotten.
 pub const memory_days = 15 * days_per_year
 
-pub data Postcard { star: Star, has_life: Bool }
+// A picture of life is a `discovery` if it's the first that home can have heard of it.
+pub type Scene = lifeless | discovery | known_life
+
+pub data Postcard { star: Star, scene: Scene }
 
 // What a letter from the pilot says. If it has a card, the pilot's own words are inside that.
 pub data Note {

@@ -41,7 +41,7 @@ pub fn pilots_letter(note: Note, cast: Cast) -> Prose {
 }
 
 fn postcard_text(postcard: Postcard) -> Text {
-  if postcard.has_life {
+  if postcard.scene != :lifeless {
     "There’s life at {postcard.star.title}! Here’s a picture. I’m telling you before anyone."
   } else {
     "Here’s a picture of {postcard.star.title}, from my window."
@@ -193,7 +193,7 @@ table credit(influence: Influence) -> Str {
 fn reply(reading: Reading) -> Text {
   var text = "A letter from you came in {year_of(reading.day)}."
   if reading.note.postcard is some(postcard) {
-    text += if postcard.has_life {
+    text += if postcard.scene != :lifeless {
       " Life, at {postcard.star.title}! They rang every bell in town, and I told strangers that I’m your twin."
     } else {
       " I’ve pinned {postcard.star.title} up over the sink."
