@@ -46,7 +46,7 @@ It takes the place of "You" beside your portrait and in the reunion's drawing, a
 
 **A letter keeps the name that it was written with,** whichever of you wrote it. The one that's handed over on the quay was written before you landed.
 
-## Coming home
+## What the letters remember
 
 **A silence is counted from your last letter's arrival or your last day at home,** whichever is later, and one of under six years isn't mentioned. A distant twin's reunion begins "After so much silence" only if the trip took six years or more.
 
@@ -60,6 +60,8 @@ It takes the place of "You" beside your portrait and in the reunion's drawing, a
 | You've been home since Mom died | the reply to your card about her |
 | You've been home in the last six years | the twin's forgetting your voice |
 | You've been home at all | the swifts, half a life without you, the doors, and the family's box "For when you land" |
+
+**The discovery of life is news only in your first letter from the living star,** and not even there if you've been home since finding it. Any other letter from there still has its picture, and both twins treat the life as known.
 
 ## The rules that it keeps
 
@@ -99,7 +101,7 @@ The proofs are about the game underneath the page, in site/src/rules. **Everythi
 - Only tested: that on the day when a letter does arrive, home learns just the name that's signed on it and no newer one, and uses it at once. So the rule about light is only partly proved for names.
 - Only tested: that whole games come out the same with names as without, and the limit of 20 characters.
 
-**Whatever name you type is shown as plain text, fits on a phone, and covers nobody else's. A game that has never had one reads as it did before there were names, but for the reply to early advice and what's under "Coming home".**
+**Whatever name you type is shown as plain text, fits on a phone, and covers nobody else's. A game that has never had one reads as it did before there were names, but for the reply to early advice and what the letters now remember.**
 - Only tested, on screens from 320 to 1,280 wide. At the top, a long name takes a row of its own. In the drawing, it grows away from the twin's name, and then shrinks.
 
 **Faster travel means fewer years aboard.**
@@ -121,6 +123,10 @@ The proofs are about the game underneath the page, in site/src/rules. **Everythi
 **No letter or reunion denies a homecoming that came before it, and nothing that happens later changes a letter's words.**
 - Proved: a letter from home is written knowing the day of the last homecoming before it. Only a homecoming changes who has met you.
 - Only tested: who that is, how long a silence has been, and the words that come of them. Drawn games of many trips check each passage in the table above. That there are no others rests on reading them all.
+
+**The discovery of life is announced at most once.**
+- Proved: no game has two letters that announce it. A letter that's written at the star where you found life announces it just if no letter has shown it yet, and you haven't been home since.
+- Only tested: that the town rings its bells for that letter alone.
 
 **Nothing on the page depends on news that hasn't reached you, not even which matters are folded away.**
 - The compiler stops the page from reading a traveling letter, or looking at the twin while you're away. What's proved of your news is under the first rule.

@@ -54,7 +54,6 @@ test "the life isn't news once the pilot has been home since finding it" with te
   [reply] = tab.texts(css(".account .reply")) else panic("one letter is acknowledged")
   expect reply.contains("Tau Ceti") and not reply.contains(bells)
 
-  tab.click("Next page")
   tab.click("A picture of Tau Ceti")
   expect tab.has_text(css("dialog"), "life at Tau Ceti") and not tab.has_text(css("dialog"), scoop)
 }

@@ -262,7 +262,11 @@ pub fn Game.draft(self, advice: Choice?, own_words: Str, card: Card? = none) -> 
 }
 
 fn Game.scene_at(self, star: Star) -> Scene {
-  if @survey.life_found_at() == star { :discovery } else { :lifeless }
+  found = @survey.discovery() else return :lifeless
+  if found.star != star { return :lifeless }
+  is_known = @twin.reunions.has_been_home_since(found.day)
+    or @copies.any(note => note.postcard?.scene is some(:discovery | :known_life))
+  if is_known { :known_life } else { :discovery }
 }
 
 pub data CannotWrite {}

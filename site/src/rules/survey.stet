@@ -18,9 +18,9 @@ pub fn Survey.new(seed: Int) -> Survey {
 
 fn Survey.living_star(self) -> Star { @candidates[0] }
 
-pub fn Survey.life_found_at(self) -> Star? {
-  @visits.first_where(visit => visit.finding == :life)?.star
-}
+pub fn Survey.discovery(self) -> Visit? { @visits.first_where(visit => visit.finding == :life) }
+
+pub fn Survey.life_found_at(self) -> Star? { @discovery()?.star }
 
 pub fn Survey.visit_to(self, star: Star) -> Visit? {
   @visits.first_where(visit => visit.star == star)

@@ -41,10 +41,11 @@ pub fn pilots_letter(note: Note, cast: Cast) -> Prose {
 }
 
 fn postcard_text(postcard: Postcard) -> Text {
-  if postcard.scene != :lifeless {
-    "There’s life at {postcard.star.title}! Here’s a picture. I’m telling you before anyone."
-  } else {
-    "Here’s a picture of {postcard.star.title}, from my window."
+  star = postcard.star.title
+  match postcard.scene {
+    :lifeless => "Here’s a picture of {star}, from my window."
+    :discovery => "There’s life at {star}! Here’s a picture. I’m telling you before anyone."
+    :known_life => "Here’s a picture of the life at {star}. The reefs still turn to follow my lamp."
   }
 }
 
@@ -193,10 +194,11 @@ table credit(influence: Influence) -> Str {
 fn reply(reading: Reading) -> Text {
   var text = "A letter from you came in {year_of(reading.day)}."
   if reading.note.postcard is some(postcard) {
-    text += if postcard.scene != :lifeless {
-      " Life, at {postcard.star.title}! They rang every bell in town, and I told strangers that I’m your twin."
-    } else {
-      " I’ve pinned {postcard.star.title} up over the sink."
+    star = postcard.star.title
+    text += match postcard.scene {
+      :lifeless => " I’ve pinned {star} up over the sink."
+      :discovery => " Life, at {star}! They rang every bell in town, and I told strangers that I’m your twin."
+      :known_life => " It’s good to see your reefs at {star} doing so well. I’ve pinned them up over the sink."
     }
   }
 
