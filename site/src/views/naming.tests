@@ -1,7 +1,7 @@
 import json
 import test_tabs { BrowserTab, css, open_tab, wait }
 import ../helpers {
-  as_of, finish_voyage, is_inside, launch_as, open_caught_up, open_game, round_trips,
+  as_of, finish_voyage, is_inside, launch_as, open_caught_up, open_game, open_saved, round_trips,
 }
 import ../rules/logbook { Logbook, Order }
 import ../rules/stars { Star }
@@ -80,6 +80,31 @@ test "a name outlasts a reload and a new twin, and spaces clear it" {
   expect top(tab) == "You, 25"
   tab.click("Skip ahead")
   expect tab.texts(css(".greeting")) == ["Dear Slowpoke,"]
+}
+
+test "a zero-width space is no name, whether it's typed or was saved" {
+  orders: List<Order> = [
+    Order { day: 0, deed: :rename("\u{200b}") },
+    Order { day: 0, deed: :set_course(:barnard, 800) },
+  ]
+  is_saved = each(false, true)
+  tab = if is_saved {
+    open_saved(Logbook { seed: 1, orders })
+  } else {
+    launch_as("\u{200b}", :barnard)
+  }
+
+  expect top(tab) == "You, 25" and tab.count(css(".mended")) == 0
+  if is_saved { tab.click("Fly on") }
+  tab.click("Skip ahead")
+  expect tab.texts(css(".greeting")) == ["Dear Slowpoke,"]
+}
+
+test "an emoji with a joiner in it is kept whole" {
+  astronaut = "\u{1f469}\u{200d}\u{1f680}"
+  tab = launch_as(astronaut, :barnard)
+  tab.reload()
+  expect top(tab) == "{astronaut}, 25"
 }
 
 test "the field takes spaces as they're typed, and stops at twenty characters" {
