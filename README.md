@@ -30,7 +30,7 @@ Fortunes stop at 100. The points work like any others, so they can tip a later d
 
 ## Your name
 
-You can give a name on launch day, and change or clear it at any time by clicking your portrait. It has up to 20 characters, counted as you see them, so an accented letter or an emoji is one. Spaces at its ends are dropped, and an empty one is no name. It's saved with the game, and starting over keeps it.
+You can give a name on launch day, and change or clear it at any time by clicking your portrait. It has up to 20 characters, counted as you see them, so an accented letter or an emoji is one. Spaces at its ends are dropped. One that's empty, or whose first 20 characters are only spaces and what Unicode calls default ignorable, such as a zero-width space, is no name. Any other keeps such characters, so a joined emoji stays whole. It's saved with the game, and starting over keeps it.
 
 It takes the place of "You" beside your portrait and in the reunion's drawing, and you sign your letters "Sam, your slower twin". Letters from home greet you by it.
 
@@ -99,7 +99,7 @@ The proofs are about the game underneath the page, in site/src/rules. **Everythi
 - Proved: your letter is signed with the name that you have as you write it. A living twin takes up that name on reading it, and the family doesn't.
 - Proved: on a day when no letter reaches Earth, home learns a new name only if you're there. Whenever you're home, it has your name right.
 - Only tested: that on the day when a letter does arrive, home learns just the name that's signed on it and no newer one, and uses it at once. So the rule about light is only partly proved for names.
-- Only tested: that whole games come out the same with names as without, and the limit of 20 characters.
+- Only tested: that whole games come out the same with names as without, the limit of 20 characters, and that an invisible name is no name.
 
 **Whatever name you type is shown as plain text, fits on a phone, and covers nobody else's. A game that has never had one reads as it did before there were names, but for the reply to early advice and what the letters now remember.**
 - Only tested, on screens from 320 to 1,280 wide. At the top, a long name takes a row of its own. In the drawing, it grows away from the twin's name, and then shrinks.

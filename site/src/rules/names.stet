@@ -4,7 +4,11 @@ import unicode
 // Characters are counted as a reader sees them, so an accented letter or an emoji is one.
 pub const longest_name = 20
 
-pub type Name = Text where not it.is_empty()
+pub type Name = Text where not is_invisible(it)
+
+fn is_invisible(text: Str) -> Bool {
+  unicode.trim_where(text, c => c.is_space() or unicode.is_default_ignorable(c)).is_empty()
+}
 
 // The name in what was typed, if there is one.
 pub fn name_in(typed: Str) -> Name? { Name.of(unicode.trim(cut_to_fit(typed))) }
