@@ -330,7 +330,8 @@ pub fn Game.pass_day(edit self) {
   // Only a homecoming changes who has met the pilot, so the pilot's own letters may go by that too.
   claim if @meetings.size == old @meetings.size { @twin.reunions == old @twin.reunions }
 
-  // Home writes with the earlier homecomings in mind, and not one of the same day, even on the quay.
+  // Home writes with the earlier homecomings in mind, and not one of the same day, even on the
+  // quay.
   claim every id in old @from_twin.letters.size..@from_twin.letters.size {
     @from_twin.letters[id].says().twin.reunions == old @twin.reunions
   }

@@ -197,8 +197,10 @@ fn reply(reading: Reading) -> Text {
     star = postcard.star.title
     text += match postcard.scene {
       :lifeless => " I’ve pinned {star} up over the sink."
-      :discovery => " Life, at {star}! They rang every bell in town, and I told strangers that I’m your twin."
-      :known_life => " It’s good to see your reefs at {star} doing so well. I’ve pinned them up over the sink."
+      :discovery =>
+        " Life, at {star}! They rang every bell in town, and I told strangers that I’m your twin."
+      :known_life =>
+        " It’s good to see your reefs at {star} doing so well. I’ve pinned them up over the sink."
     }
   }
 
