@@ -149,6 +149,10 @@ The proofs are about the game underneath the page, in site/src/rules. **Everythi
 - Early advice is "pinned over the desk", so the drawer means only cards. It's fine to scroll to the answers on a phone, and for the reunion to list every card unpaged.
 - "Write back" shows the letter that you're answering. The form folds away the matters that are too far off to be remembered, except one that you've chosen.
 - Hair goes gray, and stands out from every skin at every age. On the map, envelopes step sideways to keep off the ship and the labels, and a label moves if the ship is in its place.
+- A homecoming wins no closeness.
+- A cleared name travels like any other, so home may go on using the old one.
+- A save that can't be read at all opens as a new game, with no notice.
+- "Write back" is cramped in a window under 330 pixels high.
 - A second copy of a letter may count for more than the first, since breaking a silence earns a better hearing.
 - How money, health and company pull each matter is a tested table. A reload in flight goes back to the last stop.
 
