@@ -122,7 +122,7 @@ The proofs are about the game underneath the page, in site/src/rules. **Everythi
 
 **No letter or reunion denies a homecoming that came before it, and nothing that happens later changes a letter's words.**
 - Proved: a letter from home is written knowing the day of the last homecoming before it. Only a homecoming changes who has met you.
-- Only tested: who that is, how long a silence has been, and the words that come of them. Drawn games of many trips check each passage in the table above. That there are no others rests on reading them all.
+- Only tested: who that is, how long a silence has been, the words that come of them, and that those never change. Drawn games of many trips check each passage in the table above. That there are no others rests on reading them all.
 
 **The discovery of life is announced at most once.**
 - Proved: no game has two letters that announce it. A letter that's written at the star where you found life announces it just if no letter has shown it yet, and you haven't been home since.

@@ -60,7 +60,8 @@ pub fn trip_with_cards(seed: Size, star: Star, speed: Speed, cards: [Card]) -> L
 pub fn trip_with_replies(star: Star) -> Logbook {
   game = round_trips(1, [(star, 800)]).replay().game
   days = game.from_twin.letters.filter_map(it => it.arrived?.day).filter(day => day < game.today())
-  replies = List.filled_by(days.size, i => Order { day: days[i], deed: :write(none, "Reply {i + 1}") })
+  replies =
+    List.filled_by(days.size, i => Order { day: days[i], deed: :write(none, "Reply {i + 1}") })
   trip_with(1, star, 800, replies)
 }
 

@@ -293,6 +293,7 @@ pub fn Game.write(edit self, advice: Choice?, own_words: Str, card: Card? = none
       and sent.own_words == own_words
       and sent.card == card
       and sent.signed == @pilots_name
+      and sent.postcard == (old self).draft(advice, own_words, card).postcard
   }
 
   if not @can_write() or not @can_enclose(card) { fail CannotWrite {} }
@@ -327,7 +328,7 @@ pub fn Game.pass_day(edit self) {
       }
   }
 
-  // Only a homecoming changes who has met the pilot, so the pilot's own letters may go by that too.
+  // Only a homecoming changes who has met the pilot, so a draft gives nothing away by using that.
   claim if @meetings.size == old @meetings.size { @twin.reunions == old @twin.reunions }
 
   // Home writes with the earlier homecomings in mind, and not one of the same day, even on the
@@ -407,6 +408,9 @@ pub fn Game.pass_day(edit self) {
 
     @twin.hear_name(@pilots_name)
   }
+
+  // Settling this by itself keeps the proof quick.
+  prove if @ship.status == :docked(:sun) { @twin.pilots_name == @pilots_name }
 }
 
 // Someone who's no faster than light can't get back ahead of a letter that has passed them.

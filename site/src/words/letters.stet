@@ -146,12 +146,8 @@ fn twins_paragraphs(news: News, cast: Cast) -> List<Paragraph> {
 
     big_news = big_news_in(entry.event) else continue
     for opening in news.openings.filter(it => it.occasion == :on_the_day(big_news)) {
-      dated.push(
-        (
-          opening.day,
-          Paragraph { kind: :enclosure, text: opening_text(opening, cast, news.twin.reunions) },
-        )
-      )
+      text = opening_text(opening, cast, news.twin.reunions)
+      dated.push((opening.day, Paragraph { kind: :enclosure, text }))
     }
   }
 
