@@ -1,5 +1,7 @@
 import test_tabs { css, open_tab, wait }
-import ./helpers { finish_voyage, launch_for_barnard, open_game, open_saved, write_from_barnard }
+import ./helpers {
+  finish_voyage, launch_for_barnard, open_game, open_saved, travel, write_from_barnard,
+}
 import ./rules/logbook { Logbook, Order }
 import ./rules/ship { Speed }
 import ./rules/stars { Star }
@@ -56,6 +58,21 @@ test "a visit to a near star rules out a far one" {
   expect tab.value("Destination") == "sun"
   tab.click("Fly home")
   expect tab.is_visible("At 80% of light speed, you’ll arrive in 2214.")
+}
+
+test "a hopeful star may be barren, and once life is found, no star tells more about it" {
+  set_time_limit(120s)
+  tab = open_game()
+  travel(tab, :fomalhaut, notch: 7)
+  expect tab.texts(css(".finding"))
+    == ["The oxygen comes from sunlight on ice. Nothing has ever lived here."]
+  expect tab.texts(css(".star:has(.hope) text")) == ["Tau Ceti", "82 Eridani", "Chara"]
+  travel(tab, :tau_ceti, notch: 7)
+  expect tab.texts(css(".finding"))
+    == ["There’s life here. Violet reefs fill the shallows, and they turn to follow your lamp."]
+  travel(tab, :sirius, notch: 7)
+  expect tab.texts(css(".finding"))
+    == ["It tells you nothing new about life, but you’re the first to see it."]
 }
 
 test "a pause stops the ship, which can then turn back" {

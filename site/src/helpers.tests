@@ -21,6 +21,12 @@ pub fn open_caught_up(logbook: Logbook) -> BrowserTab {
   open_saved(Logbook { ..logbook, letters_read: replay.game.inbox.size })
 }
 
+// Opens the game with the last letter that has come on the desk.
+pub fn at_letter(logbook: Logbook, day: Size) -> BrowserTab {
+  so_far = as_of(logbook, day)
+  open_saved(Logbook { ..so_far, letters_read: so_far.replay().game.inbox.size - 1 })
+}
+
 // A game that's been to each of these stars and straight back, and has written nothing.
 pub fn round_trips(seed: Size, trips: [(Star, Speed)]) -> Logbook {
   var logbook = Logbook { seed }
@@ -56,13 +62,13 @@ pub fn trip_with_cards(seed: Size, star: Star, speed: Speed, cards: [Card]) -> L
   trip_with(seed, star, speed, letters)
 }
 
-// A trip to a star and back at 80%, with a numbered reply to each letter on the day that it comes.
-pub fn trip_with_replies(star: Star) -> Logbook {
-  game = round_trips(1, [(star, 800)]).replay().game
+// A trip to a star and back, with a numbered reply to each letter on the day that it comes.
+pub fn trip_with_replies(star: Star, speed: Speed = 800) -> Logbook {
+  game = round_trips(1, [(star, speed)]).replay().game
   days = game.from_twin.letters.filter_map(it => it.arrived?.day).filter(day => day < game.today())
   replies =
     List.filled_by(days.size, i => Order { day: days[i], deed: :write(none, "Reply {i + 1}") })
-  trip_with(1, star, 800, replies)
+  trip_with(1, star, speed, replies)
 }
 
 // The game as it stood on this day, before the day's orders.
@@ -80,13 +86,17 @@ pub fn launch_for_barnard() -> BrowserTab {
   tab
 }
 
-// The notches from 0 are 50%, 60%, 70%, 80% and 90% of light's speed.
+// The notches from 0 are 50%, 60%, 70%, 80%, 90%, 95%, 99% and 99.9% of light's speed.
+pub fn set_off(tab: BrowserTab, to: Star, notch: Int = 3) {
+  tab.type("Destination", to.name)
+  tab.type("Speed", "{notch}")
+  tab.click(if to == :sun { "Fly home" } else { "Fly to {to.title}" })
+}
+
 pub fn launch_as(name: Str, star: Star, notch: Int = 3) -> BrowserTab {
   tab = open_game()
   tab.type("Your name", name)
-  tab.type("Destination", star.name)
-  tab.type("Speed", "{notch}")
-  tab.click("Fly to {star.title}")
+  set_off(tab, star, notch)
   tab
 }
 
@@ -95,6 +105,11 @@ pub fn finish_voyage(tab: BrowserTab) {
     button = ["Skip ahead", "Put it away"].first_where(label => tab.is_visible(label)) else return
     tab.click(button)
   }
+}
+
+pub fn travel(tab: BrowserTab, to: Star, notch: Int = 3) {
+  set_off(tab, to, notch)
+  finish_voyage(tab)
 }
 
 // This advice leaves on day 2,720 and arrives on day 4,896, over a year after the wedding.

@@ -1,20 +1,14 @@
 import json
 import test_tabs { BrowserTab, css, open_tab }
 import ../helpers {
-  as_of, card_on, day_of_letter, is_inside, open_caught_up, open_saved, round_trips, trip_with,
-  trip_with_cards,
+  as_of, at_letter, card_on, day_of_letter, is_inside, open_caught_up, open_saved, round_trips,
+  trip_with, trip_with_cards,
 }
 import ../rules/big_news { BigNews }
 import ../rules/logbook { Logbook, Order }
 import ../rules/matters { no }
 
 with test_tabs
-
-// Opens the game with the last letter that has come on the desk.
-fn at_letter(logbook: Logbook, day: Size) -> BrowserTab {
-  so_far = as_of(logbook, day)
-  open_saved(Logbook { ..so_far, letters_read: so_far.replay().game.inbox.size - 1 })
-}
 
 fn choose_a_card(tab: BrowserTab, button: Str = "Write back") {
   tab.click(button)

@@ -1,5 +1,8 @@
 import test_tabs { BrowserTab, css, open_tab, wait }
-import ../helpers { finish_voyage, is_inside, launch_for_barnard, open_caught_up, open_saved }
+import ../helpers {
+  at_letter, day_of_letter, finish_voyage, is_inside, launch_for_barnard, open_caught_up,
+  open_saved, round_trips,
+}
 import ../rules/logbook { Logbook, Order }
 
 with test_tabs
@@ -230,4 +233,32 @@ test "early advice is pinned over the desk" {
   expect tab.texts(css(".reply")) == [
     "A letter from you came in 2200. “Get married,” you say. That hasn’t come up yet, but I’ve pinned it over the desk for when it does.",
   ]
+}
+
+test "after the death, the pilot can still write, but it's never read, and home sends memories" {
+  set_time_limit(120s)
+
+  // This is the letter of 2260.
+  tab = at_letter(round_trips(1, [(:chara, 700)]), day_of_letter(:chara, 700, 34))
+  expect tab.has_text(css(".postmark"), "Sent in 2260")
+  [death, unfinished] = tab.texts(css(".paragraph")) else panic("it has two paragraphs")
+  expect death.contains("Wren died in 2259")
+  expect unfinished.starts_with("This was on the desk, unfinished:")
+    and unfinished.contains("Yuki has died.")
+
+  tab.click("Write back")
+  expect tab.texts(css(".arrival"))
+    == ["This will take 7.6 years, and arrive in 2275. Wren has died, but you can still write."]
+  expect tab.count(css(".matters li")) == 9 and tab.count(css(".matters small")) == 0
+  tab.click("A card")
+  expect tab.is_visible("A card would never be opened now.")
+  tab.click("Send")
+  finish_voyage(tab)
+
+  tab.click("Next page")
+  expect tab.texts(css(".subject.pilot")) == ["A greeting · never read"]
+  years = tab.texts(css("tr:has(.twin) .sent"))
+  from = years.find("2262") else panic("home wrote in 2262")
+  expect years[from..].join(" ") == "2262 2264 2266 2268 2270 2272 2274 2276 2278"
+  expect tab.texts(css(".subject.twin"))[from..] == List.filled(9, "A memory")
 }

@@ -108,7 +108,7 @@ view Rocket() {
 }
 
 view PearTree() {
-  <g transform="translate(1215 420)">
+  <g class="pear-tree" transform="translate(1215 420)">
     <path
       d="M 0 0 V -130 M 0 -80 l -26 -40"
       stroke="#46303c"

@@ -34,6 +34,16 @@ test "every letter is listed once, as delivered or still traveling" {
   expect tab.texts(css(".arrived")).join(", ") == "2200, 2201, 2204" + ", Still traveling".repeat(5)
 }
 
+test "sorted by arrival, the letters that are still traveling come last, and then first" {
+  tab = write_from_barnard()
+  tab.click("Mailbag")
+  traveling = List<Text>.filled(5, "Still traveling")
+  tab.click("Arrived")
+  expect tab.texts(css(".arrived")) == ["2200", "2201", "2204"] + traveling
+  tab.click("Arrived")
+  expect tab.texts(css(".arrived")) == traveling + ["2204", "2201", "2200"]
+}
+
 test "a letter can be read again, but not while it's on its way" {
   tab = write_from_barnard()
   tab.click("Mailbag")

@@ -1,7 +1,7 @@
 import test_tabs { BrowserTab, css, wait }
 import ../helpers {
   card_on, day_of_letter, trip_with, trip_with_cards, finish_voyage, open_caught_up, round_trips,
-  write_from_barnard,
+  write_from_barnard, open_game, set_off, travel, trip_with_replies,
 }
 import ../rules/life { Life }
 import ../rules/logbook { Logbook, Order }
@@ -22,15 +22,9 @@ fn round_trip(star: Star, days: [Int], advice: Choice?) -> BrowserTab {
   open_caught_up(logbook)
 }
 
-fn fly_home(tab: BrowserTab) {
-  tab.type("Destination", "sun")
-  tab.click("Fly home")
-  finish_voyage(tab)
-}
-
 test "the reunion has both ages, and every crossing" {
   tab = write_from_barnard()
-  fly_home(tab)
+  travel(tab, :sun)
 
   // 5,440 days pass on Earth, and three fifths of that aboard.
   expect tab.is_focused(css("h2", text: "Home, in 2214"))
@@ -92,7 +86,7 @@ test "the pilot can think better of leaving again, or leave and come back to a s
   tab.click("Set out again")
   tab.click("Fly to Proxima")
   finish_voyage(tab)
-  fly_home(tab)
+  travel(tab, :sun)
   tab.reload()
   expect tab.texts(css(".scene .name")) == ["Wren, 50", "You, 40"]
 }
@@ -301,4 +295,65 @@ test "a decision that a card changed isn't put down to advice" {
   tab = open_caught_up(trip_with(seed, :chara, 900, [letter]))
   credits = tab.texts(css(".changed span")).filter(it => it != "Your letter decided it.")
   expect not credits.is_empty() and credits.all(it => it == credit)
+}
+
+test "a pilot who's too old for another star can only fly home, and stays there" {
+  set_time_limit(120s)
+  tab = open_game()
+  travel(tab, :chara, notch: 0)
+  tab.type("Destination", "ross")
+  expect tab.is_visible("You’ll be 101") and tab.is_disabled("Fly to Ross 128")
+  expect tab.is_visible("You have to reach a star by the age of 85.")
+
+  travel(tab, :sun, notch: 4)
+  expect tab.is_visible("Home, in 2285") and not tab.is_visible("Set out again")
+  expect tab.texts(css(".scene .name.pilot")) == ["You, 85"]
+  expect tab.texts(css(".welcome"))
+    == ["Wren died in 2259, aged 84, and asked to be buried where the ships come in."]
+}
+
+test "a slow pilot who answers every letter comes home to a close twin of much the same age" {
+  tab = open_caught_up(trip_with_replies(:proxima, 500))
+  expect tab.is_visible("Home, in 2216")
+  expect tab.texts(css(".scene .name")) == ["Wren, 41", "You, 39"]
+  expect tab.texts(css(".welcome")) == [
+    "Wren is through the barrier before the ladder is down. “All that way, and you’ve aged nearly as much as I have.”",
+  ]
+}
+
+test "the fastest pilot comes home to a twin of 80, and to the pear tree in the letter" {
+  tab = open_caught_up(round_trips(1, [(:chara, 999)]))
+  expect tab.is_visible("Home, in 2255")
+  expect tab.texts(css(".scene .name")) == ["Wren, 80", "You, 27"]
+  expect tab.texts(css(".welcome"))[0].ends_with("“So that’s where I left my face.”")
+  expect tab.has_text(css(".account .paper"), "I’ve planted a pear tree.")
+  expect tab.count(css(".scene .pear-tree")) == 1
+}
+
+test "early advice is in mind at one reunion and agreed with at the next, unless it's too early" {
+  set_time_limit(120s)
+  tab = open_game()
+  set_off(tab, :proxima)
+  for advice in ["Get married", "Take the big job"] {
+    for button in ["Skip ahead", "Write back"] { tab.click(button) }
+    tab.click(css("#fold"))
+    for button in [advice, "Send", "Put it away"] { tab.click(button) }
+  }
+
+  finish_voyage(tab)
+  travel(tab, :sun)
+  expect tab.is_visible("Home, in 2210")
+  expect tab.texts(css(".welcome"))[0]
+    .starts_with("Wren studies you for a moment, and then takes your hand.")
+  marriage = css(".choices li", showing: "Marriage")
+  expect tab.has_text(marriage, "Still deciding")
+    and tab.has_text(marriage, "Your advice is in mind.")
+  expect tab.texts(css(".subject.pilot"))
+    == ["“Get married” · saved for later", "“Take the big job” · too early"]
+
+  tab.click("Set out again")
+  travel(tab, :tau_ceti)
+  travel(tab, :sun)
+  expect tab.is_visible("Home, in 2240") and tab.has_text(marriage, "You agreed.")
+  expect tab.has_text(css(".choices li", showing: "Ambition"), "You wrote too early.")
 }
