@@ -3,11 +3,12 @@ import json { Json }
 import storage
 import ./rules/card_fates { card_fates }
 import ./rules/cards { Card }
+import ./rules/crossings { Crossing }
 import ./rules/game { Game }
 import ./rules/logbook { Deed, Logbook, Order, carry_out }
+import ./rules/mail { Mail }
 import ./rules/matters { Choice }
 import ./rules/names { name_in }
-import ./rules/post { LetterId }
 import ./rules/ship { Speed }
 import ./rules/stars { Star }
 import ./words/cast { Cast }
@@ -20,7 +21,7 @@ pub data Draft { advice: Choice? = none, own_words: Text = "", card: Card? = non
 pub Draft is Json
 
 // An old letter that's open again, or two that crossed.
-pub data Rereading { from_twin: LetterId?, from_pilot: LetterId?, by_hand: LetterId? }
+pub type Rereading = letter(Mail) | pair(Crossing)
 
 var first_seed = new_seed()
 live saved = storage.slot("logbook", Logbook { seed: @first_seed }, on.outside_change: load())
@@ -163,13 +164,7 @@ pub fn send(advice: Choice?, own_words: Str, card: Card?) {
   if give_order(deed) { revise(Draft {}) }
 }
 
-pub fn reread(
-  from_twin: LetterId? = none,
-  from_pilot: LetterId? = none,
-  by_hand: LetterId? = none,
-) {
-  @rereading = Rereading { from_twin, from_pilot, by_hand }
-}
+pub fn reread(shown: Rereading) { @rereading = shown }
 
 pub fn stop_rereading() { @rereading = none }
 

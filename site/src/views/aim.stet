@@ -1,7 +1,7 @@
 // Works out what the pointer is aimed at on the chart. The browser would pick whatever was drawn
 // last, and not what's nearest.
 import ../rules/crossings { Crossing }
-import ../rules/post { LetterId }
+import ../rules/mail { Mail }
 
 // These are in the drawing's units, so they grow with the zoom. A dot's is counted from its edge.
 const dots_reach = 4.0
@@ -11,7 +11,6 @@ pub data Position { x: F64, y: F64 }
 
 pub data Dot { key crossing: Crossing, middle: Position, radius: F64 }
 
-pub type Mail = from_twin(LetterId) | from_pilot(LetterId)
 pub data Beam { key letter: Mail, from: Position, to: Position, is_traveling: Bool }
 
 pub type Target = dot(Dot) | beam(Beam)

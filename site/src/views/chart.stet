@@ -99,11 +99,8 @@ fn Pointer.position(self, width: F64, zoom: Zoom) -> Position {
 
 fn open(target: Target) {
   match target {
-    :dot(dot) => session.reread(dot.crossing.from_twin, dot.crossing.from_pilot)
-    :beam(beam) => match beam.letter {
-      :from_twin(id) => session.reread(from_twin: id)
-      :from_pilot(id) => session.reread(from_pilot: id)
-    }
+    :dot(dot) => session.reread(:pair(dot.crossing))
+    :beam(beam) => session.reread(:letter(beam.letter))
   }
 }
 

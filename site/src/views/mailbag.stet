@@ -2,7 +2,8 @@
 import fields
 import extra/data_table
 import ../rules/calendar { year_of }
-import ../rules/post { Letter, LetterId }
+import ../rules/mail { Mail }
+import ../rules/post { Letter }
 import ../session
 import ../words/card_words { cover, fate_text }
 import ../words/subjects { pilots_subject, twins_subject }
@@ -10,14 +11,7 @@ import ../words/subjects { pilots_subject, twins_subject }
 // A letter that's still traveling sorts after all those that have arrived.
 const still_traveling = 1_000_000_000
 
-// Each of these numbers its own letters.
-table Source | writer: Str | tone: Literal {
-  from_twin  | "Home"      | "twin"
-  from_pilot | "You"       | "pilot"
-  by_hand    | "Home"      | "twin"
-}
-
-data Line { id: LetterId, source: Source, subject: Text, writer: Text, sent: Int, arrived: Int }
+data Line { letter: Mail, subject: Text, writer: Text, sent: Int, arrived: Int }
 
 pub Line is fields.Fields
 
@@ -32,7 +26,7 @@ fn twins_lines() -> List<Line> {
       "Sealed"
     }
 
-    line_for(letters[id], id, :from_twin, subject)
+    line_for(:from_twin(id), letters[id], subject)
   })
 }
 
@@ -41,7 +35,7 @@ fn pilots_lines() -> List<Line> {
   readings = session.news.flat_map(news => news.readings)
   List.filled_by(letters.size, id => {
     verdict = readings.first_where(reading => reading.letter == id)?.verdict
-    line_for(letters[id], id, :from_pilot, pilots_subject(session.game.copies[id], verdict))
+    line_for(:from_pilot(id), letters[id], pilots_subject(session.game.copies[id], verdict))
   })
 }
 
@@ -49,25 +43,27 @@ fn quay_lines() -> List<Line> {
   List.filled_by(session.quay_letters.size, id => {
     news = session.quay_letters[id]
     Line {
-      id,
-      source: :by_hand,
+      letter: :by_hand(id),
       subject: twins_subject(news, none, session.cast),
-      writer: Source.by_hand.writer,
+      writer: writer_of(:by_hand(id)),
       sent: news.twin.day,
       arrived: news.twin.day,
     }
   })
 }
 
-fn line_for<T>(letter: Letter<T>, id: LetterId, source: Source, subject: Str) -> Line {
+fn line_for<T>(letter: Mail, posted: Letter<T>, subject: Str) -> Line {
   Line {
-    id,
-    source,
+    letter,
     subject,
-    writer: source.writer,
-    sent: letter.sent.day,
-    arrived: letter.arrived?.day else still_traveling,
+    writer: writer_of(letter),
+    sent: posted.sent.day,
+    arrived: posted.arrived?.day else still_traveling,
   }
+}
+
+fn writer_of(letter: Mail) -> Str {
+  if letter is :from_pilot(_) { "You" } else { "Home" }
 }
 
 pub view Mailbag() {
@@ -78,8 +74,7 @@ pub view Mailbag() {
     data_table.column("arrived", "Arrived"),
     data_table.column("crossed", "Crossed letters of", sortable: false, has_data: false),
   ]
-  live letters =
-    data_table.table(@lines, line => "{line.source.name} {line.id}", @columns, default_sort: "sent")
+  live letters = data_table.table(@lines, line => "{line.letter}", @columns, default_sort: "sent")
 
   <div class="mailbag">
     <data_table.Table table={@letters} label="Every letter" empty="Nobody has written yet.">
@@ -101,19 +96,16 @@ view Cell(line: Line, field: Str) {
 }
 
 view Subject(line: Line) {
-  fn reread() {
-    match line.source {
-      :from_twin => session.reread(from_twin: line.id)
-      :from_pilot => session.reread(from_pilot: line.id)
-      :by_hand => session.reread(by_hand: line.id)
-    }
-  }
-
   <span class="about">
-    <button class="link subject {line.source.tone}" on.click={reread()}>{line.subject}</button>
-    if line.source == :by_hand { <span class="by-hand badge">"Handed over"</span> }
-    if line.source == :from_pilot
-        and session.cards.first_where(it => it.letter == line.id) is some(sent) {
+    <button
+      class="link subject {if line.letter is :from_pilot(_) { "pilot" } else { "twin" }}"
+      on.click={session.reread(:letter(line.letter))}
+    >
+      {line.subject}
+    </button>
+    if line.letter is :by_hand(_) { <span class="by-hand badge">"Handed over"</span> }
+    if line.letter is :from_pilot(id)
+        and session.cards.first_where(it => it.letter == id) is some(sent) {
       <small class="enclosed">
         <span class="cover">"Card: {cover(sent.card, session.cast)}"</span>
         if fate_text(sent.fate, session.cast) is some(text) {
@@ -125,16 +117,14 @@ view Subject(line: Line) {
 }
 
 view Crossed(line: Line) {
-  if line.source == :by_hand { return }
-
-  is_from_twin = line.source == :from_twin
+  if line.letter is :by_hand(_) { return }
 
   <span class="crossed">
     for crossing in session.crossings key (crossing.from_twin, crossing.from_pilot) {
-      if line.id != if is_from_twin { crossing.from_twin } else { crossing.from_pilot } { continue }
+      if not line.letter.is_in(crossing) { continue }
       (from_twin, from_pilot) = session.game.postmarks(crossing)
-      other = if is_from_twin { from_pilot } else { from_twin }
-      <button class="link" on.click={session.reread(crossing.from_twin, crossing.from_pilot)}>
+      other = if line.letter is :from_twin(_) { from_pilot } else { from_twin }
+      <button class="link" on.click={session.reread(:pair(crossing))}>
         "{year_of(other.day)}"
       </button>
     }

@@ -1,6 +1,7 @@
 // The dialog that shows an old letter again, or two that crossed.
 import widgets/dialog
 import ../rules/calendar { year_of }
+import ../rules/mail { Mail }
 import ../rules/post { LetterId }
 import ../session
 import ../words/letters { pilots_letter }
@@ -8,24 +9,30 @@ import ./paper { Paper, QuayLetter, TwinsLetter }
 
 pub view Reader() {
   if session.rereading is some(shown) {
-    title = if shown.from_twin is none or shown.from_pilot is none {
-      "From the mailbag"
-    } else {
-      "These two crossed"
-    }
+    title = if shown is :pair(_) { "These two crossed" } else { "From the mailbag" }
     <dialog.Dialog class="reader" aria-label={title} on.close={session.stop_rereading()}>
       <div class="row">
         <h2>{title}</h2>
         <button class="end" on.click={session.stop_rereading()}>"Close"</button>
       </div>
       <div class="sheets">
-        if shown.from_twin is some(id) { <TwinsLetter id={id}/> }
-        if shown.from_pilot is some(id) { <PilotsLetter id={id}/> }
-        if shown.by_hand is some(id) and session.quay_letters.get(id) is some(news) {
-          <QuayLetter news={news}/>
+        match shown {
+          :letter(letter) => <OldLetter letter={letter}/>
+          :pair(crossing) => {
+            <TwinsLetter id={crossing.from_twin}/>
+            <PilotsLetter id={crossing.from_pilot}/>
+          }
         }
       </div>
     </dialog.Dialog>
+  }
+}
+
+view OldLetter(letter: Mail) {
+  match letter {
+    :from_twin(id) => <TwinsLetter id={id}/>
+    :from_pilot(id) => <PilotsLetter id={id}/>
+    :by_hand(id) => if session.quay_letters.get(id) is some(news) { <QuayLetter news={news}/> }
   }
 }
 
