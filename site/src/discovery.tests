@@ -84,6 +84,6 @@ test "wherever the pilot goes and writes, the life is news just until home can h
   }
 
   fly(edit game, :sun)
-  from_home = game.news().flat_map(news => twins_letter(news, none, Cast(1)).paragraphs)
+  from_home = game.news().flat_map(news => twins_letter(news, :by_hand, Cast(1)).paragraphs)
   expect from_home.count(it => it.text.contains(bells)) == announced
 }

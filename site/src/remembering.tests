@@ -13,7 +13,7 @@ import ./rules/reunions { Reunions }
 import ./rules/stars { Star }
 import ./rules/twin { News, Snapshot }
 import ./words/cast { Cast }
-import ./words/letters { Prose, pilots_letter, twins_letter }
+import ./words/letters { Delivery, Prose, pilots_letter, twins_letter }
 import ./words/reunion_words { welcome }
 
 // Puts that year's letter from home back on the desk, and reads it.
@@ -138,16 +138,17 @@ fn Tour.posted(self, id: Int) -> News {
   @game.from_twin.letters[id].open() else panic("all the mail is in at home")
 }
 
-// Each letter from home, with its number if it came by post.
-fn Tour.from_home(self) -> List<(News, Int?)> {
-  List.filled_by(@game.from_twin.letters.size, id => (@posted(id), some(id)))
-    + @game.quay_letters().map(news => (news, none))
+// Each letter from home, and how it came.
+fn Tour.from_home(self) -> List<(News, Delivery)> {
+  List.filled_by(@game.from_twin.letters.size, id => (@posted(id), Delivery.by_post(id)))
+    + @game.quay_letters().map(news => (news, Delivery.by_hand))
 }
 
 // The letters of both twins, in the order that they were written.
 fn Tour.letters(self) -> List<Prose> {
   sent = @game.from_pilot.letters
-  dated = @from_home().map(((news, number)) => (news.twin.day, twins_letter(news, number, @cast)))
+  dated = @from_home()
+      .map(((news, delivery)) => (news.twin.day, twins_letter(news, delivery, @cast)))
     + List.filled_by(sent.size, id => (sent[id].sent.day, pilots_letter(@game.copies[id], @cast)))
   dated.sorted_by(it => it.0).map(it => it.1)
 }
@@ -165,7 +166,7 @@ test "every third letter gives the years since a letter or a homecoming, if that
       contacts = arrivals.filter(day => day <= news.twin.day)
         + tour.reunions_before(news.twin.day).map(it => it.day)
       years = (news.twin.day - (contacts.max() else 0)) / 365
-      text = text_of(twins_letter(news, id, tour.cast))
+      text = text_of(twins_letter(news, :by_post(id), tour.cast))
       if years >= 6 and id % 3 == 0 and news.twin.died_on is none {
         expect text.contains("nothing from you for {years} years")
           or text.contains("It’s {years} years since I heard from you")
@@ -235,11 +236,11 @@ test "home rewords just the passages that an earlier homecoming has made untrue"
   var reworded = Set<Passage>(), kept = Set<Passage>()
   for seed in 0..90 {
     tour = Tour(seed)
-    for (news, number) in tour.from_home() {
+    for (news, delivery) in tour.from_home() {
       earlier = tour.reunions_before(news.twin.day)
-      written = twins_letter(news, number, tour.cast).paragraphs
+      written = twins_letter(news, delivery, tour.cast).paragraphs
       never_home = News { ..news, twin: Snapshot { ..news.twin, reunions: Reunions {} } }
-      for i, usual in twins_letter(never_home, number, tour.cast).paragraphs {
+      for i, usual in twins_letter(never_home, delivery, tour.cast).paragraphs {
         // A silence has a test of its own.
         if usual.text.contains("from you for") or usual.text.contains("since I heard") { continue }
 

@@ -21,7 +21,7 @@ fn twins_lines() -> List<Line> {
   letters = session.game.from_twin.letters
   List.filled_by(letters.size, id => {
     subject = if letters[id].open() is some(news) {
-      twins_subject(news, id, session.cast)
+      twins_subject(news, :by_post(id), session.cast)
     } else {
       "Sealed"
     }
@@ -44,7 +44,7 @@ fn quay_lines() -> List<Line> {
     news = session.quay_letters[id]
     Line {
       letter: :by_hand(id),
-      subject: twins_subject(news, none, session.cast),
+      subject: twins_subject(news, :by_hand, session.cast),
       writer: writer_of(:by_hand(id)),
       sent: news.twin.day,
       arrived: news.twin.day,

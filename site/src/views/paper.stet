@@ -35,7 +35,7 @@ pub view TwinsLetter(id: LetterId) {
 
   <Paper
     class="twin"
-    prose={twins_letter(news, id, session.cast)}
+    prose={twins_letter(news, :by_post(id), session.cast)}
     postmark="Sent in {year_of(letter.sent.day)} · {time_span(arrival.day - letter.sent.day)} on the way"
   >
     if news.twin.died_on is none {
@@ -55,7 +55,7 @@ pub view TwinsLetter(id: LetterId) {
 pub view QuayLetter(news: News) {
   <Paper
     class="twin"
-    prose={twins_letter(news, none, session.cast)}
+    prose={twins_letter(news, :by_hand, session.cast)}
     postmark="Never sent · handed to you on the quay"
   />
 }

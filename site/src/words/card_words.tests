@@ -7,7 +7,7 @@ import ../rules/twin { News, Note, Twin }
 import ./letters { pilots_letter, twins_letter }
 
 fn paragraphs(news: News, seed: Int) -> List<Text> {
-  twins_letter(news, none, Cast(seed)).paragraphs.map(it => it.text)
+  twins_letter(news, :by_hand, Cast(seed)).paragraphs.map(it => it.text)
 }
 
 // The paragraphs from home that have these words, each with the year that it was written.

@@ -49,17 +49,19 @@ fn postcard_text(postcard: Postcard) -> Text {
   }
 }
 
-// `number` is how many letters the twin has sent before this one. It's none for a letter that's
-// handed over in person, which has only the news.
-pub fn twins_letter(news: News, number: Int?, cast: Cast) -> Prose {
-  if news.twin.died_on is some(day) { return survivors_letter(news, number, day, cast) }
+// A letter that's posted is filled out, in a way that depends on how many were posted before it.
+// One that's handed over on the quay has only the news.
+pub type Delivery = by_post(number: Int) | by_hand
+
+pub fn twins_letter(news: News, delivery: Delivery, cast: Cast) -> Prose {
+  if news.twin.died_on is some(day) { return survivors_letter(news, delivery, day, cast) }
   var paragraphs = twins_paragraphs(news, cast)
-  if number is some(sent) {
+  if delivery is :by_post(number) {
     if paragraphs.size < 2 {
-      paragraphs.insert(0, Paragraph { text: small_talk(sent, news.twin.reunions) })
+      paragraphs.insert(0, Paragraph { text: small_talk(number, news.twin.reunions) })
     }
 
-    if silence(news.twin, sent) is some(text) { paragraphs.push(Paragraph { text }) }
+    if silence(news.twin, number) is some(text) { paragraphs.push(Paragraph { text }) }
   }
 
   (greeting, closing) = manners(news.twin.closeness, news.twin.pilots_name)
@@ -84,7 +86,7 @@ fn silence(twin: Snapshot, number: Int) -> Text? {
   }
 }
 
-fn survivors_letter(news: News, number: Int?, died_on: Int, cast: Cast) -> Prose {
+fn survivors_letter(news: News, delivery: Delivery, died_on: Int, cast: Cast) -> Prose {
   var paragraphs = List<Paragraph>()
   if news.entries.any(entry => entry.event == :died) {
     paragraphs.push(Paragraph {
@@ -95,8 +97,8 @@ fn survivors_letter(news: News, number: Int?, died_on: Int, cast: Cast) -> Prose
     if not news.twin.drawer.is_empty() {
       paragraphs.push(Paragraph { kind: :enclosure, text: left_sealed_text(news.twin.drawer.size) })
     }
-  } else if number is some(sent) {
-    paragraphs.push(Paragraph { text: memory(sent, cast.twin, news.twin.reunions) })
+  } else if delivery is :by_post(number) {
+    paragraphs.push(Paragraph { text: memory(number, cast.twin, news.twin.reunions) })
   }
 
   unread = news.readings.filter(reading => reading.verdict == :unread)

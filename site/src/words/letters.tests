@@ -25,7 +25,7 @@ test "a letter tells a decision, and then the advice that came after it" {
     twin: healthy,
   }
 
-  expect twins_letter(news, 1, people).paragraphs.map(it => it.text) == [
+  expect twins_letter(news, :by_post(1), people).paragraphs.map(it => it.text) == [
     "Idris and I got married. We kept a chair for you, and a cat sat in it.",
     "A letter from you came in 2211. “Stay single,” you say. Oh, my dear. That was already settled, and I won’t reopen it. I keep going back to where you wrote, “Run!”",
   ]
@@ -40,7 +40,7 @@ test "the twin owns up to what the advice had to do with a decision" {
   )
   entry = Entry { day: 3650, event: :settled(:marriage, Outcome { is_yes: true, influence }) }
   news = News { entries: [entry], readings: [], twin: healthy }
-  expect twins_letter(news, 1, people).paragraphs[1].text.ends_with(ending)
+  expect twins_letter(news, :by_post(1), people).paragraphs[1].text.ends_with(ending)
 }
 
 test "the twin says what became of the advice" {
@@ -54,7 +54,7 @@ test "the twin says what became of the advice" {
   )
   reading = Reading { letter: 0, day: 4100, note: Note { advice: no(:marriage) }, verdict }
   news = News { entries: [], readings: [reading], twin: healthy }
-  expect twins_letter(news, 1, people).paragraphs[1].text.contains(phrase)
+  expect twins_letter(news, :by_post(1), people).paragraphs[1].text.contains(phrase)
 }
 
 test "a twin who never hears back grows distant" {
@@ -64,7 +64,7 @@ test "a twin who never hears back grows distant" {
     twin: Snapshot { ..healthy, closeness: 10, days_since_letter: 24 * 365 },
   }
 
-  prose = twins_letter(news, 15, people)
+  prose = twins_letter(news, :by_post(15), people)
   expect prose.greeting == "To the pilot,"
   expect prose.paragraphs[1].text.starts_with("It’s 24 years since")
 }
@@ -78,13 +78,13 @@ test "the family tells of the twin's death, and doesn't answer for the twin" {
     twin: Snapshot { ..healthy, died_on: 50 * 365, children: 1 },
   }
 
-  prose = twins_letter(news, 30, people)
+  prose = twins_letter(news, :by_post(30), people)
   expect prose.signature == "Lyra"
   expect prose.paragraphs[0].text.contains("Mara died in 2250, aged 75")
   expect prose.paragraphs[1..].map(it => it.text)
     == ["A letter from you came in 2251, too late for Mara. We’ve left it sealed."]
 
-  later = twins_letter(News { ..news, entries: [], readings: [] }, 31, people)
+  later = twins_letter(News { ..news, entries: [], readings: [] }, :by_post(31), people)
   expect later.paragraphs.map(it => it.text) == [memory(31, "Mara", healthy.reunions)]
 }
 
@@ -97,14 +97,14 @@ test "centuries on, the unread letters are with the archivist" {
     twin: Snapshot { ..healthy, day: 300 * 365, died_on: 50 * 365 },
   }
 
-  prose = twins_letter(news, 44, people)
+  prose = twins_letter(news, :by_post(44), people)
   expect prose.signature == "The town archivist"
   expect prose.paragraphs[1].text.starts_with("2 letters from you have come since 2300")
 }
 
 test "the letter of 2242 doesn't tell of the launch again" {
   quiet = News { entries: [], readings: [], twin: healthy }
-  expect twins_letter(quiet, 24, people) != twins_letter(quiet, 0, people)
+  expect twins_letter(quiet, :by_post(24), people) != twins_letter(quiet, :by_post(0), people)
 }
 
 test "nothing is told twice, in a long life or after a short one" {
@@ -118,7 +118,7 @@ test "nothing is told twice, in a long life or after a short one" {
       // With no other news, each letter has to be filled out.
       news = twin.tell_news()
       quiet = News { ..news, entries: [], readings: [] }
-      text = twins_letter(quiet, number, people).paragraphs[0].text
+      text = twins_letter(quiet, :by_post(number), people).paragraphs[0].text
       expect not told.has(text)
       told.push(text)
       number += 1
@@ -143,7 +143,7 @@ test "whatever was decided, the twin takes only late advice that's against it as
         for is_yes in [true, false] {
           var advised = copy twin
           advised.receive(0, Note { advice: Choice { matter, is_yes } })
-          words = twins_letter(advised.tell_news(), none, people).paragraphs[0].text
+          words = twins_letter(advised.tell_news(), :by_hand, people).paragraphs[0].text
           expect words.contains("I won’t reopen it") == (is_yes != outcome.is_yes)
           expect words.contains("already done") == (is_yes == outcome.is_yes)
           expect advised.life == twin.life
@@ -154,7 +154,7 @@ test "whatever was decided, the twin takes only late advice that's against it as
 }
 
 fn greeting_from(twin: Snapshot) -> Text {
-  twins_letter(News { entries: [], readings: [], twin }, 1, people).greeting
+  twins_letter(News { entries: [], readings: [], twin }, :by_post(1), people).greeting
 }
 
 test "the twin greets the pilot as warmly by name as without one" {

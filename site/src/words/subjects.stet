@@ -4,21 +4,20 @@ import ../rules/life { Event }
 import ../rules/twin { News, Note, Verdict }
 import ./card_words { news_title }
 import ./cast { Cast }
-import ./letters { twins_letter }
+import ./letters { Delivery, twins_letter }
 import ./matter_words { label, topic }
 
-// `number` is none for a letter that's handed over, which has only the news, and so no memory.
-pub fn twins_subject(news: News, number: Int?, cast: Cast) -> Text {
+pub fn twins_subject(news: News, delivery: Delivery, cast: Cast) -> Text {
   big_news = big_days(news.entries).map(it => news_title(it.news, cast))
   if news.entries.any(entry => entry.event == :died) {
     return (["Sad news"] + big_news).join(" · ")
   }
 
-  if news.twin.died_on is not none and number is not none { return "A memory" }
+  if news.twin.died_on is not none and delivery is :by_post(_) { return "A memory" }
   headlines = big_news + news.entries.filter_map(entry => headline(entry.event))
   if not headlines.is_empty() { return headlines.join(" · ") }
   if not news.readings.is_empty() { return "A reply" }
-  opening_words(twins_letter(news, number, cast).paragraphs[0].text)
+  opening_words(twins_letter(news, delivery, cast).paragraphs[0].text)
 }
 
 fn opening_words(text: Str) -> Text {

@@ -6,7 +6,7 @@ fn subject_of(seed: Int, from: Int, to: Int) -> Text {
   while twin.life.day < from - 1 { twin.pass_day() }
   _ = twin.tell_news()
   while twin.life.day < to { twin.pass_day() }
-  twins_subject(twin.tell_news(), 9, Cast(seed))
+  twins_subject(twin.tell_news(), :by_post(9), Cast(seed))
 }
 
 test "a subject names its big news, as well as what's asked and decided" {
