@@ -1,5 +1,5 @@
 import test_tabs { css, open_tab, wait }
-import ./helpers {
+import ./helpers/page {
   finish_voyage, launch_for_barnard, open_game, open_saved, travel, write_from_barnard,
 }
 import ./rules/logbook { Logbook, Order }

@@ -1,6 +1,7 @@
 // How the letters tell of the life that the pilot finds.
 import test_tabs { css }
-import ./helpers { as_of, open_caught_up, round_trips }
+import ./helpers/logbooks { as_of, round_trips }
+import ./helpers/page { open_caught_up }
 import ./rules/game { Game }
 import ./rules/logbook { Logbook, Order }
 import ./rules/ship { Ship }

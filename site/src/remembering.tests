@@ -1,7 +1,8 @@
 // What the letters and the reunions remember of earlier homecomings.
 import random
 import test_tabs { BrowserTab, css }
-import ./helpers { card_on, open_caught_up, open_saved, round_trips }
+import ./helpers/logbooks { card_on, round_trips }
+import ./helpers/page { open_caught_up, open_saved }
 import ./rules/calendar { year_of }
 import ./rules/cards { Card }
 import ./rules/game { Game }

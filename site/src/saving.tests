@@ -1,6 +1,6 @@
 import json
 import test_tabs { css, open_tab }
-import ./helpers { finish_voyage, launch_for_barnard, open_game, open_saved }
+import ./helpers/page { finish_voyage, launch_for_barnard, open_game, open_saved }
 import ./rules/logbook { Logbook, Order }
 
 with test_tabs

@@ -1,4 +1,6 @@
-import ../helpers { as_of, card_on, day_of_letter, round_trips, trip_with, trip_with_cards }
+import ../helpers/logbooks {
+  as_of, card_on, day_of_letter, round_trips, trip_with, trip_with_cards,
+}
 import ./calendar { year_of }
 import ./game { CannotWrite, Game }
 import ./life { Life }

@@ -1,9 +1,7 @@
 import json
 import test_tabs { BrowserTab, css, open_tab }
-import ../helpers {
-  as_of, at_letter, card_on, day_of_letter, is_inside, open_caught_up, open_saved, round_trips,
-  trip_with, trip_with_cards,
-}
+import ../helpers/logbooks { as_of, card_on, day_of_letter, round_trips, trip_with_cards }
+import ../helpers/page { at_letter, is_inside, open_caught_up, open_saved }
 import ../rules/big_news { BigNews }
 import ../rules/logbook { Logbook, Order }
 import ../rules/matters { no }

@@ -1,9 +1,10 @@
 import random
 import test_tabs { BrowserTab, css, wait }
-import ../helpers {
-  correspond_to_eridani, finish_voyage, light_days_from_home, number, open_game, pilots_days,
-  open_caught_up, should_cross, trip_with_replies, twins_days, write_from_barnard,
+import ../helpers/eridani {
+  correspond_to_eridani, light_days_from_home, pilots_days, should_cross, twins_days,
 }
+import ../helpers/logbooks { trip_with_replies }
+import ../helpers/page { finish_voyage, number, open_caught_up, open_game, write_from_barnard }
 import ../rules/calendar { year_of }
 import ../rules/game { Game }
 import ../rules/stars { Star }

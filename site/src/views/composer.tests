@@ -1,7 +1,7 @@
 import test_tabs { BrowserTab, css, open_tab, wait }
-import ../helpers {
-  at_letter, day_of_letter, finish_voyage, is_inside, launch_for_barnard, open_caught_up,
-  open_saved, round_trips,
+import ../helpers/logbooks { day_of_letter, round_trips }
+import ../helpers/page {
+  at_letter, finish_voyage, is_inside, launch_for_barnard, open_caught_up, open_saved,
 }
 import ../rules/logbook { Logbook, Order }
 

@@ -1,7 +1,8 @@
 import colors { Color }
 import palette
 import test_tabs { css }
-import ../helpers { open_caught_up, round_trips }
+import ../helpers/logbooks { round_trips }
+import ../helpers/page { open_caught_up }
 import ../words/cast { Cast, Skin }
 
 fn color(text: Str) -> Color { colors.parse(text) else panic("{text} should be a color") }

@@ -1,11 +1,14 @@
 import json
 import random
 import test_tabs { BrowserTab, css }
-import ../helpers {
-  as_of, card_on, day_of_letter, trip_with, trip_with_cards, correspond_to_eridani, days_to_eridani,
-  finish_voyage, is_inside, light_days_from_home, open_caught_up, open_game, pilots_days,
-  round_trips, should_cross, twins_days, write_from_barnard,
+import ../helpers/eridani {
+  correspond_to_eridani, days_to_eridani, light_days_from_home, pilots_days, should_cross,
+  twins_days,
 }
+import ../helpers/logbooks {
+  as_of, card_on, day_of_letter, round_trips, trip_with, trip_with_cards,
+}
+import ../helpers/page { finish_voyage, is_inside, open_caught_up, open_game, write_from_barnard }
 import ../rules/logbook { Logbook, Order }
 import ../rules/ship { Speed }
 import ../rules/stars { Star }

@@ -1,7 +1,8 @@
 import json
 import test_tabs { BrowserTab, css, open_tab, wait }
-import ../helpers {
-  as_of, finish_voyage, is_inside, launch_as, open_caught_up, open_game, open_saved, round_trips,
+import ../helpers/logbooks { as_of, round_trips }
+import ../helpers/page {
+  finish_voyage, is_inside, launch_as, open_caught_up, open_game, open_saved,
 }
 import ../rules/logbook { Logbook, Order }
 import ../rules/stars { Star }

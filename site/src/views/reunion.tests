@@ -1,7 +1,9 @@
 import test_tabs { BrowserTab, css, wait }
-import ../helpers {
-  card_on, day_of_letter, trip_with, trip_with_cards, finish_voyage, open_caught_up, round_trips,
-  write_from_barnard, open_game, set_off, travel, trip_with_replies,
+import ../helpers/logbooks {
+  card_on, day_of_letter, round_trips, trip_with, trip_with_cards, trip_with_replies,
+}
+import ../helpers/page {
+  finish_voyage, open_caught_up, open_game, set_off, travel, write_from_barnard,
 }
 import ../rules/life { Life }
 import ../rules/logbook { Logbook, Order }

@@ -1,6 +1,6 @@
 import json
 import test_tabs { BrowserTab, css, wait }
-import ../helpers {
+import ../helpers/page {
   finish_voyage, is_inside, launch_for_barnard, number, open_game, write_from_barnard,
 }
 import ../rules/logbook { Logbook, Order }

@@ -1,4 +1,4 @@
-import ../helpers { card_on, day_of_letter, trip_with, trip_with_cards }
+import ../helpers/logbooks { card_on, day_of_letter, trip_with, trip_with_cards }
 import ../rules/big_news { big_days }
 import ../rules/calendar { year_of }
 import ../rules/logbook { Logbook }
