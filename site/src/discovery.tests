@@ -1,5 +1,6 @@
 // How the letters tell of the life that the pilot finds.
 import test_tabs { css }
+import ./helpers/days { fly }
 import ./helpers/logbooks { as_of, round_trips }
 import ./helpers/page { open_caught_up }
 import ./rules/game { Game }
@@ -59,18 +60,12 @@ test "the life isn't news once the pilot has been home since finding it" with te
   expect tab.has_text(css("dialog"), "life at Tau Ceti") and not tab.has_text(css("dialog"), scoop)
 }
 
-fn fly(edit game: Game, to: Star) {
-  if game.ship.port() == to { return }
-  game.set_course(to, 999)
-  while game.ship.port() is none { game.pass_day() }
-}
-
 test "wherever the pilot goes and writes, the life is news just until home can have heard of it" {
   set_time_limit(120s)
   stops: List<(Star, Int)> = [(:sun, 0), (:proxima, 1), (:tau_ceti, 0), (:tau_ceti, 2)]
   var game = Game(1), is_found = false, is_known = false, announced = 0
   for (star, letters) in [stops[each(0..4)], stops[each(0..4)], stops[each(0..4)]] {
-    fly(edit game, star)
+    if game.ship.port() != star { fly(edit game, star, 999) }
     if star == :tau_ceti { is_found = true }
     if star == :sun and is_found { is_known = true }
     for _ in 0..letters {
@@ -84,7 +79,7 @@ test "wherever the pilot goes and writes, the life is news just until home can h
     }
   }
 
-  fly(edit game, :sun)
+  if not game.is_home() { fly(edit game, :sun, 999) }
   from_home = game.news().flat_map(news => twins_letter(news, :by_hand, Cast(1)).paragraphs)
   expect from_home.count(it => it.text.contains(bells)) == announced
 }

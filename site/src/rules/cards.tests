@@ -1,3 +1,4 @@
+import ../helpers/days { twin_on }
 import ../helpers/logbooks {
   as_of, card_on, day_of_letter, round_trips, trip_with, trip_with_cards,
 }
@@ -6,7 +7,7 @@ import ./game { CannotWrite, Game }
 import ./life { Life }
 import ./logbook { Logbook, Order }
 import ./matters { yes }
-import ./twin { Note, Twin }
+import ./twin { Note }
 
 fn life_at_home(logbook: Logbook) -> Life {
   replay = logbook.replay()
@@ -82,13 +83,6 @@ test "cards that arrive together go in the order written, and wait through a hom
   orders.push(Order { day: first.day + 2500, deed: :set_course(:sun, 500) })
   life = life_at_home(Logbook { seed: 1, orders, day: first.day + 5000 })
   expect openings(life) == [(0, 151, :making_room(3), 0), (2, 4172, :on_the_day(:mom_dies), 8)]
-}
-
-// A twin who has been left alone until this day.
-fn twin_on(day: Int) -> Twin {
-  var twin = Twin(1)
-  while twin.life.day < day { twin.pass_day() }
-  twin
 }
 
 test "an answer adds 4 points until the news is ten years old, and then 2" {

@@ -1,27 +1,19 @@
+import ../helpers/days { fly, fly_to_port, play_until }
 import ./matters { no, yes }
-
-fn Game.run_to(edit self, day: Int) {
-  while @today() < day { @pass_day() }
-}
-
-fn Game.fly(edit self, to: Star, speed: Speed) {
-  @set_course(to, speed)
-  while @ship.port() is none { @pass_day() }
-}
 
 test "a letter chases the ship, and the answer takes as long to get back" {
   var game = Game(1)
   game.set_course(:barnard, 800)
 
   // The first letter leaves on day 21, and gains a fifth of a light-day each day.
-  game.run_to(104)
+  play_until(edit game, 104)
   expect game.inbox.is_empty() and game.news().is_empty()
   game.pass_day()
   expect game.inbox == [0]
 
   // The ship is now 84 light-days out.
   game.write(yes(:workshop), "")
-  game.run_to(188)
+  play_until(edit game, 188)
   expect game.twin.readings.is_empty()
   game.pass_day()
   expect game.twin.readings.map(reading => (reading.day, reading.verdict))
@@ -32,7 +24,7 @@ test "a letter chases the ship, and the answer takes as long to get back" {
 test "one letter can be written a day, and none on Earth" {
   var game = Game(1)
   expect game.write(none, "") fails CannotWrite {}
-  game.fly(:proxima, 900)
+  fly(edit game, :proxima, 900)
   game.write(none, "Hello")
   expect game.write(none, "Again") fails CannotWrite {}
   expect game.copies
@@ -42,33 +34,33 @@ test "one letter can be written a day, and none on Earth" {
 test "a letter makes no difference to anyone until light has got there" (seed: u8, advice: Choice) {
   set_time_limit(120s)
   var silent = Game(seed)
-  silent.fly(:proxima, 900)
+  fly(edit silent, :proxima, 900)
   var writing = copy silent
   writing.write(advice, "Hello")
 
   // Proxima is 1,548.5 light-days away.
   sent = silent.today()
-  silent.run_to(sent + 1548)
-  writing.run_to(sent + 1548)
+  play_until(edit silent, sent + 1548)
+  play_until(edit writing, sent + 1548)
   expect writing.twin == silent.twin
   writing.pass_day()
   expect writing.twin.readings.map(reading => reading.note) == writing.copies
 
-  silent.run_to(sent + 2 * 1548)
-  writing.run_to(sent + 2 * 1548)
+  play_until(edit silent, sent + 2 * 1548)
+  play_until(edit writing, sent + 2 * 1548)
   expect writing.news() == silent.news()
 }
 
 test "of two letters that arrive on one day, the one that was written later has the last word" {
   var game = Game(1)
-  game.fly(:proxima, 999)
+  fly(edit game, :proxima, 999)
   game.set_course(:sun, 999)
   for advice in [yes(:child), no(:child)] {
     game.pass_day()
     game.write(advice, "")
   }
 
-  while not game.is_home() { game.pass_day() }
+  fly_to_port(edit game)
   expect game.twin.readings[0].day == game.twin.readings[1].day
   expect game.twin.life.dilemma(:child).advice < 0
 }
@@ -87,11 +79,11 @@ test "however the pilot wanders, all the mail is in by the homecoming" (
         game.set_course(to, speed)
       }
       :write(advice) => if game.can_write() { game.write(advice, "") }
-      :coast(weeks) => game.run_to(game.today() + Int(weeks) * 7)
+      :coast(weeks) => play_until(edit game, game.today() + Int(weeks) * 7)
     }
   }
 
-  if game.ship.now.place != earth { game.fly(:sun, 999) }
+  if game.ship.now.place != earth { fly(edit game, :sun, 999) }
   expect game.inbox.sorted() == List.filled_by(game.from_twin.letters.size, id => id)
   expect game.twin.readings.sorted_by(reading => reading.letter).map(reading => reading.note)
     == game.copies
@@ -99,7 +91,7 @@ test "however the pilot wanders, all the mail is in by the homecoming" (
 
 test "every twin writes on the same days, alive or not" {
   var game = Game(each(1, 2, 3))
-  game.run_to(90 * 365)
+  play_until(edit game, 90 * 365)
   days = game.from_twin.letters.map(letter => letter.sent.day)
   expect days[..8] == [21, 120, 365, 730, 1095, 1460, 2190, 2920]
   expect (days.size, days.last()) == (44, some(80 * 365))
@@ -108,16 +100,16 @@ test "every twin writes on the same days, alive or not" {
 
 test "a pilot who waits as long as possible at the farthest star can still get home" {
   var game = Game(1)
-  game.fly(:chara, 500)
+  fly(edit game, :chara, 500)
   while game.can_pass_time() { game.pass_day() }
   expect game.pilot_age() == 85
-  game.fly(:sun, 999)
+  fly(edit game, :sun, 999)
   expect game.pilot_age() == 86 and not game.can_pass_time()
 }
 
 test "what's told at a homecoming is remembered, and isn't told again by post" {
   var game = Game(1)
-  for star in [Star.barnard, Star.sun, Star.proxima, Star.sun] { game.fly(star, 800) }
+  for star in [Star.barnard, Star.sun, Star.proxima, Star.sun] { fly(edit game, star, 800) }
   expect game.meetings.size == 2
   expect game.news().flat_map(news => news.entries) == game.twin.life.journal
 }
@@ -131,13 +123,13 @@ test "a new name gets home with the first letter that's signed with it" {
   game.set_course(:barnard, 800)
 
   // A letter of day 203 arrives on day 366, and misses the twin's third letter by a day.
-  game.run_to(each(202, 203))
+  play_until(edit game, each(202, 203))
   is_in_time = game.today() == 202
   game.rename(name)
   game.write(none, "")
   game.rename("Max")
-  game.run_to(2720)
-  game.fly(:sun, 800)
+  play_until(edit game, 2720)
+  fly(edit game, :sun, 800)
   expect game.copies.map(note => note.signed) == [name]
   expect names_in(game.news())[..5]
     == ["Sam", "Sam", if is_in_time { known } else { "Sam" }, known, known]
@@ -146,15 +138,15 @@ test "a new name gets home with the first letter that's signed with it" {
 
 test "a name that's in no letter is learned at the homecoming, after the letter on the quay" {
   var game = Game(1)
-  game.fly(:proxima, 900)
+  fly(edit game, :proxima, 900)
   game.rename("Sam")
-  game.fly(:sun, 900)
+  fly(edit game, :sun, 900)
   told = game.news()
   expect game.quay_letters().size == 1 and names_in(told).all(it => it == "-")
 
   is_renamed_at_home = each(false, true)
   if is_renamed_at_home { game.rename("Kit") }
-  game.fly(:proxima, 500)
+  fly(edit game, :proxima, 500)
   expect game.news()[..told.size] == told
   expect names_in(game.news())[told.size] == if is_renamed_at_home { "Kit" } else { "Sam" }
 }
@@ -162,16 +154,16 @@ test "a name that's in no letter is learned at the homecoming, after the letter 
 test "the family doesn't learn a name from a letter that they leave sealed" {
   var game = Game(1)
   game.rename("Sam")
-  game.fly(:chara, 900)
+  fly(edit game, :chara, 900)
   game.set_course(:sun, 900)
 
   // This twin dies on day 21,718.
-  game.run_to(22_000)
+  play_until(edit game, 22_000)
   game.rename("Kit")
   game.write(none, "")
-  game.fly(:sun, 900)
+  fly(edit game, :sun, 900)
   expect game.twin.readings.map(it => it.verdict) == [twin.Verdict.unread]
   expect names_in(game.news()).all(it => it == "Sam")
-  game.fly(:proxima, 500)
+  fly(edit game, :proxima, 500)
   expect names_in(game.news()).last() == "Kit"
 }

@@ -1,17 +1,15 @@
+import ../helpers/days { fly, fly_to_port, play_until }
 import ./matters { Choice, no }
 import ./stars { Star }
 
 // The advice is sent 500 days into the voyage.
 fn round_trip(star: Star, advice: Choice?) -> Homecoming {
   var game = Game(1)
-  for stop in [star, Star.sun] {
-    game.set_course(stop, 800)
-    while game.ship.port() is none {
-      game.pass_day()
-      if game.today() == 500 { game.write(advice, "") }
-    }
-  }
-
+  game.set_course(star, 800)
+  play_until(edit game, 500)
+  game.write(advice, "")
+  fly_to_port(edit game)
+  fly(edit game, :sun, 800)
   Homecoming.of(game) else panic("the ship is home")
 }
 
@@ -53,11 +51,7 @@ test "at every homecoming, everyone in the letters is there at their age, until 
   for seed in 0..40 {
     var game = Game(seed)
     while game.today() < 160 * 365 {
-      for stop in [Star.proxima, Star.sun] {
-        game.set_course(stop, 960 + seed)
-        while game.ship.port() is none { game.pass_day() }
-      }
-
+      for stop in [Star.proxima, Star.sun] { fly(edit game, stop, 960 + seed) }
       home = Homecoming.of(game) else panic("the ship is home")
       people = told_of(game)
         .map(((relation, born)) => Relative { relation, age: (game.today() - born) / 365 })

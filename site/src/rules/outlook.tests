@@ -1,13 +1,13 @@
+import ../helpers/days { live_until, twin_on }
 import ./life { Life }
 import ./matters { yes }
-import ./twin { Note, Twin }
+import ./twin { Note }
 
 test "advice that the pilot expects to be in time is, and advice that looks too late is too" {
-  var twin = Twin(1)
-  while twin.life.day < birthday(30) { twin.pass_day() }
+  var twin = twin_on(birthday(30))
   heard = [twin.tell_news()]
   arrival_day = each(birthday(37) - 1, birthday(37))
-  while twin.life.day < arrival_day { twin.pass_day() }
+  live_until(edit twin, arrival_day)
   twin.receive(0, Note { advice: yes(:marriage) })
 
   if twin.readings[0].verdict is :too_late(_) {

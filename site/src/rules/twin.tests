@@ -1,14 +1,10 @@
+import ../helpers/days { live_until, twin_on }
 import ./calendar { birthday }
 import ./matters { no }
 
-fn Twin.live_until(edit self, day: Int) {
-  while @life.day < day { @pass_day() }
-}
-
 // The verdict on advice that arrives on this day, and how much it then counts toward a yes.
 fn advise(day: Int, advice: Choice) -> (Verdict, Int) {
-  var twin = Twin(1)
-  twin.live_until(day)
+  var twin = twin_on(day)
   twin.receive(0, Note { advice })
   (twin.readings[0].verdict, twin.life.dilemma(advice.matter).advice)
 }
@@ -46,7 +42,7 @@ test "advice to keep working is welcomed after the operation, and doubted withou
     each((yes(:operation), Verdict.welcomed), (no(:operation), Verdict.doubted))
   var twin = Twin(1)
   twin.life.take_advice(operation, 99)
-  twin.live_until(twin.life.dilemma(:retirement).closes - 1)
+  live_until(edit twin, twin.life.dilemma(:retirement).closes - 1)
   twin.receive(0, Note { advice: no(:retirement) })
   expect twin.readings[0].verdict == verdict
 }
@@ -54,7 +50,7 @@ test "advice to keep working is welcomed after the operation, and doubted withou
 test "the earlier advice comes, the less it counts, down to a half" {
   (years_early, weight) = each((0, 50), (3, 45), (6, 40), (12, 30), (14, 27))
   var twin = Twin(1)
-  twin.live_until(twin.life.dilemma(:operation).opens - years_early * 365)
+  live_until(edit twin, twin.life.dilemma(:operation).opens - years_early * 365)
 
   // With the twins this close, advice that suits the twin's fortunes has a full weight of 50.
   twin.closeness = 100
@@ -71,24 +67,22 @@ expect weigh(100, 20, 6 * 365) == 32
 expect advise(birthday(100), yes(:moving_in)) == (:unread, 0)
 
 test "a stack of letters brings the twins no closer than one does" {
-  var twin = Twin(1)
-  twin.live_until(birthday(35))
+  var twin = twin_on(birthday(35))
   expect twin.closeness == 50
   for letter in 0..5 { twin.receive(letter, Note {}) }
   expect twin.closeness == 74
 }
 
 test "a year costs 3 points of closeness, and a letter wins 6 for each year since the last" {
-  var twin = Twin(1)
-  twin.live_until(birthday(27))
+  var twin = twin_on(birthday(27))
   twin.receive(0, Note {})
   expect twin.closeness == 80 - 6 + 12
-  twin.live_until(birthday(28))
+  live_until(edit twin, birthday(28))
   twin.receive(1, Note {})
   expect twin.closeness == 86 - 3 + 6
 
   // Advice that's too late still counts as keeping in touch.
-  twin.live_until(birthday(38))
+  live_until(edit twin, birthday(38))
   twin.receive(2, Note { advice: yes(:workshop) })
   expect (twin.readings[2].verdict, twin.closeness) == (:too_late(false), 89 - 30 + 24)
 }
@@ -96,7 +90,7 @@ test "a year costs 3 points of closeness, and a letter wins 6 for each year sinc
 test "a twin who gets a letter every month stays close" {
   var twin = Twin(1)
   for letter in 0..120 {
-    twin.live_until(30 * (letter + 1))
+    live_until(edit twin, 30 * (letter + 1))
     twin.receive(letter, Note {})
   }
 
@@ -106,7 +100,7 @@ test "a twin who gets a letter every month stays close" {
 test "each piece of news is told once" {
   var twin = Twin(1), entries = List<Entry>(), readings = List<Reading>()
   for letter in 0..8 {
-    twin.live_until(birthday(30 + letter * 10))
+    live_until(edit twin, birthday(30 + letter * 10))
     twin.receive(letter, Note {})
     news = twin.tell_news()
     entries.extend(news.entries)

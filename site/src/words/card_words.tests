@@ -1,3 +1,4 @@
+import ../helpers/days { live_until, twin_on }
 import ../helpers/logbooks { card_on, day_of_letter, trip_with, trip_with_cards }
 import ../rules/big_news { big_days }
 import ../rules/calendar { year_of }
@@ -73,12 +74,9 @@ test "the reply to a wedding card says that the partner has died since" {
 test "a partner who dies after the card has come, and before the reply is sent, is alive in it" {
   // Yuki dies on day 21,547.
   (arrival, is_told) = each((21_546, false), (21_547, true))
-  var twin = Twin(1)
-  while twin.life.day < 21_600 {
-    twin.pass_day()
-    if twin.life.day == arrival { twin.receive(0, Note { card: :answer(:wedding) }) }
-  }
-
+  var twin = twin_on(arrival)
+  twin.receive(0, Note { card: :answer(:wedding) })
+  live_until(edit twin, 21_600)
   expect paragraphs(twin.tell_news(), 1).any(it => it.contains("Yuki has died since")) == is_told
 }
 
@@ -103,8 +101,7 @@ test "every piece of big news has words of its own, right after it, for either s
       if twin.life.died_on is not none or seen.has(big_day.news) { continue }
       seen.add(big_day.news)
 
-      var again = Twin(seed)
-      while again.life.day < big_day.day - 1 { again.pass_day() }
+      var again = twin_on(big_day.day - 1, seed)
       again.receive(0, Note { card: :sealed(big_day.news.kind), own_words: "First" })
       expect not paragraphs(again.tell_news(), seed).any(it => it.contains("First"))
       again.pass_day()

@@ -1,11 +1,6 @@
+import ../helpers/days { fly }
 import ../rules/game { Game }
 import ../rules/ship { Speed }
-import ../rules/stars { Star }
-
-fn fly(edit game: Game, to: Star, speed: Speed) {
-  game.set_course(to, speed)
-  while game.ship.port() is none { game.pass_day() }
-}
 
 fn is_surprised(game: Game) -> Bool {
   home = Homecoming.of(game) else panic("the ship is home")

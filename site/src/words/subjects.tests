@@ -1,11 +1,10 @@
-import ../rules/twin { Twin }
+import ../helpers/days { live_until, twin_on }
 
 // The subject of a letter that has the news of just these days.
 fn subject_of(seed: Int, from: Int, to: Int) -> Text {
-  var twin = Twin(seed)
-  while twin.life.day < from - 1 { twin.pass_day() }
+  var twin = twin_on(from - 1, seed)
   _ = twin.tell_news()
-  while twin.life.day < to { twin.pass_day() }
+  live_until(edit twin, to)
   twins_subject(twin.tell_news(), :by_post(9), Cast(seed))
 }
 
