@@ -2,7 +2,7 @@
 import test_tabs { css }
 import ./helpers/days { fly }
 import ./helpers/logbooks { as_of, round_trips }
-import ./helpers/page { open_caught_up }
+import ./helpers/page { finish_voyage, open_caught_up, set_off }
 import ./rules/game { Game }
 import ./rules/logbook { Logbook, Order }
 import ./rules/ship { Ship }
@@ -25,18 +25,8 @@ test "of three letters from the living star, only the first is news" with test_t
     for button in ["Send", "Put it away"] { tab.click(button) }
   }
 
-  tab.type("Destination", "sun")
-  tab.type("Speed", "7")
-  tab.click("Fly home")
-  var rung = List<Text>()
-  loop {
-    if tab.is_visible("Skip ahead") { tab.click("Skip ahead") }
-    if not tab.is_visible("Put it away") { break }
-    if tab.has_text(css(".desk .paper"), bells) { rung.push(tab.texts(css(".postmark"))[0][8..12]) }
-    tab.click("Put it away")
-  }
-
-  expect rung == ["2224"]
+  set_off(tab, :sun, notch: 7)
+  expect finish_voyage(tab).filter(it => it.words.contains(bells)).map(it => it.year) == ["2224"]
   replies = tab.texts(css(".account .reply"))
   expect replies.size == 2 and replies.all(it => it.contains("Tau Ceti") and not it.contains(bells))
 

@@ -1,6 +1,6 @@
 import json
 import test_tabs { css, open_tab }
-import ./helpers/page { finish_voyage, launch_for_barnard, open_game, open_saved }
+import ./helpers/page { finish_voyage, launch_for_barnard, open_game, open_saved, stored_logbook }
 import ./rules/logbook { Logbook, Order }
 
 with test_tabs
@@ -58,7 +58,7 @@ test "wherever a saved game goes wrong, all that came before is kept, and the pl
     ) else panic("the game can go on")
   )
   if tab.is_visible("Pause") { tab.click("Pause") }
-  saved = json.decode<Logbook>(tab.stored(:local, "logbook") else "")
+  saved = stored_logbook(tab)
   expect saved.orders[..sound.size] == sound
   expect tab.stored(:local, "logbook.original") == json.encode(logbook)
   tab.reload()

@@ -1,6 +1,6 @@
 // Steps that the page's tests share.
 import json
-import test_tabs { BoundingBox, BrowserTab, open_tab }
+import test_tabs { BoundingBox, BrowserTab, css, open_tab }
 import ../rules/logbook { Logbook }
 import ../rules/stars { Star }
 import ./logbooks { as_of }
@@ -10,6 +10,10 @@ pub fn open_saved(logbook: Logbook) -> BrowserTab {
   tab.store(:local, "logbook", json.encode(logbook))
   tab.reload()
   tab
+}
+
+pub fn stored_logbook(tab: BrowserTab) -> Logbook {
+  json.decode<Logbook>(tab.stored(:local, "logbook") else "")
 }
 
 // Opens a game in which every letter that has come has been put away.
@@ -49,10 +53,19 @@ pub fn launch_as(name: Str, star: Star, notch: Int = 3) -> BrowserTab {
   tab
 }
 
-pub fn finish_voyage(tab: BrowserTab) {
+// What a letter said while it was on the desk.
+pub data Seen { year: Text, greeting: Text, words: Text }
+
+// Flies on until the ship stops with a clear desk, and returns the letters that were put away.
+pub fn finish_voyage(tab: BrowserTab) -> ignorable List<Seen> {
+  var letters = List<Seen>()
   loop {
-    button = ["Skip ahead", "Put it away"].first_where(label => tab.is_visible(label)) else return
-    tab.click(button)
+    if tab.is_visible("Skip ahead") { tab.click("Skip ahead") }
+    if not tab.is_visible("Put it away") { return letters }
+    lines = tab.texts(css(".desk .paper :is(.postmark, .greeting, .paragraph)"))
+    year = lines[0].strip_prefix("Sent in ") else panic("a letter begins with its postmark")
+    letters.push(Seen { year: year[..4], greeting: lines[1], words: lines[2..].join(" ") })
+    tab.click("Put it away")
   }
 }
 

@@ -1,7 +1,7 @@
 import json
 import test_tabs { BrowserTab, css, open_tab }
 import ../helpers/logbooks { as_of, card_on, day_of_letter, round_trips, trip_with_cards }
-import ../helpers/page { at_letter, is_inside, open_caught_up, open_saved }
+import ../helpers/page { at_letter, is_inside, open_caught_up, open_saved, stored_logbook }
 import ../rules/big_news { BigNews }
 import ../rules/logbook { Logbook, Order }
 import ../rules/matters { no }
@@ -14,8 +14,6 @@ fn choose_a_card(tab: BrowserTab, button: Str = "Write back") {
 }
 
 fn offered(tab: BrowserTab) -> List<Text> { tab.texts(css(".answers button")) }
-
-fn saved(tab: BrowserTab) -> Logbook { json.decode<Logbook>(tab.stored(:local, "logbook") else "") }
 
 test "at the first letter, any twin's form offers the four kinds, and no news" {
   tab = at_letter(round_trips(each(1, 4), [(:tau_ceti, 800)]), 105)
@@ -40,7 +38,7 @@ test "a card goes with advice and a line, can be taken back, and isn't in the ne
   tab.click("Open when you’ve lost someone for company")
   expect tab.has_text(css(".draft .enclosure"), "Inside, it says, “I’m here”")
   tab.click("Send")
-  expect saved(tab).orders.last()
+  expect stored_logbook(tab).orders.last()
     == card_on(105, :sealed(:loss), line: "I’m here", advice: no(:marriage))
 
   tab.click("Put it away")
@@ -105,7 +103,7 @@ test "news from the quay can be answered, and an unsent letter keeps its card" {
   expect tab.texts(css("[aria-pressed=true]")) == ["The pneumonia 2219"]
   tab.click("Send")
 
-  var game = saved(tab).replay().game
+  var game = stored_logbook(tab).replay().game
   game.set_course(:sun, 999)
   game.pass_day()
   life = game.meet_twin()?.life else panic("the ship is home")
@@ -130,7 +128,7 @@ test "a draft's answer is left out if the game is cut back to before its news" {
   tab.click("Write home")
   expect tab.count(css(".draft .enclosure")) == 0
   tab.click("Send")
-  expect saved(tab).orders.last() == Order { day: 50, deed: :write(none, "Wrap up") }
+  expect stored_logbook(tab).orders.last() == Order { day: 50, deed: :write(none, "Wrap up") }
 }
 
 test "two tabs that answer the same news at once send one card" {
@@ -145,7 +143,7 @@ test "two tabs that answer the same news at once send one card" {
   for button in ["Fly on", "Skip ahead"] { other.click(button) }
   choose_a_card(other, button: "Write back")
   expect not offered(other).has("The pneumonia 2219")
-    and saved(other).replay().game.copies.size == 1
+    and stored_logbook(other).replay().game.copies.size == 1
 }
 
 test "on a phone, every card can be reached and tapped, clear of the letter" {

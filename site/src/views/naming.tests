@@ -1,8 +1,7 @@
-import json
 import test_tabs { BrowserTab, css, open_tab, wait }
 import ../helpers/logbooks { as_of, round_trips }
 import ../helpers/page {
-  finish_voyage, is_inside, launch_as, open_caught_up, open_game, open_saved,
+  Seen, finish_voyage, is_inside, launch_as, open_caught_up, open_game, open_saved, stored_logbook,
 }
 import ../rules/logbook { Logbook, Order }
 import ../rules/stars { Star }
@@ -11,22 +10,15 @@ with test_tabs
 
 fn top(tab: BrowserTab) -> Text { tab.texts(css(".clock.pilot .figure"))[0] }
 
-// Flies to the end of the voyage, and notes how each year's letter from home begins.
-fn read_greetings(tab: BrowserTab, edit greetings: Map<Text, Text>) {
-  loop {
-    if tab.is_visible("Skip ahead") { tab.click("Skip ahead") }
-    if not tab.is_visible("Put it away") { return }
-    greetings[tab.texts(css(".postmark"))[0][8..12]] = tab.texts(css(".greeting"))[0]
-    tab.click("Put it away")
-  }
+// How each year's letter from home begins.
+fn greetings_in(letters: [Seen]) -> Map<Text, Text> {
+  Map.of(letters, it => (it.year, it.greeting))
 }
 
 fn greetings_there_and_back(tab: BrowserTab) -> Map<Text, Text> {
-  var greetings = Map<Text, Text>()
-  read_greetings(tab, edit greetings)
+  outbound = finish_voyage(tab)
   tab.click("Fly home")
-  read_greetings(tab, edit greetings)
-  greetings
+  greetings_in(outbound + finish_voyage(tab))
 }
 
 test "a name from launch day is at the top, in the first letter and under the reply" {
@@ -61,8 +53,7 @@ test "a twin who's kept close calls the pilot dearest, and the mailbag still say
     for button in ["Skip ahead", "Write back", "Send", "Put it away"] { tab.click(button) }
   }
 
-  var greetings = Map<Text, Text>()
-  read_greetings(tab, edit greetings)
+  greetings = greetings_in(finish_voyage(tab))
   expect greetings["2202"] == "Dear Sam," and greetings["2203"] == "My dearest Sam,"
   tab.click("Mailbag")
   expect tab.count(css("td", text: "You")) == 3
@@ -118,8 +109,7 @@ test "the field takes spaces as they're typed, and stops at twenty characters" {
   tab = open_game()
   tab.type("Your name", typed)
   expect tab.value("Your name") == held and top(tab) == "{name}, 25"
-  expect json.decode<Logbook>(tab.stored(:local, "logbook") else "").orders
-    == [Order { day: 0, deed: :rename(name) }]
+  expect stored_logbook(tab).orders == [Order { day: 0, deed: :rename(name) }]
 }
 
 test "two tabs that take turns at the field have the same name" {

@@ -8,20 +8,14 @@ import ../helpers/page {
 import ../rules/life { Life }
 import ../rules/logbook { Logbook, Order }
 import ../rules/matters { no, yes }
-import ../rules/ship { Ship }
 import ../rules/stars { Star }
 
 with test_tabs
 
-// Opens a game that's been to a star and back at 80% of light's speed, with the same letter sent
-// on each of these days.
-fn round_trip(star: Star, days: [Int], advice: Choice?) -> BrowserTab {
-  one_way = Ship().plan(star, 800).days
-  var logbook = Logbook { seed: 1, day: 2 * one_way }
-  logbook.orders.push(Order { day: 0, deed: :set_course(star, 800) })
-  for day in days { logbook.orders.push(Order { day, deed: :write(advice, "") }) }
-  logbook.orders.push(Order { day: one_way, deed: :set_course(:sun, 800) })
-  open_caught_up(logbook)
+// The reunion after a trip at 80%, on which the same letter was sent on each of these days.
+fn home_from(star: Star, days: [Size], advice: Choice?) -> BrowserTab {
+  letters = days.map(day => Order { day, deed: :write(advice, "") })
+  open_caught_up(trip_with(1, star, 800, letters))
 }
 
 test "the reunion has both ages, and every crossing" {
@@ -46,7 +40,7 @@ test "the reunion has both ages, and every crossing" {
 }
 
 test "the same advice, sent in time, changes who is on the quay" {
-  tab = round_trip(:barnard, [500], no(:marriage))
+  tab = home_from(:barnard, [500], no(:marriage))
   expect tab.texts(css(".scene text")) == ["Wren, 39", "You, 33"]
   expect tab.texts(css(".changed > *"))
     == ["2212 · Marriage", "Stay single", "Your letter decided it."]
@@ -54,7 +48,7 @@ test "the same advice, sent in time, changes who is on the quay" {
 
 test "each twin is drawn at their own age" {
   // Tau Ceti and back is 29.8 years, or 17.9 aboard. Glasses come at 52.
-  tab = round_trip(:tau_ceti, [500], none)
+  tab = home_from(:tau_ceti, [500], none)
   expect tab.texts(css(".scene text")) == ["Yuki, 54", "Mira, 11", "Ned, 9", "Wren, 54", "You, 42"]
   expect tab.count(css(".the-twin .glasses")) > 0 and tab.count(css(".the-pilot .glasses")) == 0
   expect tab.has_text(css(".summary"), "You found life at Tau Ceti.")
@@ -62,13 +56,13 @@ test "each twin is drawn at their own age" {
 }
 
 test "a twin who has had no letters for years isn't moved by one" {
-  tab = round_trip(:gliese, [5000], no(:operation))
+  tab = home_from(:gliese, [5000], no(:operation))
   expect tab.has_text(css(".welcome"), "Wren offers a handshake")
   expect tab.is_visible("You argued, and lost.") and tab.count(css(".headstone")) == 0
 }
 
 test "a twin who's been kept close takes the same bad advice, and dies of it" {
-  tab = round_trip(:gliese, [1000, 2000, 3000, 4000, 5000], no(:operation))
+  tab = home_from(:gliese, [1000, 2000, 3000, 4000, 5000], no(:operation))
 
   // This twin's stamina is 72, and 17 points of health are left at 76, which lasts until that
   // April.
@@ -81,7 +75,7 @@ test "a twin who's been kept close takes the same bad advice, and dies of it" {
 }
 
 test "the pilot can think better of leaving again, or leave and come back to a second reunion" {
-  tab = round_trip(:barnard, [500], none)
+  tab = home_from(:barnard, [500], none)
   tab.click("Set out again")
   tab.click("Stay home")
   expect tab.is_visible("Home, in 2214")
@@ -95,7 +89,7 @@ test "the pilot can think better of leaving again, or leave and come back to a s
 
 test "the reunion fits a phone, and opens on the drawing" {
   set_time_limit(120s)
-  tab = round_trip(:barnard, [500], none)
+  tab = home_from(:barnard, [500], none)
   tab.resize(360, 420)
   tab.reload()
   wait(100ms)
@@ -112,7 +106,7 @@ fn expect_in_picture(tab: BrowserTab, target: Str) {
 
 test "a phone shows the twin's children" {
   set_time_limit(120s)
-  tab = round_trip(:tau_ceti, [], none)
+  tab = home_from(:tau_ceti, [], none)
   tab.resize(360, 800)
   expect_in_picture(tab, css(".kin"))
 }
