@@ -12,19 +12,56 @@ import ../words/units { time_span }
 
 with test_tabs
 
-// Reads a point as a person would, against the labels on the axes, in years and light-years.
-fn read_point(tab: BrowserTab, x: F64, y: F64) -> Text {
-  [x0, x2] = ["2200", "2202"].map(text => number(tab, css(".chart text", text: text), "x"))
-    else panic("two labels")
-  [y0, y2] = ["0", "2"].map(text => number(tab, css(".chart text", text: text), "y") - 5.0)
-    else panic("two labels")
-  "{(2200.0 + 2.0 * (x - x0) / (x2 - x0)).to_fixed(1)} at {(2.0 * (y - y0) / (y2 - y0)).abs().to_fixed(1)}"
+// A place in the drawing's own units.
+type Spot = (F64, F64)
+
+// The chart in flight, and the reunion's on a wide screen.
+const in_flight = ".chart"
+const wide = ".wide-only .chart"
+
+// Where the first two labels on each axis are. They're `step` years, or light-years, apart.
+data Labels { first: Spot, second: Spot, step: F64 }
+
+fn read_labels(tab: BrowserTab, chart: Str, step: Int) -> Labels {
+  [first, second] = [0, step].map(n => {
+    x = number(tab, css("{chart} text", text: "{2200 + n}"), "x")
+
+    // A distance is written a little below its rule.
+    (x, number(tab, css("{chart} text", text: "{n}"), "y") - 5.0)
+  }) else panic("two labels")
+
+  Labels { first, second, step: F64(step) }
 }
 
-fn read_beam(tab: BrowserTab, selector: Str) -> Text {
-  path = tab.attribute(css("{selector} .light"), "d") else panic("a beam has a path")
-  ends = path.split(' ').list().filter_map(word => word.to_float())
-  "{read_point(tab, ends[0], ends[1])} to {read_point(tab, ends[2], ends[3])}"
+// Reads a spot as a person would, in years since the launch and light-years from Earth.
+fn Labels.measure(self, spot: Spot) -> (F64, F64) {
+  (
+    @step * (spot.0 - @first.0) / (@second.0 - @first.0),
+    @step * (spot.1 - @first.1) / (@second.1 - @first.1),
+  )
+}
+
+fn Labels.describe(self, spots: [Spot]) -> Text {
+  spots
+    .map(spot => @measure(spot))
+    .map(((years, out)) => "{(2200.0 + years).to_fixed(1)} at {out.abs().to_fixed(1)}")
+    .join(" to ")
+}
+
+// The middle of each dot.
+fn middles(tab: BrowserTab, chart: Str) -> List<Spot> {
+  List.filled_by(tab.count(css("{chart} .crossing")), i => {
+    dot = css("{chart} .crossing:nth-child({i + 1} of .crossing)")
+    (number(tab, dot, "cx"), number(tab, dot, "cy"))
+  })
+}
+
+// Where a letter's line starts and ends.
+fn ends_of(tab: BrowserTab, beam: Str) -> [Spot; 2] {
+  path = tab.attribute(css("{beam} .light"), "d") else panic("a beam has a path")
+  [x0, y0, x1, y1] =
+    path.split(' ').list().filter_map(word => word.to_float()) else panic("a line has two ends")
+  [(x0, y0), (x1, y1)]
 }
 
 test "the chart starts empty" {
@@ -42,13 +79,13 @@ test "the chart shows how far each letter has got, and where two have passed" {
   // The pilot wrote in 2207.45, from 5.96 light-years, where the letter of 2202 comes in 2207.96.
   tab.click("Wait for a letter")
   finish_voyage(tab)
-  expect read_beam(tab, ".beam.pilot") == "2207.5 at 6.0 to 2208.0 at 5.5"
-  expect read_beam(tab, ".beam:nth-of-type(4)") == "2202.0 at 0.0 to 2208.0 at 6.0"
-  expect read_beam(tab, ".beam:nth-of-type(5)") == "2203.0 at 0.0 to 2208.0 at 5.0"
-  dot = css(".crossing")
-  expect read_point(tab, number(tab, dot, "cx"), number(tab, dot, "cy")) == "2207.7 at 5.7"
+  labels = read_labels(tab, in_flight, 2)
+  expect labels.describe(ends_of(tab, ".beam.pilot")) == "2207.5 at 6.0 to 2208.0 at 5.5"
+  expect labels.describe(ends_of(tab, ".beam:nth-of-type(4)")) == "2202.0 at 0.0 to 2208.0 at 6.0"
+  expect labels.describe(ends_of(tab, ".beam:nth-of-type(5)")) == "2203.0 at 0.0 to 2208.0 at 5.0"
+  expect labels.describe(middles(tab, in_flight)) == "2207.7 at 5.7"
 
-  tab.click(dot)
+  tab.click(css(".crossing"))
   expect tab.texts(css(".postmark"))
     == ["Sent in 2202 · 6.0 years on the way", "Sent in 2207 · still traveling"]
 }
@@ -56,33 +93,22 @@ test "the chart shows how far each letter has got, and where two have passed" {
 test "the ship's line runs from Earth to the star" {
   tab = write_from_barnard()
   tab.click("Chart")
+  labels = read_labels(tab, in_flight, 2)
   points = (tab.attribute(css(".voyage"), "points") else "").split(' ').list().map(pair => {
     parts = pair.split(',').list().filter_map(part => part.to_float())
-    read_point(tab, parts[0], parts[1])
+    labels.describe([(parts[0], parts[1])])
   })
 
   expect [0, 8, 16].map(i => points[i]) == ["2200.0 at 0.0", "2203.7 at 3.0", "2207.5 at 6.0"]
 }
 
-// The day and the light-days from Earth of each dot on the reunion's chart.
-fn read_dots(tab: BrowserTab) -> List<(F64, F64)> {
-  [x0, x10] = ["2200", "2210"].map(text => number(tab, css(".wide-only text", text: text), "x"))
-    else panic("two labels")
-  [y0, y10] = ["0", "10"].map(text => number(tab, css(".wide-only text", text: text), "y") - 5.0)
-    else panic("two labels")
-  List.filled_by(tab.count(css(".wide-only .crossing")), i => {
-    dot = css(".wide-only .crossing:nth-last-child({i + 1})")
-    (
-      3650.0 * (number(tab, dot, "cx") - x0) / (x10 - x0),
-      3650.0 * (number(tab, dot, "cy") - y0) / (y10 - y0),
-    )
-  })
-}
-
 test "after a long correspondence, each crossing has one dot, where its letters met" {
   set_time_limit(120s)
   tab = correspond_to_eridani()
-  dots = read_dots(tab)
+  labels = read_labels(tab, wide, 10)
+
+  // These are in days and light-days.
+  dots = middles(tab, wide).map(it => labels.measure(it)).map(it => (365.0 * it.0, 365.0 * it.1))
   var expected = 0
   for from_pilot in pilots_days {
     for from_twin in twins_days.filter(day => should_cross(day, from_pilot)) {
@@ -105,14 +131,6 @@ test "after a long correspondence, each crossing has one dot, where its letters 
   expect tab.has_text(css("dialog .pilot"), "Let someone look after you.")
 }
 
-// The middle of each dot, in the drawing's own units.
-fn middles(tab: BrowserTab, chart: Str) -> List<(F64, F64)> {
-  List.filled_by(tab.count(css("{chart} .crossing")), i => {
-    dot = css("{chart} .crossing:nth-child({i + 1} of .crossing)")
-    (number(tab, dot, "cx"), number(tab, dot, "cy"))
-  })
-}
-
 // A letter from home is known by its postmark, and a reply by its number.
 data Opened { postmark: Text? = none, reply: Text? = none }
 
@@ -125,7 +143,7 @@ fn close_letters(tab: BrowserTab) -> Opened {
 }
 
 // Opens whatever is at this spot of the drawing, and says what that was.
-fn open_at(tab: BrowserTab, chart: Str, spot: (F64, F64), by_touch: Bool = false) -> Opened {
+fn open_at(tab: BrowserTab, chart: Str, spot: Spot, by_touch: Bool = false) -> Opened {
   if by_touch {
     tab.finger_down(css(chart), spot.0, spot.1)
     tab.finger_up()
@@ -148,8 +166,6 @@ fn open_reunion(star: Star, width: Int = 1280) -> BrowserTab {
   tab
 }
 
-const wide = ".wide-only .chart"
-
 // Zooms all the way in, on the flood of letters that come on the way home.
 fn zoom_in(tab: BrowserTab) {
   tab.point_at(css(wide), 1290.0, 400.0)
@@ -163,7 +179,7 @@ fn zoom_in(tab: BrowserTab) {
   expect tab.bounding_box(css(wide)).width > 9000.0
 }
 
-fn shows_zoomed_in(spot: (F64, F64)) -> Bool { 905.0 < spot.0 < 1035.0 and 322.0 < spot.1 < 362.0 }
+fn shows_zoomed_in(spot: Spot) -> Bool { 905.0 < spot.0 < 1035.0 and 322.0 < spot.1 < 362.0 }
 
 fn replies_to(year: Int, opened: [Opened]) -> List<Text> {
   opened.filter(it => it.postmark?.starts_with("Sent in {year}") == true).filter_map(it => it.reply)
@@ -193,14 +209,12 @@ fn letters_of(game: Game, from_twin: Int?, from_pilot: Int?) -> Opened {
 }
 
 // A plain model of the chart, in which a line is a row of closely spaced points.
-data Drawn { points: List<(F64, F64)>, opens: Opened }
+data Drawn { points: List<Spot>, opens: Opened }
 
 fn drawn_lines(tab: BrowserTab, chart: Str, game: Game) -> List<Drawn> {
   from_home = game.from_twin.letters.size
   List.filled_by(tab.count(css("{chart} .beam")), i => {
-    path = tab.attribute(css("{chart} :nth-child({i + 1} of .beam) .light"), "d") else ""
-    [x0, y0, x1, y1] =
-      path.split(' ').list().filter_map(word => word.to_float()) else panic("a line has two ends")
+    [(x0, y0), (x1, y1)] = ends_of(tab, "{chart} :nth-child({i + 1} of .beam)")
     points = List.filled_by(2001, step => {
       share = F64(step) / 2000.0
       (x0 + share * (x1 - x0), y0 + share * (y1 - y0))
@@ -217,7 +231,7 @@ fn drawn_lines(tab: BrowserTab, chart: Str, game: Game) -> List<Drawn> {
 }
 
 // What's nearest, along with any that are as good as tied. It's empty if nothing is in reach.
-fn nearest_in_reach(things: [Drawn], spot: (F64, F64), reach: F64) -> List<Opened> {
+fn nearest_in_reach(things: [Drawn], spot: Spot, reach: F64) -> List<Opened> {
   gaps = things.map(thing => {
     squares =
       thing.points.map(((x, y)) => (x - spot.0) * (x - spot.0) + (y - spot.1) * (y - spot.1))
@@ -264,7 +278,7 @@ test "a click or a tap opens the nearest dot, or else the nearest line, or nothi
 }
 
 // The dot that's lit, and how many lines are.
-fn lit(tab: BrowserTab) -> ((F64, F64)?, Int) {
+fn lit(tab: BrowserTab) -> (Spot?, Int) {
   lines = tab.count(css("{wide} .beam.lit"))
   dot = css("{wide} circle.lit")
   if tab.count(dot) == 0 { return (none, lines) }
