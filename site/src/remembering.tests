@@ -6,10 +6,11 @@ import ./helpers/page { open_caught_up, open_saved }
 import ./rules/calendar { year_of }
 import ./rules/cards { Card }
 import ./rules/game { Game }
-import ./rules/homecoming { Homecoming, Relation }
+import ./rules/homecoming { Homecoming }
 import ./rules/life { Event }
 import ./rules/logbook { Logbook, Order }
 import ./rules/matters { Choice, Matter, yes }
+import ./rules/relatives { Relation }
 import ./rules/reunions { Reunions }
 import ./rules/stars { Star }
 import ./rules/twin { News, Snapshot }

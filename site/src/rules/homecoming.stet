@@ -1,16 +1,10 @@
 // What the pilot finds on coming home, beside what would have been if no letter had been sent.
 import ./calendar { age_after, days_per_year }
 import ./game { Game }
-import ./happenings { Happening }
 import ./life { Life }
 import ./matters { Matter }
+import ./relatives { Relative, descendants, oldest_relative }
 import ./twin { Snapshot }
-
-// Relatives aren't followed to their deaths, so any who'd be this old are left out.
-const oldest_relative = 96
-
-pub type Relation = partner | first_child | second_child | grandchild
-pub data Relative { key relation: Relation, age: Int }
 
 pub data Homecoming { twin: Snapshot, life: Life, unadvised: Life, years_away: Int }
 
@@ -81,23 +75,4 @@ pub fn Homecoming.family(self) -> List<Relative> {
   }
 
   family + descendants(@life)
-}
-
-// The children and the grandchild who'd be on the quay today, oldest first.
-pub fn descendants(life: Life) -> List<Relative> {
-  claim every relative in result { relative.relation != :partner }
-
-  born = life.journal.filter_map(entry => {
-    :happened(happening) = entry.event else return none
-    Relative { relation: try newborn(happening), age: (life.day - entry.day) / days_per_year }
-  })
-
-  born.filter(relative => relative.age < oldest_relative)
-}
-
-table newborn(happening: Happening) -> Relation? {
-  :first_child  => :first_child
-  :second_child => :second_child
-  :grandchild   => :grandchild
-  else          => none
 }

@@ -1,5 +1,6 @@
 import ../helpers/days { fly, fly_to_port, play_until }
 import ./matters { Choice, no }
+import ./relatives { Relation }
 import ./stars { Star }
 
 // The advice is sent 500 days into the voyage.

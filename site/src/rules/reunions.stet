@@ -1,6 +1,6 @@
 // What's remembered of the pilot's homecomings. It colors the letters' words, and sways nothing.
-import ./homecoming { descendants }
 import ./life { Life }
+import ./relatives { descendants }
 
 // Whoever was on the quay at any of them has met the pilot.
 pub data Reunions {

@@ -1,7 +1,8 @@
 // The drawing of the twins on the quay, at their two ages.
 import browser
 import ../rules/calendar { launch_age, launch_year, year_of }
-import ../rules/homecoming { Homecoming, Relation, Relative }
+import ../rules/homecoming { Homecoming }
+import ../rules/relatives { Relation, Relative }
 import ../session
 import ../words/cast { Hairstyle, Looks, Skin }
 import ./face { Mood }
