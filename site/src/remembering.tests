@@ -10,8 +10,8 @@ import ./rules/homecoming { Homecoming }
 import ./rules/life { Event }
 import ./rules/logbook { Logbook, Order }
 import ./rules/matters { Choice, Matter, yes }
+import ./rules/past_homecomings { PastHomecomings }
 import ./rules/relatives { Relation }
-import ./rules/reunions { Reunions }
 import ./rules/stars { Star }
 import ./rules/twin { News, Snapshot }
 import ./words/cast { Cast }
@@ -241,7 +241,11 @@ test "home rewords just the passages that an earlier homecoming has made untrue"
     for (news, delivery) in tour.from_home() {
       earlier = tour.reunions_before(news.twin.day)
       written = twins_letter(news, delivery, tour.cast).paragraphs
-      never_home = News { ..news, twin: Snapshot { ..news.twin, reunions: Reunions {} } }
+      never_home = News {
+        ..news,
+        twin: Snapshot { ..news.twin, past_homecomings: PastHomecomings {} },
+      }
+
       for i, usual in twins_letter(never_home, delivery, tour.cast).paragraphs {
         // A silence has a test of its own.
         if usual.text.contains("from you for") or usual.text.contains("since I heard") { continue }

@@ -26,7 +26,7 @@ pub type Game {
   // The pilot's own copy of each letter in `from_pilot`.
   pub readonly copies: List<Note> = [],
   // What the pilot was told in person, at each homecoming.
-  pub readonly meetings: List<News> = [],
+  pub readonly homecoming_news: List<News> = [],
   // This is private, so that the page can't show what the pilot couldn't know.
   twin: Twin,
 }
@@ -54,11 +54,11 @@ pub type Game {
   // Each letter from home has the news of the day that it left, and news that's told in person
   // doesn't run ahead of light either.
   claim every letter in @from_twin.letters { letter.sent == origin(letter.says()) }
-  claim every news in @meetings { in_light_cone(origin(news), @ship.now) }
+  claim every news in @homecoming_news { in_light_cone(origin(news), @ship.now) }
   // No homecoming is recorded twice.
-  claim are_on_separate_days(@meetings)
+  claim are_on_separate_days(@homecoming_news)
   // Home knows when the pilot was last there.
-  claim @twin.reunions.last_day == @meetings.last()?.twin.day
+  claim @twin.past_homecomings.last_day == @homecoming_news.last()?.twin.day
   // Whenever the pilot is home, home has the name right.
   claim if @ship.status == :docked(:sun) { @twin.pilots_name == @pilots_name }
   // The discovery of life is announced at most once.
@@ -111,8 +111,8 @@ spec fn none_arrived_after(letters: [Letter<News>], day: Int) -> Bool {
   }
 }
 
-spec fn are_on_separate_days(meetings: [News]) -> Bool {
-  every news in meetings { meetings.count(it => it.twin.day == news.twin.day) == 1 }
+spec fn are_on_separate_days(reports: [News]) -> Bool {
+  every news in reports { reports.count(it => it.twin.day == news.twin.day) == 1 }
 }
 
 spec fn are_copies(copies: [Note], letters: [Letter<Note>]) -> Bool {
@@ -229,7 +229,7 @@ pub fn Game.can_enclose(self, card: Card?) -> Bool {
 spec fn Game.has_been_told(self, news: BigNews) -> Bool {
   (any letter in @from_twin.letters {
     letter.arrived is not none and tells_of(letter.says(), news)
-  }) or any meeting in @meetings { tells_of(meeting, news) }
+  }) or any report in @homecoming_news { tells_of(report, news) }
 }
 
 spec fn Game.can_still_answer(self, news: BigNews) -> Bool {
@@ -249,7 +249,7 @@ pub fn Game.draft(self, advice: Choice?, own_words: Str, card: Card? = none) -> 
   claim if result.postcard is some(picture) {
     if found is some(visit) and visit.star == picture.star {
       was_shown = any note in @copies { note.postcard is some(it) and it.scene != :lifeless }
-      was_told = @meetings.last() is some(meeting) and meeting.twin.day >= visit.day
+      was_told = @homecoming_news.last() is some(latest) and latest.twin.day >= visit.day
       picture.scene == if was_shown or was_told { Scene.known_life } else { Scene.discovery }
     } else {
       picture.scene == :lifeless
@@ -257,14 +257,14 @@ pub fn Game.draft(self, advice: Choice?, own_words: Str, card: Card? = none) -> 
   }
 
   postcard = @ship.port().map(star => Postcard { star, scene: @scene_at(star) })
-  has_met_child = @twin.reunions.has_met_child
+  has_met_child = @twin.past_homecomings.has_met_child
   Note { advice, postcard, own_words, card, signed: @pilots_name, has_met_child }
 }
 
 fn Game.scene_at(self, star: Star) -> Scene {
   found = @survey.discovery() else return :lifeless
   if found.star != star { return :lifeless }
-  is_known = @twin.reunions.has_been_home_since(found.day)
+  is_known = @twin.past_homecomings.has_been_home_since(found.day)
     or @copies.any(note => note.postcard?.scene is some(:discovery | :known_life))
   if is_known { :known_life } else { :discovery }
 }
@@ -275,7 +275,7 @@ pub fn Game.write(edit self, advice: Choice?, own_words: Str, card: Card? = none
   // Writing does nothing to the twin or the letters from home, and this one starts from where the
   // ship is.
   claim identical(@twin, old @twin)
-  claim identical(@from_twin, old @from_twin) and identical(@meetings, old @meetings)
+  claim identical(@from_twin, old @from_twin) and identical(@homecoming_news, old @homecoming_news)
   claim if succeeds { @from_pilot.letters.last()?.sent == @ship.now }
 
   // The letter says what the pilot chose, and is refused only on Earth, as the day's second, or for
@@ -323,22 +323,24 @@ pub fn Game.pass_day(edit self) {
     (every id in old @from_twin.letters.size..@from_twin.letters.size {
       @from_twin.letters[id].says().twin.pilots_name == old @twin.pilots_name
     })
-      and every id in old @meetings.size..@meetings.size {
-        @meetings[id].twin.pilots_name == old @twin.pilots_name
+      and every id in old @homecoming_news.size..@homecoming_news.size {
+        @homecoming_news[id].twin.pilots_name == old @twin.pilots_name
       }
   }
 
   // Only a homecoming changes who has met the pilot, so a draft gives nothing away by using that.
-  claim if @meetings.size == old @meetings.size { @twin.reunions == old @twin.reunions }
+  claim if @homecoming_news.size == old @homecoming_news.size {
+    @twin.past_homecomings == old @twin.past_homecomings
+  }
 
   // Home writes with the earlier homecomings in mind, and not one of the same day, even on the
   // quay.
   claim every id in old @from_twin.letters.size..@from_twin.letters.size {
-    @from_twin.letters[id].says().twin.reunions == old @twin.reunions
+    @from_twin.letters[id].says().twin.past_homecomings == old @twin.past_homecomings
   }
 
-  claim every id in old @meetings.size..@meetings.size {
-    @meetings[id].twin.reunions == old @twin.reunions
+  claim every id in old @homecoming_news.size..@homecoming_news.size {
+    @homecoming_news[id].twin.past_homecomings == old @twin.past_homecomings
   }
 
   // Home writes on the agreed days, come what may, so the list of traveling letters gives nothing
@@ -368,14 +370,14 @@ pub fn Game.pass_day(edit self) {
       and (letter.arrived is none or letter.arrived == @ship.now)
   }
 
-  // A letter that the pilot has been given is kept as it was, and each homecoming adds a meeting.
+  // A letter that the pilot has been given is kept as it was, and each homecoming adds its news.
   claim every id, was in old @from_twin.letters {
     was.arrived is none or identical(@from_twin.letters[id], was)
   }
 
-  claim every id, was in old @meetings { identical(@meetings[id], was) }
-  claim @meetings.size
-    == old @meetings.size + if @is_home() and not (old self).is_home() { 1 } else { 0 }
+  claim every id, was in old @homecoming_news { identical(@homecoming_news[id], was) }
+  claim @homecoming_news.size
+    == old @homecoming_news.size + if @is_home() and not (old self).is_home() { 1 } else { 0 }
 
   was_away = not @is_home()
   @ship.pass_day()
@@ -387,7 +389,7 @@ pub fn Game.pass_day(edit self) {
   proof light_stays_ahead(@from_twin.letters, home_yesterday, home)
   proof light_stays_ahead(@from_pilot.letters, old @ship.now, @ship.now)
   proof light_stays_ahead(@from_pilot.letters, home_yesterday, home)
-  prove every news in @meetings { in_light_cone(origin(news), @ship.now) } by {
+  prove every news in @homecoming_news { in_light_cone(origin(news), @ship.now) } by {
     space.no_shortcut(origin(news), old @ship.now, @ship.now)
   }
 
@@ -402,7 +404,7 @@ pub fn Game.pass_day(edit self) {
   if @ship.port() == :sun {
     // The letter on the quay was written before the pilot could say anything.
     if was_away {
-      @meetings.push(@twin.tell_news())
+      @homecoming_news.push(@twin.tell_news())
       @twin.welcome_home()
     }
 
@@ -469,35 +471,35 @@ pub fn Game.news(self) -> List<News> {
 
   // Nothing that has reached the pilot is left out.
   claim every letter in @from_twin.letters { letter.arrived is none or result.has(letter.says()) }
-  claim every news in @meetings { result.has(news) }
+  claim every news in @homecoming_news { result.has(news) }
 
   // Nothing else is in it.
   claim every news in result { @has_been_handed(news) }
 
   // Nothing is listed twice, and the last of it is the latest.
   claim result.size
-    == @from_twin.letters.count(letter => letter.arrived is not none) + @meetings.size
+    == @from_twin.letters.count(letter => letter.arrived is not none) + @homecoming_news.size
   claim every i in 1..result.size { result[i - 1].twin.day <= result[i].twin.day }
 
   by_post = @from_twin.letters.filter_map(letter => copy letter.open())
-  (by_post + @meetings).sorted_by(news => news.twin.day)
+  (by_post + @homecoming_news).sorted_by(news => news.twin.day)
 }
 
 spec fn Game.has_been_handed(self, news: News) -> Bool {
-  @meetings.has(news)
+  @homecoming_news.has(news)
     or any letter in @from_twin.letters { letter.arrived is not none and letter.says() == news }
 }
 
 // A homecoming brings a letter by hand if anything has happened since the last one was posted.
 pub fn Game.quay_letters(self) -> List<News> {
   // Each homecoming that had news has just one letter, with that news, and there are no others.
-  claim every news in result { @meetings.has(news) }
-  claim every news in @meetings {
+  claim every news in result { @homecoming_news.has(news) }
+  claim every news in @homecoming_news {
     result.count(it => it.twin.day == news.twin.day)
       == if news.entries.size + news.readings.size > 0 { 1 } else { 0 }
   }
 
-  @meetings.filter(news => not news.is_empty())
+  @homecoming_news.filter(news => not news.is_empty())
 }
 
 // Time passes in flight, and at a star for as long as the pilot can afford to wait for mail.

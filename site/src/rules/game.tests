@@ -110,7 +110,7 @@ test "a pilot who waits as long as possible at the farthest star can still get h
 test "what's told at a homecoming is remembered, and isn't told again by post" {
   var game = Game(1)
   for star in [Star.barnard, Star.sun, Star.proxima, Star.sun] { fly(edit game, star, 800) }
-  expect game.meetings.size == 2
+  expect game.homecoming_news.size == 2
   expect game.news().flat_map(news => news.entries) == game.twin.life.journal
 }
 

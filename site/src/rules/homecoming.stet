@@ -1,4 +1,8 @@
 // What the pilot finds on coming home, beside what would have been if no letter had been sent.
+//
+// A homecoming is a return to Earth. The game keeps what the pilot was told at each, in
+// `Game.homecoming_news`, and what home remembers of them all, in `Twin.past_homecomings`. A
+// Homecoming is worked out for just the latest, and the page draws it as the reunion.
 import ./calendar { age_after, days_per_year }
 import ./game { Game }
 import ./life { Life }
@@ -11,12 +15,12 @@ pub data Homecoming { twin: Snapshot, life: Life, unadvised: Life, years_away: I
 // Returns none unless the pilot is back on Earth.
 pub fn Homecoming.of(game: Game) -> Homecoming? {
   life = (try game.meet_twin()).life
-  twin = (try game.meetings.last()).twin
+  twin = (try game.homecoming_news.last()).twin
   var unadvised = Life(game.seed)
   while unadvised.day < life.day { unadvised.pass_day() }
 
-  // No time passes at home, so the ship left on the day of the meeting before.
-  left = game.meetings.get(game.meetings.size - 2)?.twin.day else 0
+  // No time passes at home, so the ship left on the day of the homecoming before, or at the launch.
+  left = twin.past_homecomings.last_day else 0
   Homecoming { twin, life, unadvised, years_away: (life.day - left) / days_per_year }
 }
 

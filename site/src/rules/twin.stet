@@ -5,8 +5,8 @@ import ./happenings { Happening }
 import ./life { Dilemma, Entry, Life, is_same_but_for_cards, is_same_but_for_mail, keeps_decisions }
 import ./matters { Choice, Fortunes, Matter, yes }
 import ./names { Name }
+import ./past_homecomings { PastHomecomings }
 import ./post { LetterId }
-import ./reunions { Reunions }
 import ./stars { Star }
 
 // Advice that comes this long before its matter does is forgotten.
@@ -24,6 +24,8 @@ pub data Note {
   own_words: Text = "",
   card: Card? = none,
   signed: Name? = none,
+  // The letter doesn't say this, and it sways nothing. It chooses the words of the advice to have
+  // a child, and is kept here so that a later homecoming can't reword a letter that's been sent.
   has_met_child: Bool = false,
 }
 
@@ -53,12 +55,13 @@ pub data Snapshot {
   has_dog: Bool,
   drawer: List<Enclosure>,
   pilots_name: Name?,
-  reunions: Reunions,
+  // News that's told at a homecoming doesn't count that one as past.
+  past_homecomings: PastHomecomings,
 }
 
 // How long it's been since a letter came or the pilot was home.
 pub fn Snapshot.days_of_silence(self) -> Int {
-  last_home = @reunions.last_day else return @days_since_letter
+  last_home = @past_homecomings.last_day else return @days_since_letter
   min(@days_since_letter, @day - last_home)
 }
 
@@ -79,7 +82,7 @@ pub type Twin {
   pub readonly readings: List<Reading> = [],
   // What the pilot is called at home, which may be out of date.
   pub readonly pilots_name: Name? = none,
-  pub readonly reunions: Reunions = Reunions {},
+  pub readonly past_homecomings: PastHomecomings = PastHomecomings {},
   closeness: Closeness = 80,
   entries_told: Size = 0,
   readings_told: Size = 0,
@@ -178,9 +181,9 @@ pub fn Twin.hear_name(edit self, name: Name?) { @pilots_name = name }
 
 // A homecoming is remembered, but wins no closeness.
 pub fn Twin.welcome_home(edit self) {
-  claim identical(self, Twin { ..old self, reunions: @reunions })
+  claim identical(self, Twin { ..old self, past_homecomings: @past_homecomings })
 
-  @reunions.add(@life)
+  @past_homecomings.add(@life)
 }
 
 // Neither what the pilot was called nor how a letter is signed changes what it does to the twin.
@@ -319,7 +322,7 @@ fn Twin.snapshot(self) -> Snapshot {
     has_dog: @life.has_dog(),
     drawer: @life.cards.drawer,
     pilots_name: @pilots_name,
-    reunions: @reunions,
+    past_homecomings: @past_homecomings,
   }
 }
 
@@ -343,7 +346,8 @@ pub fn Twin.tell_news(edit self) -> News {
     and @openings_told == @life.cards.openings.size
   claim result.twin.drawer == @life.cards.drawer
   claim result.twin.pilots_name == @pilots_name and @pilots_name == old @pilots_name
-  claim result.twin.reunions == @reunions and @reunions == old @reunions
+  claim result.twin.past_homecomings == @past_homecomings
+    and @past_homecomings == old @past_homecomings
 
   news = @untold_news()
   @entries_told = @life.journal.size

@@ -3,7 +3,7 @@ import ../rules/big_news { BigNews, NewsKind }
 import ../rules/calendar { days_per_year, year_of }
 import ../rules/card_fates { Fate }
 import ../rules/cards { Card, Hindsight, Opening }
-import ../rules/reunions { Reunions }
+import ../rules/past_homecomings { PastHomecomings }
 import ./cast { Cast }
 
 // This is how it reads in the middle of a sentence.
@@ -60,12 +60,12 @@ pub fn put_away_text(kind: NewsKind) -> Text {
   "Your card marked “{inscription(kind)}” went into the drawer, still sealed. {aside}"
 }
 
-pub fn opening_text(opening: Opening, cast: Cast, reunions: Reunions) -> Text {
+pub fn opening_text(opening: Opening, cast: Cast, past: PastHomecomings) -> Text {
   text = match opening.occasion {
     :on_the_day(news) =>
       "I opened the card marked “{inscription(news.kind)}”, {on_the_day(news, cast)}"
     :making_room(_) => "The drawer only holds three, so I opened the oldest early, the one marked “{cover(opening.enclosure.card, cast)}”. It isn’t the same without the occasion."
-    :answered(late) => answer_text(late, opening.day, cast, reunions)
+    :answered(late) => answer_text(late, opening.day, cast, past)
   }
 
   line = opening.enclosure.line
@@ -102,14 +102,14 @@ fn on_the_day(news: BigNews, cast: Cast) -> Text {
   }
 }
 
-fn answer_text(late: Hindsight, day: Int, cast: Cast, reunions: Reunions) -> Text {
+fn answer_text(late: Hindsight, day: Int, cast: Cast, past: PastHomecomings) -> Text {
   ago = if late.days_since < days_per_year {
     late.days_since.with_noun("day")
   } else {
     (late.days_since / days_per_year).with_noun("year")
   }
 
-  text = "I opened your card about {news_name(late.news, cast)}, which was {ago} ago. {looking_back(late, day, ago, cast, reunions)}"
+  text = "I opened your card about {news_name(late.news, cast)}, which was {ago} ago. {looking_back(late, day, ago, cast, past)}"
   if late.was_helped {
     "{text} You’d already been there on the day, with the card from the drawer."
   } else {
@@ -118,16 +118,16 @@ fn answer_text(late: Hindsight, day: Int, cast: Cast, reunions: Reunions) -> Tex
 }
 
 // A baby is as old as the news.
-fn looking_back(late: Hindsight, day: Int, age: Str, cast: Cast, reunions: Reunions) -> Text {
+fn looking_back(late: Hindsight, day: Int, age: Str, cast: Cast, past: PastHomecomings) -> Text {
   is_infant = late.days_since < days_per_year
   aged = if is_infant { "{age} old" } else { "{late.days_since / days_per_year}" }
   match late.news {
     :pneumonia => "It’s never too late to be told to wrap up warm."
     :heart => "It’s still beating, and it went a little faster for your handwriting."
     :broken_hip => "I read it twice, holding on to the rail."
-    :mom_dies if reunions.has_been_home_since(day - late.days_since) => "I’m glad that you’ve been home since, and we could miss her together. She was yours too, and I’m so sorry."
+    :mom_dies if past.has_been_home_since(day - late.days_since) => "I’m glad that you’ve been home since, and we could miss her together. She was yours too, and I’m so sorry."
     :mom_dies => "I keep forgetting that it’s new to you. She was yours too, and I’m so sorry."
-    :dog_dies if reunions.has_met_dog => "{cast.dog} did like you, and would have eaten the card."
+    :dog_dies if past.has_met_dog => "{cast.dog} did like you, and would have eaten the card."
     :dog_dies => "{cast.dog} would have liked you, and eaten the card."
     :widowed => "I still listen for that laugh. Thank you for writing the name."
     :funerals => "It’s a comfort that someone else remembers them."
@@ -139,7 +139,7 @@ fn looking_back(late: Hindsight, day: Int, age: Str, cast: Cast, reunions: Reuni
     :first_child => "{cast.child} is {aged} as I read it, and still has our ears."
     :second_child =>
       "{cast.second_child} is {aged} as I read it, and has never been sent anything from so far."
-    :grandchild if reunions.has_met_grandchild =>
+    :grandchild if past.has_met_grandchild =>
       "{cast.child}’s baby is {aged} as I read it, and can already boast of having met you."
     :grandchild => "{cast.child}’s baby is {aged} as I read it, and will hear all about you."
     :first_boat => "It’s good to have her blessed by the original."

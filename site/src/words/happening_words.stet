@@ -1,12 +1,12 @@
 // How the twin tells of the things that just happen.
 import ../rules/calendar { days_per_year }
 import ../rules/happenings { Happening }
-import ../rules/reunions { Reunions }
+import ../rules/past_homecomings { PastHomecomings }
 import ./cast { Cast }
 import ./letters { long_silence_years }
 
-pub fn happening_text(happening: Happening, day: Int, cast: Cast, reunions: Reunions) -> Text {
-  was_home_lately = reunions.has_been_home_since(day - long_silence_years * days_per_year + 1)
+pub fn happening_text(happening: Happening, day: Int, cast: Cast, past: PastHomecomings) -> Text {
+  was_home_lately = past.has_been_home_since(day - long_silence_years * days_per_year + 1)
   match happening {
     :empty_room => "I finally cleared out your room. You left a library book, and I’ve decided to let the fine run."
     :telescope => "I’ve bought a telescope. I know that I can’t see you with it. I look anyway."
@@ -14,7 +14,7 @@ pub fn happening_text(happening: Happening, day: Int, cast: Cast, reunions: Reun
       "I’ve been promoted, and am now in charge of the tide tables. The tides haven’t noticed."
     :flooded_flat => "A spring storm came through my apartment at knee height. It took my savings and our school photos."
     :dog => "A dog followed me home from the fish dock. The name is {cast.dog}, and there was no discussion."
-    :dog_dies if reunions.has_met_dog =>
+    :dog_dies if past.has_met_dog =>
       "{cast.dog} died, very old, in a patch of sun. I’m glad that the two of you met."
     :dog_dies => "{cast.dog} died, very old, in a patch of sun. It seems unfair that you never met."
     :pneumonia => "I had pneumonia, and lost most of a spring. They tell me that I kept asking what time it was where you are."
@@ -47,7 +47,7 @@ pub fn happening_text(happening: Happening, day: Int, cast: Cast, reunions: Reun
       "I walked the whole coast by myself, over five months. I turn out to be good company."
     :first_child => "{cast.child} has been born, furious and perfect, with our ears. I held the baby up to the window so that you could see."
     :second_child => "There’s a second one! This is {cast.second_child}. {cast.child} has asked whether we can send the baby to you."
-    :child_asks if reunions.has_met_child => "{cast.child} tells everyone at school about having met you, and asked when you’re coming again. I said soon, by your clock."
+    :child_asks if past.has_met_child => "{cast.child} tells everyone at school about having met you, and asked when you’re coming again. I said soon, by your clock."
     :child_asks => "{cast.child} asked whether you’re real, or more like the tooth fairy. I said that you’re real, but slower."
     :grandchild => "{cast.child} has had a baby. That makes me a grandparent, and you something that there isn’t a word for."
     :apprentice => "I’ve half adopted {cast.friend}, the child next door, who comes for help with sums and stays for supper."
@@ -64,11 +64,11 @@ pub fn happening_text(happening: Happening, day: Int, cast: Cast, reunions: Reun
 
 // This fills out a letter that has little news. Three of the remarks suppose that the pilot has
 // never been back.
-pub fn small_talk(number: Int, reunions: Reunions) -> Text {
+pub fn small_talk(number: Int, past: PastHomecomings) -> Text {
   match number % remarks.size {
-    9 if reunions.has_been_home() => "The swifts are back. I’ve worked out that these are many generations on from the ones that we watched as children."
-    15 if reunions.has_been_home() => "I’ve now lived about as long since the launch as before it. It doesn’t feel like half, perhaps because you’ve been back."
-    22 if reunions.has_been_home() => "Doors have changed since you were last home. I won’t explain. You should have something to look forward to."
+    9 if past.has_been_home() => "The swifts are back. I’ve worked out that these are many generations on from the ones that we watched as children."
+    15 if past.has_been_home() => "I’ve now lived about as long since the launch as before it. It doesn’t feel like half, perhaps because you’ve been back."
+    22 if past.has_been_home() => "Doors have changed since you were last home. I won’t explain. You should have something to look forward to."
     at => remarks[at]
   }
 }
@@ -118,7 +118,7 @@ const remarks: List<Text> = [
 ]
 
 // The family sends these once the twin is gone. There are enough to follow the shortest life.
-pub fn memory(number: Int, twin: Str, reunions: Reunions) -> Text {
+pub fn memory(number: Int, twin: Str, past: PastHomecomings) -> Text {
   match number % 18 {
     0 =>
       "We found a drawer full of licorice. Nobody here can stand it, and nobody will throw it out."
@@ -135,7 +135,7 @@ pub fn memory(number: Int, twin: Str, reunions: Reunions) -> Text {
     9 => "{twin} kept a calendar of your time, as well as ours. We’ve been turning its pages."
     10 => "A child asked which of you was in the launch photo. We had to look at the back."
     11 => "{twin}’s tomatoes have seeded themselves along the wall. Nobody has the heart to weed."
-    12 if reunions.has_been_home() => "We’ve come across a box that {twin} left for you. It will keep until you’re next home, and we haven’t shaken it much."
+    12 if past.has_been_home() => "We’ve come across a box that {twin} left for you. It will keep until you’re next home, and we haven’t shaken it much."
     12 => "We’ve come across a box marked “For when you land”. We haven’t shaken it much."
     13 => "One of us laughed just like {twin} at supper, and we all put down our forks."
     14 => "The swifts came early this year. {twin} would have wanted you told."

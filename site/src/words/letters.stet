@@ -58,7 +58,7 @@ pub fn twins_letter(news: News, delivery: Delivery, cast: Cast) -> Prose {
   var paragraphs = twins_paragraphs(news, cast)
   if delivery is :by_post(number) {
     if paragraphs.size < 2 {
-      paragraphs.insert(0, Paragraph { text: small_talk(number, news.twin.reunions) })
+      paragraphs.insert(0, Paragraph { text: small_talk(number, news.twin.past_homecomings) })
     }
 
     if silence(news.twin, number) is some(text) { paragraphs.push(Paragraph { text }) }
@@ -98,7 +98,7 @@ fn survivors_letter(news: News, delivery: Delivery, died_on: Int, cast: Cast) ->
       paragraphs.push(Paragraph { kind: :enclosure, text: left_sealed_text(news.twin.drawer.size) })
     }
   } else if delivery is :by_post(number) {
-    paragraphs.push(Paragraph { text: memory(number, cast.twin, news.twin.reunions) })
+    paragraphs.push(Paragraph { text: memory(number, cast.twin, news.twin.past_homecomings) })
   }
 
   unread = news.readings.filter(reading => reading.verdict == :unread)
@@ -148,7 +148,7 @@ fn twins_paragraphs(news: News, cast: Cast) -> List<Paragraph> {
 
     big_news = big_news_in(entry.event) else continue
     for opening in news.openings.filter(it => it.occasion == :on_the_day(big_news)) {
-      text = opening_text(opening, cast, news.twin.reunions)
+      text = opening_text(opening, cast, news.twin.past_homecomings)
       dated.push((opening.day, Paragraph { kind: :enclosure, text }))
     }
   }
@@ -176,7 +176,7 @@ fn tell(entry: Entry, cast: Cast, twin: Snapshot) -> Paragraph? {
         + credit(outcome.influence),
     }
     :happened(happening) => Paragraph {
-      text: happening_text(happening, entry.day, cast, twin.reunions),
+      text: happening_text(happening, entry.day, cast, twin.past_homecomings),
     }
     :died => none
   }
@@ -213,16 +213,16 @@ fn reply(reading: Reading) -> Text {
 
 // What the twin did with a letter's card when it came.
 fn card_reply(reading: Reading, news: News, cast: Cast) -> Text? {
-  (openings, reunions) = (news.openings, news.twin.reunions)
+  (openings, past) = (news.openings, news.twin.past_homecomings)
   match try reading.note.card {
     :sealed(kind) => {
       ousted = openings.first_where(it => it.occasion == :making_room(reading.letter))
-      put_away_text(kind) + (ousted.map(it => " {opening_text(it, cast, reunions)}") else "")
+      put_away_text(kind) + (ousted.map(it => " {opening_text(it, cast, past)}") else "")
     }
     :answer(_) => opening_text(
       try openings.first_where(it => it.enclosure.letter == reading.letter),
       cast,
-      reunions,
+      past,
     )
   }
 }

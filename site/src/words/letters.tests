@@ -85,7 +85,7 @@ test "the family tells of the twin's death, and doesn't answer for the twin" {
     == ["A letter from you came in 2251, too late for Mara. We’ve left it sealed."]
 
   later = twins_letter(News { ..news, entries: [], readings: [] }, :by_post(31), people)
-  expect later.paragraphs.map(it => it.text) == [memory(31, "Mara", healthy.reunions)]
+  expect later.paragraphs.map(it => it.text) == [memory(31, "Mara", healthy.past_homecomings)]
 }
 
 test "centuries on, the unread letters are with the archivist" {
