@@ -17,7 +17,8 @@ import ./stars { Star }
 import ./survey { Survey }
 import ./twin { News, Note, Postcard, Reading, Scene, Twin, has_only_drifted, is_same_but_for_name }
 
-part game/writing, game/postcards, game/enclosures, game/delivery, game/news, game/crossed_letters
+part game/day_rules, game/delivery, game/news, game/crossed_letters
+part game/writing, game/postcards, game/enclosures
 
 pub type Game {
   pub readonly seed: Int,
@@ -113,82 +114,15 @@ fn Game.expects_mail(self) -> Bool {
   @today() < last_letter_day or @from_twin.traveling_count() > 0
 }
 
+// The ship moves, the twin lives a day and reads the mail, home writes, and the pilot's mail comes.
 pub fn Game.pass_day(edit self) {
+  // These are spelled out in game/day_rules.stet.
   claim identical(@ship, a_day_later(old @ship))
-
-  // On a day when no letter reaches Earth, nothing that the pilot has done touches the twin's life.
-  claim if @twin.readings.size == old @twin.readings.size {
-    identical(@twin.life, left_alone(old @twin.life))
-  }
-
-  // Nor does it touch how the twin feels, which shows in the next letter's greeting.
-  claim if @twin.readings.size == old @twin.readings.size { has_only_drifted(old @twin, @twin) }
-
-  // Home learns a name only from a letter that arrives, or from the pilot in person.
-  claim if @twin.readings.size == old @twin.readings.size and not @is_home() {
-    @twin.pilots_name == old @twin.pilots_name
-  }
-
-  // So until a letter does, home goes on writing to the name that it knew, even on the quay.
-  claim if @twin.readings.size == old @twin.readings.size {
-    (every id in old @from_twin.letters.size..@from_twin.letters.size {
-      @from_twin.letters[id].says().twin.pilots_name == old @twin.pilots_name
-    })
-      and every id in old @homecoming_news.size..@homecoming_news.size {
-        @homecoming_news[id].twin.pilots_name == old @twin.pilots_name
-      }
-  }
-
-  // Only a homecoming changes who has met the pilot, so a draft gives nothing away by using that.
-  claim if @homecoming_news.size == old @homecoming_news.size {
-    @twin.past_homecomings == old @twin.past_homecomings
-  }
-
-  // Home writes with the earlier homecomings in mind, and not one of the same day, even on the
-  // quay.
-  claim every id in old @from_twin.letters.size..@from_twin.letters.size {
-    @from_twin.letters[id].says().twin.past_homecomings == old @twin.past_homecomings
-  }
-
-  claim every id in old @homecoming_news.size..@homecoming_news.size {
-    @homecoming_news[id].twin.past_homecomings == old @twin.past_homecomings
-  }
-
-  // Home writes on the agreed days, come what may, so the list of traveling letters gives nothing
-  // away.
-  claim @from_twin.letters.size
-    == old @from_twin.letters.size + if is_letter_day(@ship.now.day) { 1 } else { 0 }
-
-  // A letter to the pilot arrives just when its light has reached the ship, and so does one to
-  // Earth.
-  claim every id, was in old @from_twin.letters {
-    if was.arrived is none {
-      (@from_twin.letters[id].arrived is not none) == in_light_cone(was.sent, @ship.now)
-    }
-  }
-
-  claim every id, was in old @from_pilot.letters {
-    if was.arrived is none {
-      (@from_pilot.letters[id].arrived is not none)
-        == in_light_cone(was.sent, Mark { day: @ship.now.day, place: earth })
-    }
-  }
-
-  // The twin's new letter starts from Earth today, and arrives today only if the ship is there.
-  claim every id in old @from_twin.letters.size..@from_twin.letters.size {
-    letter = @from_twin.letters[id]
-    letter.sent == Mark { day: @ship.now.day, place: earth }
-      and (letter.arrived is none or letter.arrived == @ship.now)
-  }
-
-  // A letter that the pilot has been given is kept as it was, and each homecoming adds its news.
-  claim every id, was in old @from_twin.letters {
-    was.arrived is none or identical(@from_twin.letters[id], was)
-  }
-
-  claim every id, was in old @homecoming_news { identical(@homecoming_news[id], was) }
-  claim @homecoming_news.size
-    == old @homecoming_news.size + if @is_home() and not (old self).is_home() { 1 } else { 0 }
+  claim letters_arrive_with_their_light(old self, self)
+  claim keeps_what_pilot_was_given(old self, self)
+  claim home_writes_as_agreed(old self, self)
+  claim remembers_homecomings(old self, self)
+  claim if no_letter_reached_earth(old self, self) { home_goes_on_alone(old self, self) }
 
   was_away = not @is_home()
   @ship.pass_day()
@@ -207,14 +141,17 @@ pub fn Game.pass_day(edit self) {
   @twin.pass_day()
   deliver_to_twin(edit @from_pilot, edit @twin, home)
 
-  // Settling this before the twin writes keeps the proof quick.
+  // This step and the three below settle one thing at a time, which keeps the proof quick.
   prove every reading in @twin.readings { was_in_reach(reading, @from_pilot.letters) }
 
   if is_letter_day(home.day) { @from_twin.send(home, @twin.tell_news()) }
   deliver_to_pilot(edit @from_twin, edit @inbox, @ship.now)
+  prove none_arrived_after(@from_twin.letters, @ship.now.day)
+
   if @ship.port() == :sun {
     // The letter on the quay was written before the pilot could say anything.
     if was_away {
+      prove every news in @homecoming_news { news.twin.day < home.day }
       @homecoming_news.push(@twin.tell_news())
       @twin.welcome_home()
     }
@@ -222,12 +159,5 @@ pub fn Game.pass_day(edit self) {
     @twin.hear_name(@pilots_name)
   }
 
-  // Settling this by itself keeps the proof quick.
   prove if @ship.status == :docked(:sun) { @twin.pilots_name == @pilots_name }
-}
-
-spec fn a_day_later(today: Ship) -> Ship {
-  var tomorrow = today
-  tomorrow.pass_day()
-  tomorrow
 }
