@@ -61,86 +61,3 @@ pub fn happening_text(happening: Happening, day: Int, cast: Cast, past: PastHome
     :bees => "I keep bees now. They go a long way off and then come back, and I find that restful."
   }
 }
-
-// This fills out a letter that has little news. Three of the remarks suppose that the pilot has
-// never been back.
-pub fn small_talk(number: Int, past: PastHomecomings) -> Text {
-  match number % remarks.size {
-    9 if past.has_been_home() => "The swifts are back. I’ve worked out that these are many generations on from the ones that we watched as children."
-    15 if past.has_been_home() => "I’ve now lived about as long since the launch as before it. It doesn’t feel like half, perhaps because you’ve been back."
-    22 if past.has_been_home() => "Doors have changed since you were last home. I won’t explain. You should have something to look forward to."
-    at => remarks[at]
-  }
-}
-
-// There's one for each letter of the longest life.
-const remarks: List<Text> = [
-  "I watched until you were a spark, and then until you were a thing that I was pretending to see. Then I couldn’t find the car.",
-  "People keep calling me by your name, and then looking as if they’d dropped something.",
-  "I made a whole cake for our birthday, out of habit. Your half is in the freezer.",
-  "The ferry has been painted green, and nobody talks about anything else.",
-  "I still buy the licorice that only you like. I have a drawer of it.",
-  "I started to tell you something on the bus today. I’d got as far as turning my head.",
-  "It’s rained for nineteen days. I expect you’d give a lot for some, so I’m trying to enjoy it.",
-  "I threw out your half of the cake. I’m sorry. It had become geology.",
-  "There’s a new kind of music. You’re well out of it.",
-  "The swifts are back. I’ve worked out that these are many generations on from the ones you saw.",
-  "I’ve finally read that library book of yours. You stopped just before it got good.",
-  "They’ve pulled down our school. I took a brick, and now I don’t know what to do with it.",
-  "I caught sight of myself in a shop window, and thought, so that’s what you’re going to look like.",
-  "I hold the newspaper farther away each year. Soon it’ll be out where you are.",
-  "Whales have come back to the bay. Everyone stood on the pier and said nothing.",
-  "I’ve now been without you for about as long as I was with you. It doesn’t feel like half.",
-  "We had snow, for the first time since we were twelve. I threw some at the sky for you.",
-  "I make a noise when I sit down now. I don’t know who taught me.",
-  "It was me who broke your model of Saturn. It seems safe to say so from this distance.",
-  "It’s been an ordinary couple of years. I used to think that those were the gaps between things.",
-  "The tomatoes did well. I realize that this is an expensive way to tell you.",
-  "I was born eleven minutes after you, and you never let me forget it. Who’s the eldest now?",
-  "Nobody uses doors the way we did. I won’t explain. You should have something to look forward to.",
-  "I sat out late, and the sky was so clear that I said good night to it.",
-  "Someone offered me a seat on the ferry. I looked behind me to see who it was for.",
-  "I’ve paid the fine on your library book. They’re naming a shelf after us.",
-  "Your ship is on a stamp. I’ve explained to several people what a stamp is.",
-  "I found your old mittens, still on their string. I can’t think why they made me cry.",
-  "The ferry is blue again. The young people say that it will never catch on.",
-  "I’ve started telling the same stories twice. You’re the only one who gets them just once.",
-  "I wake at five now, for no reason. It’s a good hour for looking in your direction.",
-  "The museum has a kitchen just like ours, behind a rope. They’ve put the spoons in the wrong drawer.",
-  "I’ve shrunk by an inch. You’ll be the tall one, and I want it noted that you cheated.",
-  "They’ve stopped making your licorice. I believe that I was the whole market.",
-  "A seal has taken over the harbor steps. We keep much the same hours.",
-  "I’ve been putting names on the backs of photographs. With ours, I’ve had to guess.",
-  "The candles on our cake set off the alarm. Two firefighters stayed for a slice.",
-  "The doctor asked whether long life runs in the family. I said that you’d be hard to beat.",
-  "Forgive the handwriting. It has started to wander off, as some people do.",
-  "I don’t get as far as the pier these days, but they’ve moved my chair so that I can see it.",
-]
-
-// The family sends these once the twin is gone. There are enough to follow the shortest life.
-pub fn memory(number: Int, twin: Str, past: PastHomecomings) -> Text {
-  match number % 18 {
-    0 =>
-      "We found a drawer full of licorice. Nobody here can stand it, and nobody will throw it out."
-    1 => "There’s a bench on the pier now, with {twin}’s name on it. It’s tilted back, to face the sky."
-    2 =>
-      "{twin} always set the kitchen clock a little slow, and said that it was to keep you company."
-    3 => "We still make the cake on your birthday. We eat {twin}’s half, and freeze yours."
-    4 => "A stranger stopped us to tell of some kindness of {twin}’s that we’d never heard about."
-    5 => "We’ve found {twin}’s lists of things to tell you. One of them just says “herons”."
-    6 => "{twin}’s coat is still on its hook. There was a star chart in the pocket, worn soft."
-    7 =>
-      "We tried to make {twin}’s soup from the recipe. Something was left out, we think on purpose."
-    8 => "The ferry’s captain still slows down at the spot where {twin} used to wave."
-    9 => "{twin} kept a calendar of your time, as well as ours. We’ve been turning its pages."
-    10 => "A child asked which of you was in the launch photo. We had to look at the back."
-    11 => "{twin}’s tomatoes have seeded themselves along the wall. Nobody has the heart to weed."
-    12 if past.has_been_home() => "We’ve come across a box that {twin} left for you. It will keep until you’re next home, and we haven’t shaken it much."
-    12 => "We’ve come across a box marked “For when you land”. We haven’t shaken it much."
-    13 => "One of us laughed just like {twin} at supper, and we all put down our forks."
-    14 => "The swifts came early this year. {twin} would have wanted you told."
-    15 => "There’s a glued-up model of Saturn on the top shelf. We’re told that you’ll understand."
-    16 => "We leave the porch light on, as {twin} did. We do know that you can’t see it."
-    else => "There’s little to tell, but {twin} made us promise that there’d always be a letter on its way."
-  }
-}

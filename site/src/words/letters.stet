@@ -8,7 +8,8 @@ import ../rules/pact { last_letter_day }
 import ../rules/twin { News, Note, Postcard, Reading, Snapshot, Verdict }
 import ./card_words { enclosed_text, opening_text, put_away_text }
 import ./cast { Cast }
-import ./happening_words { happening_text, memory, small_talk }
+import ./fillers { memory, small_talk }
+import ./happening_words { happening_text }
 import ./matter_words { advice_text, decision, label, question }
 
 // A shorter silence isn't mentioned.
