@@ -1,12 +1,10 @@
 // How the twin tells of the things that just happen.
-import ../rules/calendar { days_per_year }
 import ../rules/happenings { Happening }
 import ../rules/past_homecomings { PastHomecomings }
 import ./cast { Cast }
-import ./letters { long_silence_years }
+import ./silence { was_home_lately }
 
 pub fn happening_text(happening: Happening, day: Int, cast: Cast, past: PastHomecomings) -> Text {
-  was_home_lately = past.has_been_home_since(day - long_silence_years * days_per_year + 1)
   match happening {
     :empty_room => "I finally cleared out your room. You left a library book, and I’ve decided to let the fine run."
     :telescope => "I’ve bought a telescope. I know that I can’t see you with it. I look anyway."
@@ -28,7 +26,7 @@ pub fn happening_text(happening: Happening, day: Int, cast: Cast, past: PastHome
       "I’ve taken to swimming in the sea every morning. It’s horrible, and I’ve never felt better."
     :school_visit =>
       "A school had me in to talk. We’re a homework problem now. Most of them got my age wrong."
-    :forgot_voice if was_home_lately => "It isn’t so long since you were here, but I lost the sound of you, and panicked. Then I said something aloud, and there it was."
+    :forgot_voice if was_home_lately(day, past) => "It isn’t so long since you were here, but I lost the sound of you, and panicked. Then I said something aloud, and there it was."
     :forgot_voice => "I couldn’t remember your voice last week, and panicked. Then I said something aloud, and there it was."
     :broken_hip => "I slipped on the harbor steps and broke my hip. Watch out for those steps when you’re my age."
     :funerals =>

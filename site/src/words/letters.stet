@@ -1,6 +1,6 @@
 // Turns the contents of a letter into the words on its page.
 import ../rules/big_news { big_news_in }
-import ../rules/calendar { days_per_year, year_of, age_after }
+import ../rules/calendar { year_of, age_after }
 import ../rules/life { Entry, Influence }
 import ../rules/matters { Choice }
 import ../rules/names { Name }
@@ -11,9 +11,7 @@ import ./cast { Cast }
 import ./fillers { memory, small_talk }
 import ./happening_words { happening_text }
 import ./matter_words { advice_text, decision, label, question }
-
-// A shorter silence isn't mentioned.
-pub const long_silence_years = 6
+import ./silence { silence_text }
 
 pub type Kind = story | question | decision | reply | enclosure
 pub data Paragraph { kind: Kind = :story, text: Text }
@@ -62,7 +60,7 @@ pub fn twins_letter(news: News, delivery: Delivery, cast: Cast) -> Prose {
       paragraphs.insert(0, Paragraph { text: small_talk(number, news.twin.past_homecomings) })
     }
 
-    if silence(news.twin, number) is some(text) { paragraphs.push(Paragraph { text }) }
+    if silence_text(news.twin, number) is some(text) { paragraphs.push(Paragraph { text }) }
   }
 
   (greeting, closing) = manners(news.twin.closeness, news.twin.pilots_name)
@@ -74,17 +72,6 @@ table manners(closeness: Int, name: Name?) -> (Text, Str) {
   25..=54 | _ => ("{name else "Dear twin"},", "Yours,")
   55..=84 | _ => ("Dear {name else "Slowpoke"},", "With love,")
   _       | _ => ("My dearest {name else "Slowpoke"},", "With all my love, at the speed of light,")
-}
-
-// The twin doesn't bring up a silence in every letter.
-fn silence(twin: Snapshot, number: Int) -> Text? {
-  years = twin.days_of_silence() / days_per_year
-  if years < long_silence_years or number % 3 != 0 { return none }
-  if years < 20 {
-    "I’ve heard nothing from you for {years} years. I know that it’s only physics."
-  } else {
-    "It’s {years} years since I heard from you. Some days this feels like keeping a diary."
-  }
 }
 
 fn survivors_letter(news: News, delivery: Delivery, died_on: Int, cast: Cast) -> Prose {

@@ -4,7 +4,7 @@ import ../rules/homecoming { Cause, Homecoming }
 import ../rules/life { Influence }
 import ../rules/twin { Verdict }
 import ./cast { Cast }
-import ./letters { long_silence_years }
+import ./silence { long_silence_years }
 
 pub fn welcome(home: Homecoming, pilot_age: Int, cast: Cast) -> Text {
   if home.life.died_on is some(day) {
