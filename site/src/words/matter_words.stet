@@ -1,5 +1,5 @@
 // What each twin says about the matters that have to be settled.
-import ../rules/matters { Choice, Matter, yes }
+import ../rules/matters { Choice, Matter }
 import ./cast { Cast }
 
 pub table topic(matter: Matter) -> Str {
@@ -14,37 +14,70 @@ pub table topic(matter: Matter) -> Str {
   :moving_in  => "Old age"
 }
 
-// Each answer has a short label, and the words that the pilot writes for it.
-table answer(matter: Matter, is_yes: Bool) -> (Str, Str) {
-  :workshop   | true  => ("Open the boatyard", "You’ve been drawing hulls in your margins since we were nine.")
-  :workshop   | false => ("Keep the steady job", "One reckless twin is enough for any family.")
-  :marriage   | true  => ("Get married", "If someone good is asking, say yes. I can tell you what an empty cabin sounds like.")
-  :marriage   | false => ("Stay single", "You’ve been half of a pair since before you were born. Find out who you are alone.")
-  :child      | true  => ("Have a child", "Somebody should inherit our ears, and I’d like to meet them.")
-  :child      | false => ("Don’t have children", "You don’t owe anyone a next generation. Your own life is enough.")
-  :house      | true  => ("Sell the old house", "When it comes to you, don’t keep a museum for my sake. I know it by heart.")
-  :house      | false => ("Keep the old house", "I steer by the thought of that kitchen. Let there be one door that I still know.")
-  :sea_wall   | true  => ("Take the big job", "If they offer you something enormous, take it. I did, and mostly I’m glad.")
-  :sea_wall   | false => ("Turn the big job down", "I know what a great undertaking costs, and who ends up paying.")
-  :operation  | true  => ("Have the operation", "If you turn out to have Dad’s heart, let them mend it. I want you there when I land.")
-  :operation  | false => ("Refuse the operation", "If you turn out to have Dad’s heart, don’t give your good years to hospitals.")
-  :retirement | true  => ("Retire early", "Stop while your knees still work. Take it from someone who thinks about time a lot.")
-  :retirement | false => ("Keep working", "You were unbearable by the second week of every summer vacation.")
-  :quarrel    | true  => ("Apologize first", "Whoever it is, they’re close enough to hear you the same day. Don’t waste that.")
-  :quarrel    | false => ("Stand your ground", "You always gave in first when we were small. You’re allowed to be right.")
-  :moving_in  | true  => ("Let someone look after you", "When the stairs get long, take the spare room. It’s your turn.")
-  :moving_in  | false => ("Keep your own front door", "Be old the way you want to be, with your own kettle.")
+pub fn label(choice: Choice) -> Str {
+  match (choice.matter, choice.is_yes) {
+    (:workshop, true) => "Open the boatyard"
+    (:workshop, false) => "Keep the steady job"
+    (:marriage, true) => "Get married"
+    (:marriage, false) => "Stay single"
+    (:child, true) => "Have a child"
+    (:child, false) => "Don’t have children"
+    (:house, true) => "Sell the old house"
+    (:house, false) => "Keep the old house"
+    (:sea_wall, true) => "Take the big job"
+    (:sea_wall, false) => "Turn the big job down"
+    (:operation, true) => "Have the operation"
+    (:operation, false) => "Refuse the operation"
+    (:retirement, true) => "Retire early"
+    (:retirement, false) => "Keep working"
+    (:quarrel, true) => "Apologize first"
+    (:quarrel, false) => "Stand your ground"
+    (:moving_in, true) => "Let someone look after you"
+    (:moving_in, false) => "Keep your own front door"
+  }
 }
 
-pub fn label(choice: Choice) -> Str { answer(choice.matter, choice.is_yes).0 }
-
 pub fn advice_text(choice: Choice, has_met_child: Bool) -> Text {
-  (short, reason) = answer(choice.matter, choice.is_yes)
-  if choice == yes(:child) and has_met_child {
-    return "{short}. Somebody should inherit our ears, and I’ve seen for myself how well they turn out."
-  }
+  "{label(choice)}. {reason(choice, has_met_child)}"
+}
 
-  "{short}. {reason}"
+fn reason(choice: Choice, has_met_child: Bool) -> Text {
+  match (choice.matter, choice.is_yes) {
+    (:workshop, true) => "You’ve been drawing hulls in your margins since we were nine."
+    (:workshop, false) => "One reckless twin is enough for any family."
+    (:marriage, true) =>
+      "If someone good is asking, say yes. I can tell you what an empty cabin sounds like."
+    (:marriage, false) =>
+      "You’ve been half of a pair since before you were born. Find out who you are alone."
+    (:child, true) => {
+      ending = if has_met_child {
+        "I’ve seen for myself how well they turn out"
+      } else {
+        "I’d like to meet them"
+      }
+
+      "Somebody should inherit our ears, and {ending}."
+    }
+    (:child, false) => "You don’t owe anyone a next generation. Your own life is enough."
+    (:house, true) => "When it comes to you, don’t keep a museum for my sake. I know it by heart."
+    (:house, false) =>
+      "I steer by the thought of that kitchen. Let there be one door that I still know."
+    (:sea_wall, true) =>
+      "If they offer you something enormous, take it. I did, and mostly I’m glad."
+    (:sea_wall, false) => "I know what a great undertaking costs, and who ends up paying."
+    (:operation, true) =>
+      "If you turn out to have Dad’s heart, let them mend it. I want you there when I land."
+    (:operation, false) =>
+      "If you turn out to have Dad’s heart, don’t give your good years to hospitals."
+    (:retirement, true) =>
+      "Stop while your knees still work. Take it from someone who thinks about time a lot."
+    (:retirement, false) => "You were unbearable by the second week of every summer vacation."
+    (:quarrel, true) =>
+      "Whoever it is, they’re close enough to hear you the same day. Don’t waste that."
+    (:quarrel, false) => "You always gave in first when we were small. You’re allowed to be right."
+    (:moving_in, true) => "When the stairs get long, take the spare room. It’s your turn."
+    (:moving_in, false) => "Be old the way you want to be, with your own kettle."
+  }
 }
 
 pub fn question(matter: Matter, cast: Cast, companion: Str) -> Text {
