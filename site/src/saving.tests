@@ -1,7 +1,7 @@
 import json
 import test_tabs { css, open_tab }
 import ./helpers/page { finish_voyage, launch_for_barnard, open_game, open_saved, stored_logbook }
-import ./rules/logbook { Logbook, Order }
+import ./rules/logbook { Deed, Logbook, Order }
 
 with test_tabs
 
@@ -158,4 +158,19 @@ test "a game is saved on a first visit, and in place of text that can't be read"
   tab.click("Fly to Proxima")
   tab.reload()
   expect tab.texts(css(".desk h2")) == ["Bound for Proxima"]
+}
+
+test "a letter is saved with a card only if it has one, and no name is saved as empty text" {
+  deeds = [
+    Deed.writing(none, "Hello", none),
+    Deed.writing(none, "Hello", :sealed(:joy)),
+    Deed.renaming("Sam"),
+    Deed.renaming(none),
+  ]
+  expect deeds.map(deed => json.encode(deed)) == [
+    `{"write":[null,"Hello"]}`,
+    `{"write_with_card":[null,"Hello",{"sealed":"joy"}]}`,
+    `{"rename":"Sam"}`,
+    `{"rename":""}`,
+  ]
 }

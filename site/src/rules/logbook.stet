@@ -4,10 +4,11 @@ import json { Json }
 import ./cards { Card }
 import ./game { Game }
 import ./matters { Choice }
-import ./names { name_in }
+import ./names { Name, name_in }
 import ./ship { Speed }
 import ./stars { Star }
 
+// Players' saves hold these, so no case may change its name or what it holds.
 pub type Deed =
   | set_course(Star, Speed)
   | write(Choice?, Text)
@@ -21,6 +22,17 @@ pub data Logbook { seed: Size, orders: List<Order> = [], day: Size = 0, letters_
 pub Deed is Json
 pub Order is Json
 pub Logbook is Json
+
+// There are two cases for a letter because `write` was saved before there were cards, and adding
+// one to it would leave those saves unreadable.
+pub fn Deed.writing(advice: Choice?, own_words: Str, card: Card?) -> Deed {
+  enclosed = card else return :write(advice, own_words)
+  :write_with_card(advice, own_words, enclosed)
+}
+
+// No name is saved as empty text. The case holds any text, and not a Name, so that a save stays
+// readable when what counts as a name changes. `carry_out` finds the name in it.
+pub fn Deed.renaming(name: Name?) -> Deed { :rename(name else "") }
 
 // Returns false if the rules refuse it.
 pub fn carry_out(edit game: Game, deed: Deed) -> Bool {

@@ -12,11 +12,13 @@ live seed = @game.seed
 pub live cast = Cast(@seed)
 
 pub live name = @game.pilots_name
-pub live has_begun = @orders.any(order => order.deed is not :rename(_))
 pub live news = @game.news()
 pub live quay_letters = @game.quay_letters()
 pub live cards = card_fates(@game.copies, @news)
 pub live crossings = @game.crossings()
+
+// Giving a name doesn't begin a game.
+pub live has_begun = @orders.any(order => order.deed is not :rename(_))
 
 // The day of the twin's death, once word of it has reached the pilot.
 pub live known_death = @news.last()?.twin.died_on
@@ -37,7 +39,7 @@ fn take_up(replay: Replay) {
 pub fn start_over(is_same_twin: Bool) {
   kept = copy @name
   take_up(Logbook { seed: if is_same_twin { @seed } else { new_seed() } }.replay())
-  if kept is some(text) { _ = log_order(:rename(text)) }
+  if kept is not none { _ = log_order(Deed.renaming(kept)) }
   if save() { revise(Draft {}) }
 }
 
@@ -58,7 +60,7 @@ pub fn rename(typed: Str) {
     _ = @orders.pop()
   }
 
-  _ = give_order(:rename(name_in(typed) else ""))
+  _ = give_order(Deed.renaming(name_in(typed)))
 }
 
 pub fn set_course(to: Star, speed: Speed) {
@@ -68,13 +70,7 @@ pub fn set_course(to: Star, speed: Speed) {
 // A letter that couldn't be sent stays in the draft.
 pub fn send(advice: Choice?, own_words: Str, card: Card?) {
   stop_writing()
-  deed: Deed = if card is some(enclosed) {
-    :write_with_card(advice, own_words, enclosed)
-  } else {
-    :write(advice, own_words)
-  }
-
-  if give_order(deed) { revise(Draft {}) }
+  if give_order(Deed.writing(advice, own_words, card)) { revise(Draft {}) }
 }
 
 // A ship in flight carries on once the desk is clear.
