@@ -8,6 +8,27 @@ import ./rules/stars { Star }
 
 with test_tabs
 
+test "the first voyage in README.md goes as it says, whoever the twin is" {
+  set_time_limit(120s)
+  (seed, part) =
+    each((0, "You agreed."), (1, "Your letter decided it."), (40, "You argued, and lost."))
+  tab = open_saved(Logbook { seed })
+  expect tab.texts(css(".speed, .forecast .figure"))
+    == ["80% of light speed", "3.2 years", "5.3 years"]
+  for button in ["Fly to Proxima", "Skip ahead"] { tab.click(button) }
+  expect tab.has_text(css(".question"), "The old boatyard")
+  tab.click("Write back")
+  expect tab.has_text(css(".arrival"), "This will take 84 days")
+  for button in ["Open the boatyard", "Send"] { tab.click(button) }
+  finish_voyage(tab)
+  expect tab.is_visible("At Proxima")
+  tab.click("Fly home")
+  finish_voyage(tab)
+  expect tab.is_visible("Home, in 2210") and tab.is_visible("You, 31")
+  expect tab.texts(css(".scene .name.twin"))[0].ends_with(", 35")
+  expect tab.has_text(css(".choices li", showing: "2209 · The boatyard"), part)
+}
+
 test "the planner shows that a faster voyage costs fewer years aboard" {
   tab = open_game()
   tab.click(css("[data-star=sirius]"))
